@@ -1,6 +1,4 @@
-fn at(north: F64, east: F64) -> Position {
-  Position.from_degrees(north, east) else panic("that's a place")
-}
+import ./samples { at }
 
 test "degrees are rounded to thousandths, and have to be on the Earth" {
   expect at(24.5004, -71.2006) == Position { latitude: 24_500, longitude: -71_201 }
