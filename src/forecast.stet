@@ -1,0 +1,58 @@
+// Reads the file that a model publishes for one run, and checks that it's a believable track.
+import json { Json }
+import ./center { Hour, Name, Rules }
+import ./geo { Position, whole_km }
+import ./track { Point, Track }
+
+// Says which run a file is.
+pub data Label { model: Name, storm: Name, start: Moment }
+
+data Published is Json { model: Name, storm: Name, start: Moment, points: List<PublishedPoint> }
+data PublishedPoint is Json { hour: Hour, lat: F64, lon: F64 }
+
+// Why a file can't be used.
+pub type Fault =
+  | unreadable(Text)
+  | other_run(Label)
+  | off_the_map(hour: Hour)
+  | out_of_order
+  | gap(from: Hour, to: Hour)
+  | too_fast(hour: Hour, kmh: Int)
+
+pub Fault is Shown {
+  fn text(self) -> Text {
+    match self {
+      :unreadable(why) => "it can't be read: {why}"
+      :other_run(label) => "it's {label.model}'s run for {label.storm} from {label.start}"
+      :off_the_map(hour) => "its hour {hour} isn't a place on the Earth"
+      :out_of_order => "its hours are repeated or out of order"
+      :gap(from, to) => "it has nothing between its hours {from} and {to}"
+      :too_fast(hour, kmh) => "it moves at {kmh} km/h before its hour {hour}"
+    }
+  }
+}
+
+// A feed may answer with an old file or another storm's, so the file has to say that it's the one
+// that was `wanted`.
+pub fn read(body: [u8], wanted: Label, rules: Rules) -> Track {
+  file = json.decode<Published>(body) catch e { fail Fault.unreadable("{e}") }
+  label = Label { model: file.model, storm: file.storm, start: file.start }
+  if label != wanted { fail Fault.other_run(label) }
+
+  path = Track.of(file.points.map(point => point.on_map())) else fail Fault.out_of_order
+  for i in 1..path.points.size { check_step(path.points[i - 1], path.points[i], rules) }
+  path
+}
+
+fn PublishedPoint.on_map(self) -> Point {
+  position = Position.from_degrees(@lat, @lon) else fail Fault.off_the_map(@hour)
+  Point { hour: @hour, position }
+}
+
+fn check_step(from: Point, to: Point, rules: Rules) {
+  hours = to.hour - from.hour
+  if hours > rules.max_gap_hours { fail Fault.gap(from.hour, to.hour) }
+
+  kmh = whole_km(from.position.km_to(to.position) / F64(hours))
+  if kmh > rules.max_speed_kmh { fail Fault.too_fast(to.hour, kmh) }
+}
