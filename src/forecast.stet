@@ -18,6 +18,9 @@ pub type Fault =
   | out_of_order
   | gap(from: Hour, to: Hour)
   | too_fast(hour: Hour, kmh: Int)
+  | lacks_hour(hour: Int)
+  | far_from_storm(km: Int)
+  | past_pole
 
 pub Fault is Shown {
   fn text(self) -> Text {
@@ -28,6 +31,9 @@ pub Fault is Shown {
       :out_of_order => "its hours are repeated or out of order"
       :gap(from, to) => "it has nothing between its hours {from} and {to}"
       :too_fast(hour, kmh) => "it moves at {kmh} km/h before its hour {hour}"
+      :lacks_hour(hour) => "it doesn't cover its hour {hour}"
+      :far_from_storm(km) => "it has the storm {km} km from the observed position"
+      :past_pole => "moving it to the observed position would take it past a pole"
     }
   }
 }

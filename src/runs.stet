@@ -1,0 +1,46 @@
+// Lines a model's run up with the advisory, so that an older run can stand in for a late one.
+import ./center { Hour, Name, Rules }
+import ./forecast { Fault }
+import ./geo { Offset, Position, whole_km }
+import ./track { Track }
+
+// The storm was seen at `position` at `time`, which is the advisory's hour 0.
+pub data Storm { id: Name, time: Moment, position: Position }
+
+// When the run of this age started. The new run is 0 hours old.
+pub fn Storm.run_start(self, age: Hour) -> Moment { @time - 1h * age }
+
+pub type Run {
+  pub readonly age: Hour,
+  pub readonly track: Track,  // as it was published
+  pub readonly miss_km: Int,  // how far from the observed position the track had the storm
+  pub readonly shift: Offset,
+}
+
+// Fails if the run isn't following this storm, or has nothing to say about the advisory's hours.
+pub fn Run.new(take path: Track, age: Hour, storm: Storm, rules: Rules) -> Run {
+  claim if succeeds { result.age == age and result.track == old path }
+
+  // An older run sets out from the observed position, and a new run isn't moved.
+  claim if succeeds and age > 0 { result.at(0) == storm.position }
+  claim if succeeds and age == 0 { result.shift == Offset { north: 0, east: 0 } }
+
+  expected = path.at(age) else fail Fault.lacks_hour(age)
+  miss_km = whole_km(expected.km_to(storm.position))
+  if miss_km > rules.max_miss_km { fail Fault.far_from_storm(miss_km) }
+
+  // Such a stub would push out an older run that has a real forecast.
+  first_needed = age + rules.hours[0]
+  if path.at(first_needed) is none { fail Fault.lacks_hour(first_needed) }
+
+  shift = if age == 0 { Offset { north: 0, east: 0 } } else { expected.offset_to(storm.position) }
+  if path.points.any(point => point.position.moved(shift) is none) { fail Fault.past_pole }
+
+  Run { age, track: path, miss_km, shift }
+}
+
+// Where the run has the storm, at an hour of the advisory.
+pub fn Run.at(self, hour: Hour) -> Position? {
+  published = try @track.at(@age + hour)
+  published.moved(@shift)
+}
