@@ -1,8 +1,8 @@
 // Invented data that several modules' tests share.
 import time
-import ./center { Hour }
+import ./center { Family, Hour, Model, Name, Rules, Weight }
 import ./geo { Position }
-import ./runs { Storm }
+import ./runs { Run, Storm }
 import ./track { Point, Track }
 
 pub fn at(north: F64, east: F64) -> Position {
@@ -15,4 +15,22 @@ pub fn storm_at(position: Position) -> Storm {
 
 pub fn track_of(points: [(Hour, Position)]) -> Track {
   Track.of(points.map(((hour, position)) => Point { hour, position })) else panic("it's in order")
+}
+
+pub fn model(name: Name, family: Name, weight: Weight = 1) -> Model {
+  Model { name, family: Family { name: family, weight } }
+}
+
+pub fn storm() -> Storm { storm_at(at(20.0, -60.0)) }
+
+// A run that has `storm()` where it was seen, and moving so many degrees a day, for two days from
+// the run's start.
+pub fn steady_run(age: Hour, north: F64, east: F64) -> Run {
+  hours: [Hour] = [0, 24, 48]
+  path = track_of(hours.map(hour => {
+    days = F64(hour - age) / 24.0
+    (hour, at(20.0 + north * days, -60.0 + east * days))
+  }))
+
+  Run(path, age, storm(), Rules {}) catch fault { panic("{fault}") }
 }

@@ -1,0 +1,79 @@
+// What has come from each model by the cutoff. The draft is made from this alone.
+import ./center { Hour, Model }
+import ./forecast { Fault }
+import ./runs { Run }
+
+// Why asking for a run didn't bring one.
+pub type Setback = not_published | feed_failed(Text) | refused(Fault)
+
+pub data Arrival { run: Run, time: Moment }
+
+// `setbacks` has the latest one for each age of run, to explain why that run isn't used.
+pub data Entry { model: Model, arrival: Arrival? = none, setbacks: Map<Hour, Setback> = Map() }
+
+// Whether a run of this age would be newer than the one that's held.
+pub fn Entry.wants(self, age: Hour) -> Bool {
+  if @arrival is some(held) { age < held.run.age } else { true }
+}
+
+pub type Inbox { pub readonly cutoff: Moment, pub readonly entries: List<Entry> }
+  // Each model has one entry, which has room for one run.
+  claim every i in 0..@entries.size {
+    every j in 0..i { @entries[i].model.name != @entries[j].model.name }
+  }
+
+  // No run that it holds came after the cutoff.
+  claim every entry in @entries {
+    if entry.arrival is some(held) { held.time <= @cutoff }
+  }
+
+pub fn Inbox.new(models: [Model], cutoff: Moment) -> Inbox {
+  require every i in 0..models.size {
+    every j in 0..i { models[i].name != models[j].name }
+  }
+
+  Inbox { cutoff, entries: models.map(model => Entry { model }) }
+}
+
+// Whether it's still worth asking the model at this index for its run of this age.
+pub fn Inbox.wants(self, index: Size, age: Hour, now: Moment) -> Bool {
+  now <= @cutoff and @entries[index].wants(age)
+}
+
+// Returns whether the run was kept.
+pub fn Inbox.receive(edit self, index: Size, take run: Run, now: Moment) -> Bool {
+  require index < @entries.size
+
+  claim if now > old @cutoff { identical(self, old self) }
+
+  // A run that's in time is kept, unless the model has delivered one that's at least as new.
+  claim result
+    == (now <= @cutoff
+      and not ((old @entries)[index].arrival is some(held) and held.run.age <= (old run).age))
+  claim if result {
+    @entries[index].arrival == Arrival { run: old run, time: now }
+  }
+
+  claim if not result { identical(self, old self) }
+  claim @cutoff == old @cutoff and @entries.size == old @entries.size
+  claim every i, entry in @entries {
+    if i != index { identical(entry, (old @entries)[i]) }
+  }
+
+  if not @wants(index, run.age, now) { return false }
+  @entries[index].arrival = Arrival { run, time: now }
+  true
+}
+
+// Returns whether this is news, and not the same setback again.
+pub fn Inbox.note(edit self, index: Size, age: Hour, take setback: Setback, now: Moment) -> Bool {
+  require index < @entries.size
+
+  claim if now > old @cutoff { identical(self, old self) }
+  claim @cutoff == old @cutoff and @entries.size == old @entries.size
+  claim every i, entry in @entries { entry.arrival == (old @entries)[i].arrival }
+
+  if not @wants(index, age, now) or @entries[index].setbacks.get(age) == setback { return false }
+  @entries[index].setbacks[age] = setback
+  true
+}
