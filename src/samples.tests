@@ -2,6 +2,7 @@
 import time
 import ./center { Family, Hour, Model, Name, Rules, Weight }
 import ./geo { Position }
+import ./inbox { Inbox }
 import ./runs { Run, Storm }
 import ./track { Point, Track }
 
@@ -33,4 +34,11 @@ pub fn steady_run(age: Hour, north: F64, east: F64) -> Run {
   }))
 
   Run(path, age, storm(), Rules {}) catch fault { panic("{fault}") }
+}
+
+// An inbox that has had these runs, an hour before its cutoff.
+pub fn inbox_of(delivered: [(Model, Run)]) -> Inbox {
+  var received = Inbox(delivered.map(((sender, _)) => sender), storm().time + 3h)
+  for index, (_, run) in delivered { _ = received.receive(index, run, storm().time + 2h) }
+  received
 }

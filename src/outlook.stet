@@ -1,0 +1,119 @@
+// The guidance for one hour of the advisory.
+import ./blend { Guess, Member, family_total, share_unit }
+import ./center { Family, Hour, Rules }
+import ./geo { Position, whole_km }
+import ./grouping
+import ./inbox { Entry, Inbox }
+
+// With two or more groups the models have split, and nothing averages one group with another.
+// `spread_km` is the distance between the two models that are farthest apart.
+pub data Outlook { hour: Hour, spread_km: Int?, groups: List<Group> }
+
+// `heading` is a bearing from the observed position, or none if the group is still near there.
+pub data Group { members: List<Member>, heading: F64?, position: Position? }
+
+pub fn Outlook.new(received: Inbox, hour: Hour, start: Position, rules: Rules) -> Outlook {
+  spec used = result.groups.flat_map(group => group.members)
+
+  // No model counts twice, even in different groups, and each is where its one run puts it.
+  claim used.all_distinct(member => member.model.name)
+  claim every member in used {
+    any entry in received.entries {
+      guess_of(entry, hour) == Guess { model: member.model, position: member.position }
+    }
+  }
+
+  // No model is left out that has a position for this hour.
+  claim used.size == received.entries.count(entry => guess_of(entry, hour) is not none)
+
+  // A family that's in several groups doesn't get its weight in each.
+  claim every family: Family { family_total(used, family) <= family.weight * share_unit }
+
+  claim every group in result.groups {
+    families = Set.of(group.members.map(member => member.model.family.name))
+    (group.position is not none) == (families.size >= rules.min_families)
+  }
+
+  guesses = guesses_at(received, hour)
+  members = blend.balance(guesses)
+  separated = grouping.separate(members, start, rules)
+  groups = separated.map(group => Group(group, start, rules))
+
+  spec grouped = groups.flat_map(group => group.members)
+  proof same_members(groups, separated)
+  prove members.all_distinct(member => member.model.name)
+  proof permutation_distinct(grouped, members, member => member.model.name)
+  proof permutation_has_same_items(grouped, members)
+  prove every family: Family {
+    family_total(grouped, family) == family_total(members, family)
+  } by {
+    permutation_sum(grouped, members, member => if member.model.family == family {
+      member.share
+    } else {
+      0
+    })
+  }
+
+  Outlook { hour, spread_km: spread_km(members), groups }
+}
+
+proof fn same_members(groups: [Group], lists: [List<Member>]) {
+  require groups.size == lists.size, every i, group in groups { group.members == lists[i] }
+  claim groups.flat_map(group => group.members) == lists.flat_map(list => list)
+
+  last = groups.size - 1
+  if last >= 0 { same_members(groups[..last], lists[..last]) }
+}
+
+fn guesses_at(received: Inbox, hour: Hour) -> List<Guess> {
+  claim result.all_distinct(guess => guess.model.name)
+  claim result.size == received.entries.count(entry => guess_of(entry, hour) is not none)
+  claim every guess in result {
+    any entry in received.entries { guess_of(entry, hour) == guess }
+  }
+
+  received.entries.filter_map(entry => guess_of(entry, hour))
+}
+
+fn guess_of(entry: Entry, hour: Hour) -> Guess? {
+  claim if result is some(guess) {
+    guess.model == entry.model
+      and entry.arrival is some(held)
+      and held.run.at(hour) == guess.position
+  }
+
+  arrival = try entry.arrival
+  Guess { model: entry.model, position: try arrival.run.at(hour) }
+}
+
+fn Group.new(members: [Member], start: Position, rules: Rules) -> Group {
+  claim result.members == members
+
+  Group {
+    members,
+    heading: grouping.heading(blend.weighted_mean(members), start, rules),
+    position: blend.combine(members, rules.min_families),
+  }
+}
+
+// One model has no spread, and 0 km would suggest that it's certain.
+fn spread_km(members: [Member]) -> Int? {
+  if members.size < 2 { return none }
+
+  var widest = 0.0
+  for i, member in members {
+    for other in members[..i] { widest = max(widest, member.position.km_to(other.position)) }
+  }
+
+  whole_km(widest)
+}
+
+pub fn Group.share(self) -> Int { @members.sum(member => member.share) }
+
+// How far the members are from the combined position, on average by weight.
+pub fn Group.scatter_km(self) -> Int? {
+  middle = try @position
+  var total = 0.0
+  for member in @members { total += F64(member.share) * member.position.km_to(middle) }
+  whole_km(total / F64(@share()))
+}

@@ -1,0 +1,61 @@
+import ./center { Model }
+import ./runs { Run }
+import ./samples { at, inbox_of, model, steady_run, storm }
+
+fn outlook_at(hour: Hour, delivered: [(Model, Run)]) -> Outlook {
+  Outlook(inbox_of(delivered), hour, storm().position, Rules {})
+}
+
+test "models that agree give one position, with their spread" {
+  outlook = outlook_at(24, [
+    (model("A", "atlas", 3), steady_run(0, 3.0, 0.0)),
+    (model("B", "boreas", 1), steady_run(6, 4.0, 0.0)),
+  ])
+  expect outlook.spread_km == 111
+  expect outlook.groups.map(group => group.position) == [at(23.25, -60.0)]
+  expect outlook.groups[0].heading == 0.0
+  expect outlook.groups[0].scatter_km() == 42  // (3 x 27.8 + 83.4) / 4
+}
+
+test "when a run ends, its relatives take over its share" {
+  delivered = [
+    (model("A1", "atlas"), steady_run(0, 2.0, 0.0)),
+    (model("A2", "atlas"), steady_run(12, 4.0, 0.0)),
+    (model("B", "boreas"), steady_run(0, 3.0, 0.0)),
+  ]
+  expect outlook_at(24, delivered).groups[0].position == at(23.0, -60.0)
+  expect outlook_at(48, delivered).groups[0].position == at(25.0, -60.0)
+}
+
+test "the position is withheld once too few families are left" {
+  delivered = [
+    (model("A", "atlas"), steady_run(0, 3.0, 0.0)),
+    (model("B", "boreas"), steady_run(6, 3.0, 0.0)),
+  ]
+  expect outlook_at(42, delivered).groups[0].position is not none
+  expect outlook_at(43, delivered).groups[0].position is none
+  expect outlook_at(43, delivered).spread_km is none
+  expect outlook_at(49, delivered).groups.is_empty()
+}
+
+test "each side of a split has its own position, and a family on both sides is divided" {
+  outlook = outlook_at(24, [
+    (model("A1", "atlas", 2), steady_run(0, 0.0, -4.0)),
+    (model("B", "boreas"), steady_run(0, 0.0, -5.0)),
+    (model("A2", "atlas", 2), steady_run(0, 4.0, 0.0)),
+    (model("C", "cirrus"), steady_run(0, 5.0, 0.0)),
+  ])
+  expect outlook.groups.size == 2
+  expect outlook.groups.any(group => group.position == at(20.0, -64.5))
+  expect outlook.groups.any(group => group.position == at(24.5, -60.0))
+  expect outlook.groups.all(group => group.share() == 2 * share_unit)
+}
+
+test "two families that part ways give no position at all" {
+  outlook = outlook_at(24, [
+    (model("A", "atlas"), steady_run(0, 0.0, -4.0)),
+    (model("B", "boreas"), steady_run(0, 4.0, 0.0)),
+  ])
+  expect outlook.groups.map(group => group.position is none) == [true, true]
+  expect outlook.spread_km == 606
+}
