@@ -32,6 +32,9 @@ pub data Rules {
 
 pub Rules is Json
 
+// The ages in hours of the runs to ask each model for, newest first.
+pub fn Rules.run_ages(self) -> List<Hour> { [0] + @stand_in_ages }
+
 pub type FamilyMinimum = Int where it >= 2, "must be at least 2"
 pub type Angle = Int where 0 <= it <= 180
 

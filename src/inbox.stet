@@ -6,6 +6,17 @@ import ./runs { Run }
 // Why asking for a run didn't bring one.
 pub type Setback = not_published | feed_failed(Text) | refused(Fault)
 
+// Finishes a sentence that begins with the run.
+pub Setback is Shown {
+  fn text(self) -> Text {
+    match self {
+      :not_published => "wasn't published when last asked for"
+      :feed_failed(why) => "couldn't be fetched: {why}"
+      :refused(fault) => "was refused: {fault}"
+    }
+  }
+}
+
 pub data Arrival { run: Run, time: Moment }
 
 // `setbacks` has the latest one for each age of run, to explain why that run isn't used.

@@ -108,6 +108,19 @@ fn spread_km(members: [Member]) -> Int? {
   whole_km(widest)
 }
 
+pub fn Outlook.is_split(self) -> Bool { @groups.size > 1 }
+
+pub fn Outlook.has_position(self) -> Bool { @groups.any(group => group.position is not none) }
+
+// Equal groups go by their models' names.
+pub fn Outlook.heaviest_first(self) -> List<Group> {
+  @groups.sorted_by(
+    group => (-group.share(), group.members.map(member => member.model.name).sorted())
+  )
+}
+
+pub fn Group.family_count(self) -> Size { blend.family_count(@members) }
+
 pub fn Group.share(self) -> Int { @members.sum(member => member.share) }
 
 // How far the members are from the combined position, on average by weight.

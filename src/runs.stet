@@ -44,3 +44,9 @@ pub fn Run.at(self, hour: Hour) -> Position? {
   published = try @track.at(@age + hour)
   published.moved(@shift)
 }
+
+// The last hour of the advisory that the run reaches.
+pub fn Run.last_hour(self) -> Int {
+  last = @track.points.last() else panic("a run covers the advisory's time")
+  last.hour - @age
+}
