@@ -88,3 +88,5 @@ pub fn Inbox.note(edit self, index: Size, age: Hour, take setback: Setback, now:
   @entries[index].setbacks[age] = setback
   true
 }
+
+pub fn Inbox.snapshot(self) -> Inbox { self }

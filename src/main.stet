@@ -1,38 +1,80 @@
-// advisory CENTER
+// advisory CENTER --storm ID --time TIME --lat DEGREES --lon DEGREES --cutoff TIME
 //
-// Checks a center's file, and lists its models.
+// Gathers the models' forecasts until the cutoff, and prints draft guidance for the storm's track.
 import cli
+import client
 import io
 import settings
+import ./center { Name }
 import ./config
+import ./draft { Draft }
+import ./gather { gather }
+import ./geo { Position }
+import ./report
+import ./runs { Storm }
 
 // Drafts a storm's combined track from the forecasts that arrive by a cutoff.
 data Options {
   center: cli.File,  // a JSON file of the families, their models and the rules
+  storm: Name,       // the storm's id, such as AL09
+  time: WholeHour,   // when it was observed and the new runs start, such as 2027-09-14T12:00:00Z
+  lat: F64,          // its observed latitude, negative in the south
+  lon: F64,          // its observed longitude, negative in the west
+  cutoff: Moment,    // when to stop waiting, and issue the draft
 }
 
-Options is cli.Cli { center as "CENTER" }
+Options is cli.Cli {
+  center as "CENTER",
+  storm as "--storm ID",
+  time as "--time TIME",
+  lat as "--lat DEGREES",
+  lon as "--lon DEGREES",
+  cutoff as "--cutoff TIME"
+}
+
+type WholeHour = Moment where it.micros() % 1h.micros() == 0, "must be on the hour"
 
 // The ways that a run can fail. Each one holds the message for the user.
-type Failure = cannot_start(LogLine)
+type Failure = no_position(LogLine) | cannot_start(LogLine) | not_delivered(LogLine)
 
 fn read_center() -> config.File {
   settings.load(() => settings.read_json<config.File>(cli.given<Options>().center.path()))
 }
 
-fn run() {
-  center = read_center() catch e { fail Failure.cannot_start("{e}") }
-  feeds = center.feeds() catch e { fail Failure.cannot_start("{e}") }
-  for feed in feeds {
-    Console.print("{feed.model.name} of {feed.model.family.name}")
+fn run(options: Options) {
+  position = Position.from_degrees(options.lat, options.lon)
+    else fail Failure.cannot_start("--lat must be -90 to 90, and --lon -180 to 180")
+  storm = Storm { id: options.storm, time: options.time, position }
+  listing = read_center() catch e { fail Failure.cannot_start("{e}") }
+  feeds = listing.feeds() catch e { fail Failure.cannot_start("{e}") }
+
+  // Whatever was fetched now would be late.
+  if Clock.now() >= options.cutoff {
+    fail Failure.cannot_start("the cutoff, {options.cutoff}, has passed")
+  }
+
+  Log.line("asking {feeds.size} models, until {options.cutoff} at the latest")
+  received = with Http = client.new_pool(quiet: true) {
+    gather(feeds, storm, listing.rules, options.cutoff)
+  }
+
+  issued = Draft(storm, listing.rules, received)
+  io.write_stdout(report.text(issued)) catch e {
+    fail Failure.not_delivered("the draft couldn't be printed: {e}")
+  }
+
+  if not issued.has_any_position() {
+    fail Failure.no_position("the draft has no combined position for any hour")
   }
 }
 
 fn main() -> u8 {
-  _ = cli.read<Options>("advisory") catch e { return cli.report(e) }
-  run() catch failure {
+  options = cli.read<Options>("advisory") catch e { return cli.report(e) }
+  run(options) catch failure {
     return match failure {
+      :no_position(message) => io.report(1, "advisory: {message}")
       :cannot_start(message) => io.report(2, "advisory: {message}")
+      :not_delivered(message) => io.report(3, "advisory: {message}")
     }
   }
 

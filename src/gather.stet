@@ -1,0 +1,95 @@
+// Asks every model's feed for its runs at the same time, until they're all in or the cutoff comes.
+import system
+import tasks
+import time
+import web
+import ./center { Hour, Rules }
+import ./config { Feed }
+import ./forecast { Label }
+import ./inbox { Inbox, Setback }
+import ./report { date_and_time }
+import ./runs { Run, Storm }
+
+const shortest_pause = 250ms
+
+shared port Arrivals = Inbox { wants, receive, note, snapshot }
+
+// One run of one model. `index` is the model's place in the inbox.
+data Errand { index: Size, feed: read Feed, storm: read Storm, age: Hour }
+
+// Older runs are fetched alongside the new one, since there's no time for that after the cutoff.
+pub fn gather(feeds: [Feed], storm: Storm, rules: Rules, cutoff: Moment) -> Inbox {
+  ages = rules.run_ages()
+  with Arrivals = Inbox(feeds.map(feed => feed.model), cutoff) {
+    _ = tasks.within(cutoff - Clock.now(), () => tasks.each_index(feeds.size, index => {
+      tasks.each_index(ages.size, i => {
+        poll(Errand { index, feed: feeds[index], storm, age: ages[i] }, rules, cutoff)
+      })
+    }))
+
+    Arrivals.snapshot()
+  }
+}
+
+// A refused file is asked for again too, since it may be half written, or be corrected.
+fn poll(errand: Errand, rules: Rules, cutoff: Moment) {
+  client = web.Client {
+    site: errand.feed.site,
+    timeout: Duration.from_seconds(rules.timeout_seconds),
+  }
+
+  while Arrivals.wants(errand.index, errand.age, Clock.now()) {
+    reply = client.send("/{errand.storm.id}/{stamp(errand.start())}.json", web.Request {})
+
+    // Being cut off is no fault of the feed's.
+    if reply is not :response(_) and tasks.is_canceled() { return }
+    if deliver(errand, reply, rules) {
+      // The model's other tasks are after older runs, and one that hangs mustn't hold up the draft.
+      if errand.age == 0 { tasks.cancel_siblings() }
+      return
+    }
+
+    if tasks.sleep(pause(cutoff - Clock.now(), rules)) is not :woke { return }
+  }
+}
+
+// The pauses shorten toward the cutoff, so that a run that's published just before it is seen.
+fn pause(time_left: Duration, rules: Rules) -> Duration {
+  min(Duration.from_seconds(rules.poll_seconds), max(time_left / 2, shortest_pause))
+}
+
+// Returns whether the reply was a run that the inbox kept.
+fn deliver(errand: Errand, reply: web.SendResult, rules: Rules) -> Bool {
+  arrived = Clock.now()
+  run = run_in(reply, errand, rules) catch setback {
+    if Arrivals.note(errand.index, errand.age, setback, arrived) { log(errand, "{setback}") }
+    return false
+  }
+
+  is_kept = Arrivals.receive(errand.index, run, arrived)
+  if is_kept { log(errand, "has arrived") }
+  is_kept
+}
+
+fn run_in(reply: web.SendResult, errand: Errand, rules: Rules) -> Run {
+  :response(response) = reply else fail Setback.feed_failed(reply.describe())
+  if response.status == 404 { fail Setback.not_published }
+  if response.status != 200 { fail Setback.feed_failed("status {response.status}") }
+
+  label = Label { model: errand.feed.model.name, storm: errand.storm.id, start: errand.start() }
+  Run(forecast.read(response.body, label, rules), errand.age, errand.storm, rules) catch fault {
+    fail Setback.refused(fault)
+  }
+}
+
+fn Errand.start(self) -> Moment { @storm.run_start(@age) }
+
+// Runs are named as YYYYMMDDHH.
+fn stamp(start: Moment) -> Text {
+  "{time.date(start)}{time.time_of_day(start).hour.zero_pad(2)}".replace("-", "")
+}
+
+fn log(errand: Errand, news: Str) {
+  line = "{errand.feed.model.name}: the run of {date_and_time(errand.start())} {news}"
+  Log.line("{system.unquoted_line(line)}")
+}
