@@ -1,9 +1,11 @@
 // These tests run the real main against fake feeds, on a simulated network and clock. Each begins
 // on 2027-03-01 at 09:00 UTC, and has its cutoff at 09:10.
 import json
+import tasks
 import time
 import server/scenarios {
-  CommandResult, FakeResponse, PeerRequest, Peers, peer_address, run_command, set_peer, write_file,
+  CommandResult, FakeResponse, PeerRequest, Peers, move_clock, peer_address, run_command, set_peer,
+  write_file,
 }
 
 with scenarios
@@ -117,6 +119,136 @@ test "one family alone gives a draft with no position, and exit code 1" {
     run = run_command(arguments)
     expect run.exit_code == 1 and run.stdout.contains("NO POSITION at hours 12, 24")
     expect run.stdout.contains("couldn't be fetched: status 503")
+  })
+}
+
+// ## The cutoff, and feeds that misbehave
+
+// With these, only bor's new run is awaited.
+fn all_but_one() -> List<Posting> { [westward("atl", 0), westward("ate", 0), westward("bor", 6)] }
+
+fn expect_on_time() { expect Clock.now() - nine() < 10m + 1s }
+
+test "a run that's published a second before the cutoff is used" {
+  with_feeds(all_but_one() + [Posting { ..westward("bor", 0, 21.0), from: 9m + 59s }], () => {
+    expect run_command(arguments).stdout.contains("3 new, 0 standing in")
+  })
+}
+
+test "a run that arrives after the cutoff leaves the draft just as it would have been" {
+  // One is published late. The other is asked for in time, but takes too long to come.
+  late = each(
+    Posting { ..westward("bor", 0, 21.0), from: 10m + 1ms },
+    Posting { ..westward("bor", 0, 21.0), from: 9m + 50s, delay_ms: 11_000 },
+  )
+  with_feeds(all_but_one(), () => {
+    without = run_command(arguments)
+    expect without.stdout.contains("2 new, 1 standing in")
+
+    Peers.post(Posting { ..late, from: late.from + 10m })
+    expect run_command(arguments.replace("T09:10", "T09:20")).stdout
+      == without.stdout.replace("09:10", "09:20")
+  })
+}
+
+test "a clock that jumps past the cutoff shuts out a run that's on its way" {
+  with_feeds(all_but_one() + [Posting { ..westward("bor", 0, 21.0), delay_ms: 20_000 }], () => {
+    (run, _) = tasks.all(
+      () => run_command(arguments),
+      () => {
+        _ = tasks.sleep(10s)
+        move_clock(1h)
+      },
+    )
+    expect run.stdout.contains("2 new, 1 standing in")
+  })
+}
+
+test "a new run that hangs doesn't keep the older one from being fetched" {
+  with_feeds(all_but_one() + [Posting { ..westward("bor", 0), delay_ms: 3_600_000 }], () => {
+    run = run_command(arguments)
+    expect run.stdout.contains("bor* (boreas family, weight 1): the run of 2027-03-01 00:00 stands")
+    expect_on_time()
+  })
+}
+
+test "an older run that hangs doesn't hold up a draft that's ready" {
+  hanging = Posting { ..westward("bor", 6), delay_ms: 3_600_000 }
+  with_feeds(all_but_one() + [hanging, westward("bor", 0)], () => {
+    expect run_command(arguments).stdout.contains("3 new")
+    expect Clock.now() - nine() < 1s
+  })
+}
+
+test "slow feeds are waited for side by side" {
+  slow = ["atl", "ate", "bor"].map(model => Posting { ..westward(model, 0), delay_ms: 20_000 })
+  with_feeds(slow, () => {
+    expect run_command(arguments).stdout.contains("3 new")
+    expect Clock.now() - nine() < 21s
+  })
+}
+
+test "a feed that's broken in any way costs only its own model" {
+  with_feeds(all_but_one(), () => {
+    set_peer("ate", each(:stall, :drop, :down, :status(500), :status(302), :slow(1h)))
+    run = run_command(arguments)
+    expect run.exit_code == 0 and run.stdout.contains("1 new, 1 standing in, 1 missing")
+    expect run.stdout.contains("The run of 2027-03-01 06:00 couldn't be fetched: ")
+    expect_on_time()
+  })
+}
+
+test "a half-written file is asked for again" {
+  whole = westward("bor", 0)
+  half = Posting { ..whole, body: whole.body.first_bytes(70) }
+  with_feeds(all_but_one() + [half, Posting { ..whole, from: 5m }], () => {
+    run = run_command(arguments)
+    expect run.stdout.contains("3 new")
+    expect run.stderr.count("bor: the run of 2027-03-01 06:00 was refused: it can't be read") == 1
+  })
+}
+
+test "an old file under the new run's name isn't taken for the new run" {
+  with_feeds(all_but_one() + [Posting { ..westward("bor", 6), age: 0 }], () => {
+    run = run_command(arguments)
+    expect run.stdout.contains("2 new, 1 standing in")
+    expect run.stdout.contains("was refused: it's bor's run for AL09 from 2027-03-01T00:00")
+  })
+}
+
+test "a feed can't write lines of its own into the draft" {
+  forged =
+    each(`{"model": "x\nFORGED\u001b"}`, `{"x\nFORGED\u001b": [}`, `{"start": "\nFORGED\u001b"}`)
+  with_feeds(all_but_one() + [Posting { model: "bor", age: 0, body: forged }], () => {
+    run = run_command(arguments)
+    expect run.stdout.contains("was refused: it can't be read")
+    expect not run.stdout.contains("\nFORGED") and not run.stdout.has(27)
+  })
+}
+
+test "whatever the network does, the draft is on time and true to what the feeds had" {
+  with_feeds(all_but_one() + [Posting { ..westward("bor", 0, 21.0), from: 30s }], () => {
+    set_peer(each("atl", "bor"), :flaky(each(50, 95)), optional: true)
+    run = simulate(only: [], () => run_command(arguments.replace("T09:10", "T09:01")))
+    expect Clock.now() - nine() < 1m + 5s
+
+    if run.stdout.contains("bor (boreas family, weight 1): new run.") {
+      expect run.exit_code == 0 and run.stdout.contains("20.50N 62.00W")
+    } else if run.stdout.contains("bor* (boreas") {
+      expect run.exit_code == 0 and run.stdout.contains("20.00N 62.00W")
+    } else {
+      expect run.exit_code == 1 and run.stdout.contains("NO POSITION at hours 12, 24")
+    }
+  })
+}
+
+test "the earliest and latest times that can be written don't crash it" {
+  with_feeds([], () => {
+    odd = arguments.replace(
+      "2027-03-01T06",
+      each("0000-01-01T00", "1969-12-31T23", "9999-12-31T23"),
+    )
+    expect run_command(odd).exit_code == 1
   })
 }
 
