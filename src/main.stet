@@ -8,6 +8,7 @@ import settings
 import ./center { Name }
 import ./config
 import ./draft { Draft }
+import ./export
 import ./gather { gather }
 import ./geo { Position }
 import ./report
@@ -21,6 +22,7 @@ data Options {
   lat: F64,          // its observed latitude, negative in the south
   lon: F64,          // its observed longitude, negative in the west
   cutoff: Moment,    // when to stop waiting, and issue the draft
+  json: Bool,        // write the draft as JSON
 }
 
 Options is cli.Cli {
@@ -59,7 +61,8 @@ fn run(options: Options) {
   }
 
   issued = Draft(storm, listing.rules, received)
-  io.write_stdout(report.text(issued)) catch e {
+  wording = if options.json { export.text(issued) } else { report.text(issued) }
+  io.write_stdout(wording) catch e {
     fail Failure.not_delivered("the draft couldn't be printed: {e}")
   }
 

@@ -122,6 +122,14 @@ test "one family alone gives a draft with no position, and exit code 1" {
   })
 }
 
+test "--json writes the same draft for a program" {
+  with_feeds([westward("atl", 0), westward("ate", 0), westward("bor", 0, 21.0)], () => {
+    written = json.parse(run_command("{arguments} --json").stdout)
+    expect written.at("hours").item(1).at("groups").item(0).at("position").json()
+      == `{"lat":20.500,"lon":-62.000}`
+  })
+}
+
 // ## The cutoff, and feeds that misbehave
 
 // With these, only bor's new run is awaited.

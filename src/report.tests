@@ -1,28 +1,4 @@
-import ./center { Rules }
-import ./inbox { Inbox }
-import ./runs { Run }
-import ./samples { at, model, steady_run, storm, track_of }
-
-fn busy_draft() -> Draft {
-  models = [
-    model("ATL", "atlas", 2),
-    model("ATE", "atlas", 2),
-    model("BOR", "boreas"),
-    model("CIR", "cirrus"),
-    model("DRI", "drift"),
-  ]
-  now = storm().time + 2h
-  var received = Inbox(models, now + 1h)
-  _ = received.receive(0, steady_run(0, 0.0, -3.0), now)
-  _ = received.receive(1, steady_run(12, 0.5, -3.0), now)
-  _ = received.note(1, 0, :not_published, now)
-  _ = received.note(1, 6, :refused(:too_fast(24, 380)), now)
-  off_target = track_of([(0, at(20.3, -59.9)), (48, at(20.3, -63.9))])
-  _ = received.receive(2, Run(off_target, 6, storm(), Rules {}), now)
-  _ = received.receive(3, steady_run(0, 3.0, 0.0), now)
-  _ = received.note(4, 0, :feed_failed("status 503"), now)
-  Draft(storm(), Rules { hours: [6, 24, 48, 72] }, received)
-}
+import ./samples { at, busy_draft }
 
 test "a draft shows the spread, the splits, the gaps and every substitution" {
   expect text(busy_draft()) == """
