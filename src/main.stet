@@ -1,4 +1,5 @@
 // advisory CENTER --storm ID --time TIME --lat DEGREES --lon DEGREES --cutoff TIME
+//   [--json] [--out FILE]
 //
 // Gathers the models' forecasts until the cutoff, and prints draft guidance for the storm's track.
 import cli
@@ -23,6 +24,7 @@ data Options {
   lon: F64,          // its observed longitude, negative in the west
   cutoff: Moment,    // when to stop waiting, and issue the draft
   json: Bool,        // write the draft as JSON
+  out: cli.File?,    // save the draft in this new file, in place of printing it
 }
 
 Options is cli.Cli {
@@ -31,7 +33,8 @@ Options is cli.Cli {
   time as "--time TIME",
   lat as "--lat DEGREES",
   lon as "--lon DEGREES",
-  cutoff as "--cutoff TIME"
+  cutoff as "--cutoff TIME",
+  out as "--out FILE"
 }
 
 type WholeHour = Moment where it.micros() % 1h.micros() == 0, "must be on the hour"
@@ -55,19 +58,41 @@ fn run(options: Options) {
     fail Failure.cannot_start("the cutoff, {options.cutoff}, has passed")
   }
 
+  out = options.out?.path()
+  if out is some(file) { check_is_free(file) }
+
   Log.line("asking {feeds.size} models, until {options.cutoff} at the latest")
   received = with Http = client.new_pool(quiet: true) {
     gather(feeds, storm, listing.rules, options.cutoff)
   }
 
   issued = Draft(storm, listing.rules, received)
-  wording = if options.json { export.text(issued) } else { report.text(issued) }
-  io.write_stdout(wording) catch e {
-    fail Failure.not_delivered("the draft couldn't be printed: {e}")
-  }
-
+  issue(if options.json { export.text(issued) } else { report.text(issued) }, out)
   if not issued.has_any_position() {
     fail Failure.no_position("the draft has no combined position for any hour")
+  }
+}
+
+// Finding this out at the cutoff would be too late.
+fn check_is_free(file: Path) {
+  is_taken = io.exists(file) catch e { fail Failure.cannot_start("{e}") }
+  if is_taken {
+    fail Failure.cannot_start("{file} already exists, and a draft is never replaced")
+  }
+}
+
+// After the cutoff a draft can't be made again, so one that can't be saved is printed.
+fn issue(wording: Str, out: Path?) {
+  file = out else return print(wording)
+  io.save_new(file, wording, wait: 5s) catch e {
+    print(wording)
+    fail Failure.not_delivered("the draft couldn't be saved, so it was printed: {e}")
+  }
+}
+
+fn print(wording: Str) {
+  io.write_stdout(wording) catch e {
+    fail Failure.not_delivered("the draft couldn't be printed: {e}")
   }
 }
 

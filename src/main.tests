@@ -4,8 +4,8 @@ import json
 import tasks
 import time
 import server/scenarios {
-  CommandResult, FakeResponse, PeerRequest, Peers, move_clock, peer_address, run_command, set_peer,
-  write_file,
+  CommandResult, FakeResponse, PeerRequest, Peers, move_clock, peer_address, read_file,
+  set_disk_fault, run_command, set_peer, write_file,
 }
 
 with scenarios
@@ -257,6 +257,42 @@ test "the earliest and latest times that can be written don't crash it" {
       each("0000-01-01T00", "1969-12-31T23", "9999-12-31T23"),
     )
     expect run_command(odd).exit_code == 1
+  })
+}
+
+// ## Saving
+
+test "a saved draft isn't replaced when the late run comes and the command is run again" {
+  with_feeds(all_but_one() + [Posting { ..westward("bor", 0, 21.0), from: 11m }], () => {
+    first = run_command("{arguments} --out draft.txt")
+    issued = read_file("draft.txt") else panic("it was saved")
+    expect first.exit_code == 0 and first.stdout == "" and issued.contains("2 new, 1 standing in")
+
+    again = run_command("{arguments.replace("T09:10", each("T09:10", "T09:20"))} --out draft.txt")
+    expect again.exit_code == 2 and read_file("draft.txt") == issued
+  })
+}
+
+test "of two commands at once, one saves its draft and the other prints its own" {
+  with_feeds(all_but_one(), () => {
+    both = simulate(
+      only: [],
+      () => tasks.map_index(
+        2,
+        _ => run_command("{arguments.replace("T09:10", "T09:01")} --out draft.txt"),
+      ),
+    )
+    expect both.map(run => run.exit_code).sorted() == [0, 3]
+    expect both.map(run => run.stdout).join("") == read_file("draft.txt")
+  })
+}
+
+test "a draft that can't be saved is printed" {
+  with_feeds(all_but_one(), () => {
+    set_disk_fault(:full)
+    run = run_command("{arguments} --out draft.txt")
+    expect run.exit_code == 3 and run.stdout.contains("20.00N 62.00W")
+    expect read_file("draft.txt") is none
   })
 }
 
