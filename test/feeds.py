@@ -1,0 +1,81 @@
+#!/usr/bin/env python3
+"""Runs the built program, $PROGRAM, against real feeds on the real clock."""
+import json
+import os
+import subprocess
+import sys
+import time
+from datetime import datetime, timezone
+from pathlib import Path
+
+DEMO = Path(__file__).resolve().parent.parent / "demo"
+sys.dont_write_bytecode = True
+sys.path.insert(0, str(DEMO))
+import feeds
+
+PORT = int(os.environ["PORT"])
+
+
+def advisory(center, seconds, *more):
+    """Returns what the program prints, and how long after its cutoff it ended."""
+    Path("center.json").write_text(center)
+    cutoff = time.time() + seconds
+    run = subprocess.run(
+        [os.environ["PROGRAM"], "center.json", "--storm", "AL09", "--time", "2027-09-14T12:00:00Z",
+         "--lat", "24.5", "--lon", "-71.2",
+         "--cutoff", datetime.fromtimestamp(cutoff, timezone.utc).isoformat(), *more],
+        capture_output=True, text=True, timeout=seconds + 30,
+    )
+    assert run.returncode == 0, run.stderr
+    return run.stdout, time.time() - cutoff
+
+
+def test_demo():
+    feeds.serve(PORT, feeds.demo_answers())
+    center = (DEMO / "center.json").read_text().replace("8099", str(PORT))
+    _, overrun = advisory(center, 8, "--out", "draft.txt")
+    draft = Path("draft.txt").read_text()
+    assert -0.1 < overrun < 5, overrun
+    for expected in [
+        "4 new, 2 standing in, 1 missing",
+        "SPLIT at hours 72, 96, 120",
+        "BOREAS* (boreas family, weight 3): the run of 2027-09-14 06:00 stands in",
+        "was refused: it moves at",
+        "got no answer from its feed by the cutoff",
+    ]:
+        assert expected in draft, f"no {expected!r} in\n{draft}"
+
+
+def test_many_models():
+    """Half of 200 models are late, and their families have from 1 to 110 members."""
+
+    def answer(model, age):
+        number = int(model)
+        return None if age == 0 and number % 2 else feeds.run_file(model, age, number % 7, 17, 132)
+
+    feeds.serve(PORT + 1, answer)
+    families = {}
+    for number in range(200):
+        model = {"name": str(number), "feed": f"http://127.0.0.1:{PORT + 1}/{number}"}
+        families.setdefault(min(int(number**0.5), 9) if number < 90 else 10, []).append(model)
+    listed = [{"name": f"f{n}", "weight": n + 1, "models": models} for n, models in families.items()]
+
+    printed, overrun = advisory(json.dumps({"families": listed}), 12, "--json")
+    draft = json.loads(printed)
+    assert overrun < 5, overrun
+    assert [model["standing"] for model in draft["models"]] == ["new_run", "stand_in"] * 100
+    for hour in draft["hours"]:
+        [group] = hour["groups"]
+        members = group["members"]
+        assert sorted(int(member["model"]) for member in members) == list(range(200))
+        for family in listed:
+            total = sum(member["weight"] for member in members if member["family"] == family["name"])
+            assert -0.001 < total - family["weight"] < 1e-9, (family["name"], total)
+        whole = sum(member["weight"] for member in members)
+        for axis in ["lat", "lon"]:
+            mean = sum(member["weight"] * member["position"][axis] for member in members) / whole
+            assert abs(group["position"][axis] - mean) < 0.000501, (hour["hour"], axis)
+
+
+test_demo()
+test_many_models()
