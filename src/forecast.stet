@@ -25,8 +25,9 @@ pub type Fault =
 pub Fault is Shown {
   fn text(self) -> Text {
     match self {
-      :unreadable(why) => "it can't be read: {why}"
-      :other_run(label) => "it's {label.model}'s run for {label.storm} from {label.start}"
+      :unreadable(why) => "it can't be read: {excerpt(why)}"
+      :other_run(label) =>
+        "it's {excerpt(label.model)}'s run for {excerpt(label.storm)} from {label.start}"
       :off_the_map(hour) => "its hour {hour} isn't a place on the Earth"
       :out_of_order => "its hours are repeated or out of order"
       :gap(from, to) => "it has nothing between its hours {from} and {to}"
@@ -36,6 +37,11 @@ pub Fault is Shown {
       :past_pole => "moving it to the observed position would take it past a pole"
     }
   }
+}
+
+// A feed chooses these words, and mustn't be able to swamp the draft with them.
+fn excerpt(words: Str) -> Text {
+  if words.size <= 200 { words } else { "{words.first_bytes(200)}..." }
 }
 
 // A feed may answer with an old file or another storm's, so the file has to say that it's the one

@@ -47,3 +47,10 @@ test "a damaged file gives a track or a fault, and never a panic" (position: u16
   body[Int(position) % body.size] = byte
   _ = read(body, wanted(), Rules {}) catch fault { expect not "{fault}".is_empty() }
 }
+
+test "a fault repeats only a little of what the feed sent" {
+  long = "x".repeat(100_000)
+  (piece, replacement) = each(("ATL", long), ("AL09", long), (`"wind_kt": 85`, "\"{long}\": [!"))
+  said = ("{read_with(piece, replacement).points.size} points") catch fault { "{fault}" }
+  expect said.starts_with("it") and said.size < 300
+}
