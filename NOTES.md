@@ -16,7 +16,26 @@
 2. Related models together never count for more than their family's weight.
 3. No combined position is given from too few independent families.
 4. A forecast that arrives after the cutoff never changes the issued draft.
-5. The draft comes out at the cutoff at the latest, whatever the feeds do.
+5. Waiting ends at the cutoff and the draft comes out, whatever the feeds do.
 6. An older run only stands in after it's moved to the observed position, and the draft says so, and
    why.
-7. Models that head different ways are never averaged together.
+7. Groups of models that head different ways are never averaged together.
+
+## Other rules
+- The draft comes before the cutoff if every model's new run is in.
+- A run has arrived when its last byte has. The cutoff's own instant is in time.
+- A model's first sound copy of a run is final. One that's refused is asked for again.
+- A run is refused if it names another model, storm or start, if its hours don't rise, if it doesn't
+  cover both the observed time and the first forecast hour, or if moving it would pass a pole.
+- An older run is moved by the same degrees of latitude and longitude at every hour.
+- Positions between a run's points are interpolated. A run that ends early drops out, and isn't
+  extended or filled in from another run.
+- At each hour, a family's weight is divided equally among its models that have a position then.
+- Groups are worked out afresh for each hour and numbered by weight, so group 1 at one hour needn't
+  be group 1 at the next. A lone model that goes its own way is a group, with no position.
+- A model within `split_km` of the observed position has no heading, so it agrees only with models
+  near it. One that's only faster or slower along the same heading isn't split off.
+- Names are letters, digits, - and _. No two models, or two families, may have the same name, even
+  in different capitals.
+- Hours go up to 8,760, and positions are kept to a thousandth of a degree.
+- Redirects aren't followed, and a feed's file may be up to 16 MB.
