@@ -62,8 +62,6 @@ proof fn equal_shares_add_up(guesses: [Guess], members: [Member], family: Family
   size = guesses.count(guess => guess.model.family == family)
   if size > 0 {
     total_of_equal_shares(guesses, members, family, family.weight * share_unit / size)
-  } else {
-    total_of_equal_shares(guesses, members, family, 0)
   }
 }
 

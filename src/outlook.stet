@@ -41,17 +41,8 @@ pub fn Outlook.new(received: Inbox, hour: Hour, start: Position, rules: Rules) -
 
   spec grouped = groups.flat_map(group => group.members)
   proof same_members(groups, separated)
-  prove members.all_distinct(member => member.model.name)
-  proof permutation_distinct(grouped, members, member => member.model.name)
-  proof permutation_has_same_items(grouped, members)
   prove every family: Family {
     family_total(grouped, family) == family_total(members, family)
-  } by {
-    permutation_sum(grouped, members, member => if member.model.family == family {
-      member.share
-    } else {
-      0
-    })
   }
 
   Outlook { hour, spread_km: spread_km(members), groups }
