@@ -65,8 +65,8 @@ Proved:
 - **One run for each model.** The inbox holds at most one, and only a newer one replaces it. At each
   hour, each model whose run has a position counts exactly once, in one group, at that position.
 - **Family weight.** At each hour, a family's shares over all groups add up to no more than its
-  weight. That the position is the mean by those shares is tested. The averaging itself is proved,
-  as is that its latitude lies within its models'.
+  weight. A group's position is never north or south of all its models. That it's their mean by those
+  shares is only tested.
 - **Enough families.** A group has a position exactly when it has the required number of families,
   and one family alone never gives one.
 - **The cutoff.** A run or a failure that's timed after the cutoff leaves the inbox unchanged, and
@@ -75,7 +75,7 @@ Proved:
 
 Only tested, with a simulated network and clock and against real feeds: issuing on time whatever the
 feeds do, the checks on tracks and on the center's file, positions between a track's points,
-distances, which models are grouped together, the text and JSON with their explanations, and that a
-saved draft is never replaced.
+distances, which models are grouped together, putting the hours into the text and JSON with their
+explanations, and that a saved draft is never replaced.
 
 With 2,000 models on a local server, the draft came 0.4 s after the cutoff, in under 100 MB.

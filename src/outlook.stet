@@ -34,6 +34,14 @@ pub fn Outlook.new(received: Inbox, hour: Hour, start: Position, rules: Rules) -
     (group.position is not none) == (families.size >= rules.min_families)
   }
 
+  // A group's position is never north of all its models, or south of them all.
+  claim every group in result.groups {
+    if group.position is some(middle) {
+      group.members.any(member => member.position.latitude >= middle.latitude)
+        and group.members.any(member => member.position.latitude <= middle.latitude)
+    }
+  }
+
   guesses = guesses_at(received, hour)
   members = blend.balance(guesses)
   separated = grouping.separate(members, start, rules)
@@ -67,6 +75,7 @@ fn guesses_at(received: Inbox, hour: Hour) -> List<Guess> {
 }
 
 fn guess_of(entry: Entry, hour: Hour) -> Guess? {
+  claim (result is not none) == (entry.arrival is some(held) and held.run.at(hour) is not none)
   claim if result is some(guess) {
     guess.model == entry.model
       and entry.arrival is some(held)

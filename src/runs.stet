@@ -23,7 +23,9 @@ pub fn Run.new(take path: Track, age: Hour, storm: Storm, rules: Rules) -> Run {
 
   // An older run sets out from the observed position, and a new run isn't moved.
   claim if succeeds and age > 0 { result.at(0) == storm.position }
-  claim if succeeds and age == 0 { result.shift == Offset { north: 0, east: 0 } }
+  claim if succeeds and age == 0 {
+    every hour: Hour { result.at(hour) == result.track.at(hour) }
+  }
 
   expected = path.at(age) else fail Fault.lacks_hour(age)
   miss_km = whole_km(expected.km_to(storm.position))
