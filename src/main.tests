@@ -47,8 +47,12 @@ fn nine() -> Moment {
 // A run that goes due west by two degrees a day, along the latitude `north`, and is at 60 W at
 // 06:00.
 fn westward(model: Str, age: Int, north: F64 = 20.0) -> Posting {
-  points = [0, 24, 48].map(hour => {
-    `{"hour": ` + "{hour}, \"lat\": {north}, \"lon\": {-60.0 - F64(hour - age) / 12.0}\}"
+  run_posting(model, age, [0, 24, 48].map(hour => (hour, north, -60.0 - F64(hour - age) / 12.0)))
+}
+
+fn run_posting(model: Str, age: Int, places: [(Int, F64, F64)]) -> Posting {
+  points = places.map(((hour, north, east)) => {
+    `{"hour": ` + "{hour}, \"lat\": {north}, \"lon\": {east}\}"
   })
 
   start = nine() - 3h - 1h * age
@@ -127,6 +131,156 @@ test "--json writes the same draft for a program" {
     written = json.parse(run_command("{arguments} --json").stdout)
     expect written.at("hours").item(1).at("groups").item(0).at("position").json()
       == `{"lat":20.500,"lon":-62.000}`
+  })
+}
+
+// ## Splits
+
+// A model, and where it has the storm at hour 72.
+data Bound { model: Text, north: F64, east: F64 }
+data Kin { name: Text, weight: Int, models: List<Bound> }
+
+fn lone(model: Str, weight: Int, north: F64, east: F64) -> Kin {
+  Kin { name: model, weight, models: [Bound { model, north, east }] }
+}
+
+// Runs the tool for hour 72 alone, with each model's new run moving steadily to its place.
+fn draft_at_72(families: [Kin], options: Str = "") -> Text {
+  for bound in families.flat_map(family => family.models) {
+    Peers.post(run_posting(bound.model, 0, [0, 24, 48, 72].map(hour => {
+      part = F64(hour) / 72.0
+      (hour, 20.0 + (bound.north - 20.0) * part, -60.0 + (bound.east + 60.0) * part)
+    })))
+  }
+
+  listing = families.map(family => {
+    json.object()
+      .put("name", family.name)
+      .put("weight", family.weight)
+      .raw_list("models", family.models.map(bound => listed(bound.model)))
+      .finish()
+  })
+
+  write_file("center.json", `{"rules": {"hours": [72]}, "families": [` + listing.join(", ") + "]}")
+  run = run_command(arguments + options)
+  expect run.exit_code == 0
+  run.stdout
+}
+
+// The rows of the draft's table, with one space between words.
+fn rows_at_72(families: [Kin]) -> List<Text> {
+  draft_at_72(families)
+    .lines()
+    .filter(line => line.contains("%"))
+    .map(line => line.words().list().join(" "))
+}
+
+// Two models go west and two go north, and a light ensemble fills the space between them.
+fn bridged_branches(west_weight: Int, north_weight: Int) -> List<Kin> {
+  [
+    lone("a", west_weight, 22.0, -72.0),
+    lone("b", west_weight, 23.0, -72.0),
+    lone("c", north_weight, 31.0, -60.0),
+    lone("d", north_weight, 31.0, -59.0),
+    Kin {
+      name: "ensemble",
+      weight: 1,
+      models: [
+        Bound { model: "e1", north: 26.0, east: -71.0 },
+        Bound { model: "e2", north: 28.0, east: -69.0 },
+        Bound { model: "e3", north: 30.0, east: -66.0 },
+        Bound { model: "e4", north: 31.0, east: -63.0 },
+      ],
+    },
+  ]
+}
+
+test "a light ensemble doesn't hide a split, in either order of the center's file" {
+  forward = bridged_branches(10, 10)
+  backward = forward.reversed().map(family => Kin { ..family, models: family.models.reversed() })
+  with_feeds([], () => {
+    families = each(forward, backward)
+    expect rows_at_72(families) == [
+      "72 1633 km 1 of 2 WNW 22.61N 71.95W 67 km 50% a b e1 e2",
+      "2 of 2 N 30.99N 59.62W 58 km 50% c d e3 e4",
+    ]
+    expect draft_at_72(families).contains("SPLIT at hour 72")
+  })
+}
+
+test "the parts of a divided group are ordinary groups in the JSON" {
+  with_feeds([], () => {
+    hour = copy json.parse(draft_at_72(bridged_branches(10, 10), " --json")).at("hours").item(0)
+    expect hour.at("is_split").json() == "true"
+
+    north = hour.at("groups").item(1)
+    expect north.at("position").json() == `{"lat":30.988,"lon":-59.622}`
+    expect north.at("families").json() == "3"
+    expect [0, 1, 2, 3].map(i => north.at("members").item(i).at("weight").json())
+      == ["10.000000", "10.000000", "0.250000", "0.250000"]
+  })
+}
+
+test "a light ensemble doesn't hide the lighter of two branches" {
+  with_feeds([], () => {
+    expect rows_at_72(bridged_branches(35, 15)) == [
+      "72 1633 km 1 of 2 WNW 22.53N 71.99W 59 km 70% a b e1 e2",
+      "2 of 2 N 30.99N 59.58W 55 km 30% c d e3 e4",
+    ]
+  })
+}
+
+test "a light model doesn't join those that stall to those that leave" {
+  families = [
+    lone("a", 10, 20.5, -60.0),
+    lone("b", 10, 21.0, -60.0),
+    lone("c", 10, 30.0, -60.0),
+    lone("d", 10, 31.0, -60.0),
+    lone("e", 1, 22.5, -60.0),
+  ]
+  with_feeds([], () => {
+    expect rows_at_72(families) == [
+      "72 1168 km 1 of 2 - 20.83N 60.00W 35 km 51% a b e",
+      "2 of 2 N 30.50N 60.00W 56 km 49% c d",
+    ]
+  })
+}
+
+// Only e disagrees with the mean.
+fn with_straggler(weight: Int) -> List<Kin> {
+  ["a", "b", "c"].map(model => lone(model, 10, 30.0, -60.0))
+    + [lone("d", 10, 30.0, -56.0), lone("e", weight, 30.0, -52.0)]
+}
+
+test "a group stays whole if exactly a fifth of its weight disagrees" {
+  with_feeds([], () => {
+    expect rows_at_72(with_straggler(10))
+      == ["72 770 km all NNE 30.00N 57.60W 277 km 100% a b c d e"]
+  })
+}
+
+test "a group is divided if just over a fifth of its weight disagrees" {
+  with_feeds([], () => {
+    expect rows_at_72(with_straggler(11)) == [
+      "72 770 km 1 of 2 N 30.00N 60.00W 0 km 59% a b c",
+      "2 of 2 NNE 30.00N 53.91W 192 km 41% d e",
+    ]
+  })
+}
+
+test "an even fan stays one group" {
+  families = [lone("a", 1, 30.0, -63.0), lone("b", 1, 30.0, -60.0), lone("c", 1, 30.0, -57.0)]
+  with_feeds([], () => {
+    expect rows_at_72(families) == ["72 578 km all N 30.00N 60.00W 193 km 100% a b c"]
+  })
+}
+
+test "models that differ only in speed stay one group" {
+  families = [("a", 24.0), ("b", 25.0), ("c", 34.0), ("d", 35.0)].map(
+    ((model, north)) => lone(model, 1, north, -60.0)
+  )
+  with_feeds([], () => {
+    expect rows_at_72(families) == ["72 1223 km all N 29.50N 60.00W 556 km 100% a b c d"]
   })
 }
 
@@ -323,6 +477,19 @@ test "a mistake in the center's file is pointed out" {
     expect complaint("hours", "huors").contains("huors")
     expect complaint(`"hours"`, `"min_families": 1, "hours"`).contains("must be at least 2")
     expect complaint(`"hours"`, `"min_families": 3, "hours"`).contains("needs 3 families")
+  })
+}
+
+test "the rules for agreeing have their limits" {
+  with_feeds([], () => {
+    expect complaint(`"hours"`, `"split_degrees": ` + each("181", "-1") + `, "hours"`)
+      .contains("split_degrees")
+    expect complaint(`"hours"`, `"split_km": 0, "hours"`).contains("split_km")
+
+    widest = `"split_km": 1, "split_degrees": 180, "hours"`
+    write_file("center.json", center_file().replace(`"hours"`, widest))
+    run = run_command(arguments.replace("T09:10", "T08:59"))
+    expect run.exit_code == 2 and run.stdout == "" and run.stderr.contains("has passed")
   })
 }
 
