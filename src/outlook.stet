@@ -42,6 +42,17 @@ pub fn Outlook.new(received: Inbox, hour: Hour, start: Position, rules: Rules) -
     }
   }
 
+  // Models with at least four fifths of a group's weight agree with the position given for it.
+  claim every group in result.groups {
+    if group.position is some(middle) {
+      backing = group.members.sum(member => {
+        if grouping.agree(member.position, middle, start, rules) { member.share } else { 0 }
+      })
+
+      5 * backing >= 4 * group.members.sum(member => member.share)
+    }
+  }
+
   guesses = guesses_at(received, hour)
   members = blend.balance(guesses)
   separated = grouping.separate(members, start, rules)

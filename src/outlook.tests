@@ -59,3 +59,25 @@ test "two families that part ways give no position at all" {
   expect outlook.groups.map(group => group.position is none) == [true, true]
   expect outlook.spread_km == 606
 }
+
+// Degrees a day, and a family. Its weight is 1, 4, 9 or 16.
+type Motion = Int where -5 <= it <= 5
+type FamilyNumber = Int where 1 <= it <= 4
+type Field = List<(Motion, Motion, FamilyNumber)> where it.size <= 16
+
+fn runs_of(field: Field) -> List<(Model, Run)> {
+  List.filled_by(field.size, i => {
+    (north, east, family) = field[i]
+    (model("M{i}", "f{family}", family * family), steady_run(0, F64(north), F64(east)))
+  })
+}
+
+test "four fifths of a group's weight agree with its position" (field: Field) {
+  for group in outlook_at(24, runs_of(field)).groups {
+    middle = group.position else continue
+    backers = group.members.filter(
+      member => grouping.agree(member.position, middle, storm().position, Rules {})
+    )
+    expect 5 * backers.sum(member => member.share) >= 4 * group.share()
+  }
+}
