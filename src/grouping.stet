@@ -18,10 +18,28 @@ pub fn heading(position: Position, start: Position, rules: Rules) -> F64? {
   if start.km_to(position) <= F64(rules.split_km) { none } else { start.bearing_to(position) }
 }
 
-// Two members share a group if a chain of members that agree joins them. So the groups don't depend
-// on the members' order, and an even fan of tracks stays whole.
+// Finds the chains of members that agree, and divides each until its parts hold together.
 pub fn separate(members: [Member], start: Position, rules: Rules) -> List<List<Member>> {
   // No member is lost, or is in two groups.
+  claim is_permutation(result.flat_map(group => group), members)
+  claim every group in result { group.size > 0 and holds_together(group, start, rules) }
+
+  joined = chains(members, start, rules)
+  var groups = List<List<Member>>()
+  for i, chain in joined {
+    invariant is_permutation(groups.flat_map(group => group), joined[..i].flat_map(group => group))
+    invariant every group in groups { group.size > 0 and holds_together(group, start, rules) }
+
+    groups.append(parts_of(chain, start, rules))
+  }
+
+  groups
+}
+
+// ## Chains
+
+// Two members are in one chain if members that agree join them, however light those are.
+fn chains(members: [Member], start: Position, rules: Rules) -> List<List<Member>> {
   claim is_permutation(result.flat_map(group => group), members)
   claim every group in result { group.size > 0 }
 
@@ -56,4 +74,87 @@ fn take_group(
   }
 
   group
+}
+
+// ## Dividing
+
+// Members with at least four fifths of the group's weight agree with its mean.
+fn holds_together(group: [Member], start: Position, rules: Rules) -> Bool {
+  middle = blend.weighted_mean(group)
+  backing = group.sum(member => {
+    if agree(member.position, middle, start, rules) { member.share } else { 0 }
+  })
+
+  5 * backing >= 4 * group.sum(member => member.share)
+}
+
+fn parts_of(group: [Member], start: Position, rules: Rules) -> List<List<Member>> {
+  require group.size > 0
+  claim is_permutation(result.flat_map(part => part), group)
+  claim every part in result { part.size > 0 and holds_together(part, start, rules) }
+  claim if holds_together(group, start, rules) { result.size == 1 and result[0] == group }
+  claim terminates
+  decreases group.size
+
+  if holds_together(group, start, rules) { return [copy group] }
+
+  (one_side, other_side) = divide(group)
+  parts_of(one_side, start, rules) + parts_of(other_side, start, rules)
+}
+
+// Lines the members up from one end of the group to the other, and cuts where the two sides are
+// tightest. A cut that's just halfway would often go through a branch, since the ends may be light
+// outliers.
+fn divide(group: [Member]) -> (List<Member>, List<Member>) {
+  require group.size >= 2  // One member always agrees with itself.
+  claim is_permutation(result.0 + result.1, group)
+  claim result.0.size > 0 and result.1.size > 0
+
+  ends = Ends(group)
+  line = group.sorted_by(member => ends.along(member))
+  cut = tightest_cut(line, ends)
+  (line[..cut], line[cut..])
+}
+
+// The member that's farthest from a group's mean, and the one that's farthest from that.
+data Ends { first: Position, last: Position }
+
+fn Ends.new(group: [Member]) -> Ends {
+  first = farthest(group, blend.weighted_mean(group))
+  Ends { first, last: farthest(group, first) }
+}
+
+fn farthest(group: [Member], from: Position) -> Position {
+  found = group.max_by(member => member.position.km_to(from)) else panic("a group has members")
+  found.position
+}
+
+// How much nearer a member is to the last end than to the first.
+fn Ends.along(self, member: Member) -> F64 {
+  member.position.km_to(@first) - member.position.km_to(@last)
+}
+
+// Returns how many members go before the cut that leaves the least weighted variance within its two
+// sides. That's the one with the most between them, which takes only running totals.
+fn tightest_cut(line: [Member], ends: Ends) -> Size {
+  require line.size >= 2
+  claim 0 < result < line.size
+
+  whole_weight = line.sum(member => F64(member.share))
+  whole_moment = line.sum(member => F64(member.share) * ends.along(member))
+  var weight = 0.0, moment = 0.0, best_cut = 1, most_between = 0.0
+  for cut in 1..line.size {
+    member = line[cut - 1]
+    weight += F64(member.share)
+    moment += F64(member.share) * ends.along(member)
+
+    gap = (whole_moment - moment) / (whole_weight - weight) - moment / weight
+    between = weight * (whole_weight - weight) * gap * gap
+    if between > most_between {
+      best_cut = cut
+      most_between = between
+    }
+  }
+
+  best_cut
 }

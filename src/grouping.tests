@@ -1,15 +1,24 @@
 import ./samples { at, model }
 
-// Returns the groups as the positions' indexes, such as "02 1", for a storm at 0 N 0 E.
-fn groups_of(positions: [Position]) -> Text {
-  members = List.filled_by(positions.size, i => {
-    Member { model: model("{i}", "atlas"), position: positions[i], share: 1 }
+// The members are named by their indexes.
+fn members_of(places: [(Position, Int)]) -> List<Member> {
+  List.filled_by(places.size, i => {
+    Member { model: model("{i}", "atlas"), position: places[i].0, share: places[i].1 }
   })
+}
 
-  separate(members, at(0.0, 0.0), Rules {})
-    .map(group => group.map(member => member.model.name).sorted().join(""))
-    .sorted()
-    .join(" ")
+// Writes groups as "02 1".
+fn written(groups: [List<Member>]) -> Text {
+  groups.map(group => group.map(member => member.model.name).sorted().join("")).sorted().join(" ")
+}
+
+// The storm is at 0 N 0 E.
+fn weighted_groups_of(places: [(Position, Int)]) -> Text {
+  written(separate(members_of(places), at(0.0, 0.0), Rules {}))
+}
+
+fn groups_of(positions: [Position]) -> Text {
+  weighted_groups_of(positions.map(position => (position, 1)))
 }
 
 test "no members make no groups" { expect groups_of([]) == "" }
@@ -38,7 +47,7 @@ test "an even fan stays whole, and splits if its middle is missing" {
 type Nearby = Int where -8 <= it <= 8
 type Spots = List<(Nearby, Nearby)> where it.size <= 10
 
-test "matches relabeling until every pair that agrees has one label" (spots: Spots) {
+test "chains match relabeling until every pair that agrees has one label" (spots: Spots) {
   positions = spots.map(((north, east)) => at(F64(north), F64(east)))
   var labels = List.filled_by(positions.size, i => i)
   for _ in positions {
@@ -51,5 +60,55 @@ test "matches relabeling until every pair that agrees has one label" (spots: Spo
 
   var expected = Map<Int, Text>()
   for i, label in labels { expected.get_or_insert(label, "").add("{i}") }
-  expect groups_of(positions) == expected.values().sorted().join(" ")
+  members = members_of(positions.map(position => (position, 1)))
+  expect written(chains(members, at(0.0, 0.0), Rules {})) == expected.values().sorted().join(" ")
+}
+
+// ## Dividing
+
+// Ten degrees from the storm, on about this bearing.
+fn toward(bearing: F64) -> Position {
+  at(10.0 * bearing.to_radians().cos(), 10.0 * bearing.to_radians().sin())
+}
+
+test "the parts are divided in turn, and the middle one of three branches stays whole" {
+  branches = [-52.0, -48.0, -2.0, 2.0, 50.0, 54.0].map(bearing => (toward(bearing), 40))
+  bridges = [-35.0, -17.0, 17.0, 35.0].map(bearing => (toward(bearing), 1))
+  expect weighted_groups_of(branches + bridges) == "016 237 4589"
+}
+
+test "light outliers don't draw the cut into a branch" {
+  branches = [-62.0, -58.0, -2.0, 2.0].map(bearing => (toward(bearing), 40))
+  light = [-42.0, -24.0, -10.0, 20.0, 40.0, 58.0].map(bearing => (toward(bearing), 1))
+  expect weighted_groups_of(branches + light) == "014 2356789"
+}
+
+test "a chain still hides a light branch, or two close ones" {
+  expect weighted_groups_of([(toward(0.0), 40), (toward(18.0), 1), (toward(36.0), 9)]) == "012"
+  expect weighted_groups_of([(toward(0.0), 40), (toward(18.0), 1), (toward(36.0), 40)]) == "012"
+}
+
+type Load = Int where 1 <= it <= 40
+type Field = List<(Nearby, Nearby, Load)> where it.size <= 30
+
+fn members_in(field: Field) -> List<Member> {
+  members_of(field.map(((north, east, share)) => (at(F64(north), F64(east)), share)))
+}
+
+fn has_four_fifths(group: [Member]) -> Bool {
+  middle = blend.weighted_mean(group)
+  backers = group.filter(member => agree(member.position, middle, at(0.0, 0.0), Rules {}))
+  5 * backers.sum(member => member.share) >= 4 * group.sum(member => member.share)
+}
+
+test "chains stay apart, and one is divided only if over a fifth disagrees" (field: Field) {
+  members = members_in(field)
+  groups = separate(members, at(0.0, 0.0), Rules {})
+  expect groups.all(group => has_four_fifths(group))
+
+  for chain in chains(members, at(0.0, 0.0), Rules {}) {
+    parts = groups.filter(group => group.any(member => chain.has(member)))
+    expect written([parts.flat_map(part => part)]) == written([chain])
+    expect (parts.size == 1) == has_four_fifths(chain)
+  }
 }

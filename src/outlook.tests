@@ -81,3 +81,24 @@ test "four fifths of a group's weight agree with its position" (field: Field) {
     expect 5 * backers.sum(member => member.share) >= 4 * group.share()
   }
 }
+
+test "a group with too few families is divided too, and so is its family's weight" {
+  outlook = outlook_at(24, [
+    (model("A1", "atlas"), steady_run(0, 0.0, 0.0)),
+    (model("A2", "atlas"), steady_run(0, 1.5, 0.0)),
+    (model("A3", "atlas"), steady_run(0, 9.0, 0.0)),
+    (model("A4", "atlas"), steady_run(0, 3.0, 0.0)),
+  ])
+  expect outlook.heaviest_first().map(group => group.share()) == [750_000, 250_000]
+  expect not outlook.has_position()
+}
+
+test "each part needs its own families for a position" {
+  outlook = outlook_at(24, [
+    (model("A", "atlas"), steady_run(0, 0.0, 0.0)),
+    (model("B", "boreas"), steady_run(0, 1.5, 0.0)),
+    (model("C", "cirrus"), steady_run(0, 9.0, 0.0)),
+    (model("D", "drift"), steady_run(0, 3.0, 0.0)),
+  ])
+  expect outlook.heaviest_first().map(group => group.position) == [at(21.5, -60.0), none]
+}
