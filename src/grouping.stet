@@ -24,7 +24,10 @@ pub fn separate(members: [Member], start: Position, rules: Rules) -> List<List<M
   claim is_permutation(result.flat_map(group => group), members)
   claim every group in result { group.size > 0 and holds_together(group, start, rules) }
 
-  joined = chains(members, start, rules)
+  // Order settles ties, and the mean of a group that spans over 180° of longitude. So it mustn't be
+  // the order of the center's file.
+  by_name = members.sorted_by(member => member.model.name[..])
+  joined = chains(by_name, start, rules)
   var groups = List<List<Member>>()
   for i, chain in joined {
     invariant is_permutation(groups.flat_map(group => group), joined[..i].flat_map(group => group))

@@ -1,3 +1,4 @@
+import random
 import ./samples { at, model }
 
 // The members are named by their indexes.
@@ -111,4 +112,43 @@ test "chains stay apart, and one is divided only if over a fifth disagrees" (fie
     expect written([parts.flat_map(part => part)]) == written([chain])
     expect (parts.size == 1) == has_four_fifths(chain)
   }
+}
+
+// ## Order
+
+// Returns each group's models and mean.
+fn outcome(members: [Member], rules: Rules) -> List<Text> {
+  separate(members, at(0.0, 0.0), rules)
+    .map(group => "{written([group])} {blend.weighted_mean(group)}")
+    .sorted()
+}
+
+test "the members' order doesn't decide between two equal cuts" {
+  members = members_of([-6.0, -3.0, 0.0, 3.0, 6.0].map(east => (at(10.0, east), 1)))
+  expect outcome(members, Rules {}).size == 2
+  expect outcome(members.reversed(), Rules {}) == outcome(members, Rules {})
+}
+
+test "the members' order doesn't move the mean of a group that's all around a pole" {
+  members = members_of([-120.0, 0.0, 120.0].map(east => (at(85.0, east), 1)))
+  expect outcome(members.reversed(), Rules {}) == outcome(members, Rules {})
+}
+
+test "the members' order never matters" (field: Field, seed: Int) {
+  members = members_in(field)
+  var shuffled = copy members, rng = random.new(seed)
+  rng.shuffle(edit shuffled)
+  expect outcome(shuffled, Rules {}) == outcome(members, Rules {})
+}
+
+type Anywhere = List<(Position, Load)> where it.size <= 12
+
+test "members anywhere on the Earth are divided, under any rules, in any order" (
+  places: Anywhere,
+  split_km: center.Positive,
+  split_degrees: center.Angle,
+) {
+  members = members_of(places.map(((position, share)) => (position, Int(share))))
+  rules = Rules { split_km, split_degrees }
+  expect outcome(members.reversed(), rules) == outcome(members, rules)
 }
