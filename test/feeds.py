@@ -77,5 +77,29 @@ def test_many_models():
             assert abs(group["position"][axis] - mean) < 0.000501, (hour["hour"], axis)
 
 
+def test_many_models_that_split():
+    """An ensemble of 194 fans out between three heavy pairs, and half of the models are late."""
+    turns = {f"heavy{n}": turn for n, turn in enumerate([-25, -24, 0, 1, 24, 25])}
+    turns |= {f"light{n}": -25 + n / 4 for n in range(194)}
+    late = set(list(turns)[::2])
+
+    def answer(model, age):
+        return None if age == 0 and model in late else feeds.run_file(model, age, turns[model], 17, 132)
+
+    feeds.serve(PORT + 2, answer)
+    models = [{"name": name, "feed": f"http://127.0.0.1:{PORT + 2}/{name}"} for name in turns]
+    listed = [{"name": model["name"], "weight": 10, "models": [model]} for model in models[:6]]
+    listed.append({"name": "ensemble", "weight": 1, "models": models[6:]})
+
+    printed, overrun = advisory(json.dumps({"families": listed}), 12, "--json")
+    assert -0.1 < overrun < 1, overrun
+    last = json.loads(printed)["hours"][-1]
+    groups = [[member["model"] for member in group["members"]] for group in last["groups"]]
+    assert sorted(sum(groups, [])) == sorted(turns)
+    heavy = sorted([name for name in group if name.startswith("heavy")] for group in groups)
+    assert heavy == [["heavy0", "heavy1"], ["heavy2", "heavy3"], ["heavy4", "heavy5"]], heavy
+
+
 test_demo()
 test_many_models()
+test_many_models_that_split()
