@@ -71,8 +71,12 @@ fn take_group(
     invariant group.size > 0 and is_permutation(group + left, [old first] + old left)
 
     position = group[searched].position
-    group.append(left.filter(other => agree(position, other.position, start, rules)))
-    left.retain(other => not agree(position, other.position, start, rules))
+    joining = left.filter(other => agree(position, other.position, start, rules))
+    if not joining.is_empty() {  // Most bring in nobody new, and a second search would be slow.
+      group.append(joining)
+      left.retain(other => not agree(position, other.position, start, rules))
+    }
+
     searched += 1
   }
 
