@@ -1,15 +1,7 @@
 # Notes
 
 ## Open questions about the spec
-- **Is a family's weight a cap on its percentage?** It's taken as relative to the other families
-  that are present. When one is missing, the others keep their weights and their percentages rise.
-- **How few families are too few?** Fewer than two, unless the center asks for more. The same
-  minimum holds for each group when the models split.
-- **Should a split hour still have one overall position?** It has none, since the middle of two
-  branches is a place where no model takes the storm. Each group gets its own.
-- **Should an older run count for less?** It counts as much as a new one, and is marked.
-- **Where do tracks come from?** The spec names no source or format, so each model has an HTTP feed
-  of JSON files.
+None.
 
 ## Rules that must always hold
 1. Each model contributes at most one run: the newest sound one that came in time.
@@ -22,6 +14,13 @@
 7. Groups of models that head different ways are never averaged together.
 
 ## Other rules
+- A family's weight is relative to the other families that are present. When one is missing, the
+  others keep their weights and their percentages rise.
+- Too few families is fewer than two, unless the center asks for more. The same minimum holds for
+  each group when the models split.
+- A split hour has no overall position. Each group gets its own.
+- An older run counts as much as a new one, and is marked.
+- Each model's tracks come from an HTTP feed of JSON files.
 - The draft comes before the cutoff if every model's new run is in.
 - A run has arrived when its last byte has. The cutoff's own instant is in time.
 - A model's first sound copy of a run is final. One that's refused is asked for again.
