@@ -12,6 +12,8 @@ None.
 6. An older run only stands in after it's moved to the observed position, and the draft says so, and
    why.
 7. Groups of models that head different ways are never averaged together.
+8. Models with at least four fifths of a group's weight agree with the position that's given for it.
+9. Dividing a group never loses a model, counts one twice, or gives a family more weight.
 
 ## Other rules
 - A family's weight is relative to the other families that are present. When one is missing, the
@@ -33,7 +35,11 @@ None.
 - Groups are worked out afresh for each hour and numbered by weight, so group 1 at one hour needn't
   be group 1 at the next. A lone model that goes its own way is a group, with no position.
 - A model within `split_km` of the observed position has no heading, so it agrees only with models
-  near it. One that's only faster or slower along the same heading isn't split off.
+  near it. One that's only faster or slower along the same heading agrees with the others. But a
+  cut goes by distance, so it may part them in a group that has to be divided anyway.
+- A group's fifth is counted exactly, by the shares in the JSON, which are rounded down to millionths.
+- The models' names settle a tie between two cuts, and which way around the Earth to average a group
+  that spans over 180° of longitude.
 - Names are letters, digits, - and _. No two models, or two families, may have the same name, even
   in different capitals.
 - Hours go up to 8,760, and positions are kept to a thousandth of a degree.

@@ -38,6 +38,20 @@ program, and `--out FILE` saves it in a file that mustn't exist yet. Progress go
 | 2 | No draft: a wrong argument or center's file, or the cutoff had passed, or FILE exists |
 | 3 | The draft couldn't be printed, or couldn't be saved and was printed instead |
 
+## How models are grouped
+At each hour, models start in one group if a chain of agreeing models joins them. A group stays whole
+if the models that don't agree with its weighted mean position hold at most a fifth of its weight.
+Otherwise it's divided in two, and so are its parts, until each one meets that test. The parts are
+ordinary groups: every model keeps its share, and each part needs its own families for a position.
+
+To divide a group, its models are lined up from one end to the other, and cut where the two sides are
+tightest, which is where their weighted variance along that line is least. The ends are the model
+that's farthest from the mean and the one that's farthest from that model. The order of the center's
+file makes no difference.
+
+**A chain can still hide a branch:** a light one, with up to a fifth of the group's weight, or two
+that are so close that both agree with the mean between them. So read the spread too.
+
 ## The center's file
 [demo/center.json](demo/center.json) is an example. It lists families, each with a whole weight from
 1 to 1000 and its models. Any of these can go in its `rules`:
@@ -47,7 +61,7 @@ program, and `--out FILE` saves it in a file that mustn't exist yet. Progress go
 | `hours` | 12, 24, 36, 48, 72, 96, 120 | The hours after `--time` to give guidance for |
 | `stand_in_ages` | 6, 12 | How many hours older a run that stands in may be. The newest is preferred |
 | `min_families` | 2 | The families that a combined position needs, at least 2 |
-| `split_km`, `split_degrees` | 200, 20 | Two models agree if they're this close, or their headings are. A group is all that a chain of agreeing models joins |
+| `split_km`, `split_degrees` | 200, 20 | Two positions agree if they're this close, or their headings are |
 | `max_miss_km` | 300 | A run is refused if it has the storm farther than this from where it was observed, |
 | `max_speed_kmh` | 150 | or moves faster than this, |
 | `max_gap_hours` | 24 | or has points farther apart than this |
@@ -69,13 +83,17 @@ Proved:
   shares is only tested.
 - **Enough families.** A group has a position exactly when it has the required number of families,
   and one family alone never gives one.
+- **Backing.** Models with at least four fifths of a group's weight agree with the position that's
+  given for it. The program checks that for every group and divides any that falls short, which is
+  proved to come to an end. Whether two positions agree is only tested.
 - **The cutoff.** A run or a failure that's timed after the cutoff leaves the inbox unchanged, and
   the draft is worked out from the inbox with no clock or network. Timing each arrival is only tested.
 - **Stand-ins.** An older run starts from exactly the observed position, and a new one isn't moved.
 
 Only tested, with a simulated network and clock and against real feeds: issuing on time whatever the
 feeds do, the checks on tracks and on the center's file, positions between a track's points,
-distances, which models are grouped together, putting the hours into the text and JSON with their
-explanations, and that a saved draft is never replaced.
+distances, which models are grouped together and that the file's order doesn't affect it, putting the
+hours into the text and JSON with their explanations, and that a saved draft is never replaced.
 
-With 2,000 models on a local server, the draft came 0.4 s after the cutoff, in under 100 MB.
+With 200 models on a local server, scattered in every direction, the draft came 0.05 s after the
+cutoff, or 0.8 s with guidance for each of 120 hours. With 2,000 it came after 2.2 s, in under 100 MB.
