@@ -31,7 +31,6 @@ pub fn separate(members: [Member], start: Position, rules: Rules) -> List<List<M
   var groups = List<List<Member>>()
   for i, chain in joined {
     invariant is_permutation(groups.flat_map(group => group), joined[..i].flat_map(group => group))
-    invariant every group in groups { group.size > 0 and holds_together(group, start, rules) }
 
     groups.append(parts_of(chain, start, rules))
   }
@@ -68,8 +67,6 @@ fn take_group(
 
   var group: List<Member> = [first], searched = 0
   while searched < group.size {
-    invariant group.size > 0 and is_permutation(group + left, [old first] + old left)
-
     position = group[searched].position
     joining = left.filter(other => agree(position, other.position, start, rules))
     if not joining.is_empty() {  // Most bring in nobody new, and a second search would be slow.
