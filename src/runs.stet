@@ -27,6 +27,20 @@ pub fn Run.new(take path: Track, age: Hour, storm: Storm, rules: Rules) -> Run {
     every hour: Hour { result.at(hour) == result.track.at(hour) }
   }
 
+  // At each hour it's where the track has the storm at that same time, moved as it is at hour 0.
+  // That move is the `shift` that the draft reports, and it costs the run none of its hours.
+  claim if succeeds {
+    every hour: Hour {
+      match result.track.at(age + hour) {
+        none => result.at(hour) is none
+        some(published) => result.at(hour) is some(used) and is_moved(published, used, result.shift)
+      }
+    }
+  }
+
+  // A sound run is never refused, and no other is accepted.
+  claim succeeds == is_sound(old path, age, storm, rules)
+
   expected = path.at(age) else fail Fault.lacks_hour(age)
   miss_km = whole_km(expected.km_to(storm.position))
   if miss_km > rules.max_miss_km { fail Fault.far_from_storm(miss_km) }
@@ -39,6 +53,19 @@ pub fn Run.new(take path: Track, age: Hour, storm: Storm, rules: Rules) -> Run {
   if path.points.any(point => point.position.moved(shift) is none) { fail Fault.past_pole }
 
   Run { age, track: path, miss_km, shift }
+}
+
+pub spec fn is_moved(from: Position, to: Position, shift: Offset) -> Bool {
+  to.latitude - from.latitude == shift.north
+    and (to.longitude - from.longitude - shift.east) % geo.full_turn == 0
+}
+
+pub spec fn is_sound(path: Track, age: Hour, storm: Storm, rules: Rules) -> Bool {
+  expected = path.at(age) else return false
+  north = if age == 0 { 0 } else { storm.position.latitude - expected.latitude }
+  whole_km(expected.km_to(storm.position)) <= rules.max_miss_km
+    and path.points.any(point => point.hour >= age + rules.hours[0])
+    and path.points.all(point => (point.position.latitude + north).abs() <= 90 * geo.degree)
 }
 
 // Where the run has the storm, at an hour of the advisory.

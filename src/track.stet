@@ -20,6 +20,25 @@ pub fn Track.of(take points: List<Point>) -> Track? {
 pub fn Track.at(self, hour: Int) -> Position? {
   claim (result is not none)
     == (@points.any(point => point.hour <= hour) and @points.any(point => point.hour >= hour))
+  claim every point in @points {
+    if point.hour == hour { result == point.position }
+  }
+
+  claim every i in 1..@points.size {
+    if @points[i - 1].hour < hour < @points[i].hour {
+      result is some(position) and is_on_the_way(position, hour, @points[i - 1], @points[i])
+    }
+  }
+
+  // So a track whose points can be moved without passing a pole can be moved at every hour.
+  claim if result is some(position) {
+    @points.any(point => point.position.latitude <= position.latitude)
+      and @points.any(point => point.position.latitude >= position.latitude)
+  }
+
+  prove every j in 0..@points.size {
+    every i in 0..j { @points[i].hour < @points[j].hour }
+  }
 
   index = try @points.find_where(point => point.hour >= hour)
   next = @points[index]
@@ -28,8 +47,21 @@ pub fn Track.at(self, hour: Int) -> Position? {
   between(@points[index - 1], next, hour)
 }
 
+// The storm has gone the same part of the short way as of the time, to a thousandth of a degree.
+pub spec fn is_on_the_way(position: Position, hour: Int, first: Point, last: Point) -> Bool {
+  gone = first.position.offset_to(position)
+  way = first.position.offset_to(last.position)
+  elapsed = hour - first.hour
+  span = last.hour - first.hour
+  -span < gone.north * span - way.north * elapsed < span
+    and -span < gone.east * span - way.east * elapsed < span
+}
+
 fn between(first: Point, last: Point, hour: Int) -> Position {
   require first.hour < hour < last.hour
+  claim is_on_the_way(result, hour, first, last)
+  claim min(first.position.latitude, last.position.latitude) <= result.latitude
+  claim result.latitude <= max(first.position.latitude, last.position.latitude)
 
   way = first.position.offset_to(last.position)
   elapsed = hour - first.hour
