@@ -1,6 +1,6 @@
 // Balances related models, and combines their positions for one hour.
 import ./center { Family, Model }
-import ./geo { Position }
+import ./geo { Longitude, Position, eastward, half_turn }
 
 // Shares are counted in millionths of a weight, so that their sums are exact.
 pub const share_unit = 1_000_000
@@ -97,25 +97,109 @@ pub fn combine(members: [Member], min_families: center.FamilyMinimum) -> Positio
     any member in members { member.model.family.name != members[0].model.family.name }
   }
 
+  claim if result is some(middle) { is_mean(middle, members) and is_among(middle, members) }
+
   if family_count(members) >= min_families { weighted_mean(members) } else { none }
 }
 
 // Longitudes are measured from the first member's, so 179 E and 179 W meet at the date line.
 pub fn weighted_mean(members: [Member]) -> Position {
   require members.size > 0
-
-  // It's never north of every member, or south of every member.
-  claim any member in members { member.position.latitude >= result.latitude }
-  claim any member in members { member.position.latitude <= result.latitude }
+  claim is_mean(result, members)
+  claim is_among(result, members)
 
   origin = members[0].position
   north = mean(members.map(member => Term { share: member.share, value: member.position.latitude }))
-  east = mean(members.map(member => Term {
+  offsets = members.map(member => Term {
     share: member.share,
     value: origin.offset_to(member.position).east,
-  }))
+  })
 
-  Position { latitude: north, longitude: geo.wrapped(origin.longitude + east) }
+  east = mean(offsets)
+  longitude = geo.wrapped(origin.longitude + east)
+
+  // Wherever longitudes are measured from, each is its offset plus the origin's own.
+  prove every west: Longitude {
+    if is_west_of_all(west, members) {
+      is_nearest(
+        eastward(west, longitude),
+        moment_from(west, members),
+        members.sum(member => member.share),
+      )
+        and members.any(
+          member => eastward(west, member.position.longitude) >= eastward(west, longitude)
+        )
+        and members.any(
+          member => eastward(west, member.position.longitude) <= eastward(west, longitude)
+        )
+    }
+  } by {
+    lead = eastward(west, origin.longitude)
+    prove every i, term in offsets {
+      term.value + lead == eastward(west, members[i].position.longitude)
+    }
+
+    prove 0 <= east + lead < half_turn
+    prove eastward(west, longitude) == east + lead
+    moved_moment(offsets, members, west, lead)
+  }
+
+  Position { latitude: north, longitude }
+}
+
+// It's the members' mean by their shares, to the nearest thousandth of a degree. Longitudes are
+// measured from any meridian that has all of them in the 180° to its east, so the date line is like
+// any other. If there's no such meridian, they have no one mean.
+pub spec fn is_mean(middle: Position, members: [Member]) -> Bool {
+  whole = members.sum(member => member.share)
+  is_nearest(middle.latitude, members.sum(member => member.share * member.position.latitude), whole)
+    and every west: Longitude {
+      if is_west_of_all(west, members) {
+        is_nearest(eastward(west, middle.longitude), moment_from(west, members), whole)
+      }
+    }
+}
+
+// It's never north, south, east or west of every member.
+pub spec fn is_among(middle: Position, members: [Member]) -> Bool {
+  members.any(member => member.position.latitude >= middle.latitude)
+    and members.any(member => member.position.latitude <= middle.latitude)
+    and every west: Longitude {
+      if is_west_of_all(west, members) {
+        east = eastward(west, middle.longitude)
+        members.any(member => eastward(west, member.position.longitude) >= east)
+          and members.any(member => eastward(west, member.position.longitude) <= east)
+      }
+    }
+}
+
+pub spec fn is_west_of_all(west: Longitude, members: [Member]) -> Bool {
+  every member in members { eastward(west, member.position.longitude) < half_turn }
+}
+
+pub spec fn moment_from(west: Longitude, members: [Member]) -> Int {
+  members.sum(member => member.share * eastward(west, member.position.longitude))
+}
+
+// Whether `value` is `moment / whole`, rounded. A half is rounded up.
+pub spec fn is_nearest(value: Int, moment: Int, whole: Int) -> Bool {
+  -whole < 2 * (value * whole - moment) <= whole
+}
+
+// Measuring every value from another place moves their mean by just as much.
+proof fn moved_moment(terms: [Term], members: [Member], west: Longitude, lead: Int) {
+  require terms.size == members.size
+  require every i, term in terms {
+    term.share == members[i].share
+      and term.value + lead == eastward(west, members[i].position.longitude)
+  }
+
+  claim terms.sum(term => term.share) == members.sum(member => member.share)
+  claim moment_from(west, members)
+    == terms.sum(term => term.share * term.value) + lead * terms.sum(term => term.share)
+
+  last = terms.size - 1
+  if last >= 0 { moved_moment(terms[..last], members[..last], west, lead) }
 }
 
 data Term { share: Share, value: Int }
@@ -125,7 +209,7 @@ fn mean(terms: [Term]) -> Int {
   require terms.size > 0
 
   spec whole = terms.sum(term => term.share)
-  claim -whole <= 2 * (result * whole - terms.sum(term => term.share * term.value)) <= whole
+  claim is_nearest(result, terms.sum(term => term.share * term.value), whole)
   claim any term in terms { term.value <= result }
   claim any term in terms { term.value >= result }
 

@@ -35,3 +35,9 @@ test "positions on both sides of the date line are combined near it" {
   expect combine(balance([west, east]), 2) == at(-18.0, -178.0)
   expect combine(balance([east, west]), 2) == at(-18.0, -178.0)
 }
+
+test "members that span 180° or more are averaged the short way from the first" {
+  around = [0.0, 120.0, -90.0].map(east => guess("A", "atlas", 1, at(85.0, east)))
+  expect weighted_mean(balance(around)) == at(85.0, 10.0)
+  expect weighted_mean(balance(around.reversed())) == at(85.0, -110.0)
+}

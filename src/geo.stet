@@ -24,6 +24,11 @@ pub fn wrapped(east: Int) -> Longitude {
   if turned < half_turn { turned } else { turned - full_turn }
 }
 
+// How far east it is from one meridian to another, which is less than a full turn.
+pub spec fn eastward(from: Longitude, to: Longitude) -> Int {
+  if to >= from { to - from } else { to - from + full_turn }
+}
+
 // Returns none if that's no place on the Earth.
 pub fn Position.from_degrees(north: F64, east: F64) -> Position? {
   latitude = try (north * F64(degree)).round().to_int(-quarter_turn, quarter_turn)

@@ -34,11 +34,10 @@ pub fn Outlook.new(received: Inbox, hour: Hour, start: Position, rules: Rules) -
     (group.position is not none) == (families.size >= rules.min_families)
   }
 
-  // A group's position is never north of all its models, or south of them all.
+  // A group's position is its own models' mean by their shares, and is never beyond them all.
   claim every group in result.groups {
     if group.position is some(middle) {
-      group.members.any(member => member.position.latitude >= middle.latitude)
-        and group.members.any(member => member.position.latitude <= middle.latitude)
+      blend.is_mean(middle, group.members) and blend.is_among(middle, group.members)
     }
   }
 
