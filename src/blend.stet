@@ -16,6 +16,8 @@ pub data Member { model: Model, position: Position, share: Share }
 pub fn balance(guesses: [Guess]) -> List<Member> {
   claim result.map(member => Guess { model: member.model, position: member.position }) == guesses
 
+  claim are_shares_equal(result)
+
   // However many models a family has, together they never exceed its weight. They fall short of it
   // only by rounding.
   claim every family: Family { is_weight_divided(result, family) }
@@ -38,6 +40,14 @@ fn equal_share(guesses: [Guess], family: Family) -> Share {
 
 pub spec fn family_total(members: [Member], family: Family) -> Int {
   members.sum(member => if member.model.family == family { member.share } else { 0 })
+}
+
+// Each member has its family's weight, divided by how many of that family there are.
+pub spec fn are_shares_equal(members: [Member]) -> Bool {
+  every member in members {
+    size = members.count(other => other.model.family == member.model.family)
+    size > 0 and member.share == member.model.family.weight * share_unit / size
+  }
 }
 
 // Each share is rounded down by less than one unit.

@@ -26,8 +26,11 @@ pub fn Outlook.new(received: Inbox, hour: Hour, start: Position, rules: Rules) -
   // No model is left out that has a position for this hour.
   claim used.size == received.entries.count(entry => guess_of(entry, hour) is not none)
 
-  // A family that's in several groups doesn't get its weight in each.
+  // A family that's in several groups doesn't get its weight in each. It gets it once, less only
+  // rounding, divided equally among those of its models that have a position.
   claim every family: Family { family_total(used, family) <= family.weight * share_unit }
+  claim every family: Family { blend.is_weight_divided(used, family) }
+  claim blend.are_shares_equal(used)
 
   claim every group in result.groups {
     families = Set.of(group.members.map(member => member.model.family.name))
