@@ -11,7 +11,8 @@ None.
 5. Waiting ends at the cutoff and the draft comes out, whatever the feeds do.
 6. An older run only stands in after it's moved to the observed position, and the draft says so, and
    why.
-7. Groups of models that head different ways are never averaged together.
+7. Groups of models that head different ways are never averaged together. A chain of agreeing models
+   joins all of a group, without going outside it.
 8. Models with at least four fifths of a group's weight agree with the position that's given for it.
 9. Dividing a group never loses a model, counts one twice, or gives a family more weight.
 

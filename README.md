@@ -41,8 +41,10 @@ program, and `--out FILE` saves it in a file that mustn't exist yet. Progress go
 ## How models are grouped
 At each hour, models start in one group if a chain of agreeing models joins them. A group stays whole
 if the models that don't agree with its weighted mean position hold at most a fifth of its weight.
-Otherwise it's divided in two, and so are its parts, until each one meets that test. The parts are
-ordinary groups: every model keeps its share, and each part needs its own families for a position.
+Otherwise it's divided in two, and so are its parts, until each one meets that test. A part that
+meets it is then grouped afresh, since its models may have been joined only through another part. The
+parts are ordinary groups: every model keeps its share, and each part needs its own families for a
+position.
 
 To divide a group, its models are lined up from one end to the other, and cut where the two sides are
 tightest, which is where their weighted variance along that line is least. The ends are the model

@@ -23,6 +23,8 @@ pub fn separate(members: [Member], start: Position, rules: Rules) -> List<List<M
   // No member is lost, or is in two groups.
   claim is_permutation(result.flat_map(group => group), members)
   claim every group in result { group.size > 0 and holds_together(group, start, rules) }
+  claim terminates
+  decreases (members.size, 1)
 
   // Order settles ties, and the mean of a group that spans over 180° of longitude. So it mustn't be
   // the order of the center's file.
@@ -32,7 +34,11 @@ pub fn separate(members: [Member], start: Position, rules: Rules) -> List<List<M
   for i, chain in joined {
     invariant is_permutation(groups.flat_map(group => group), joined[..i].flat_map(group => group))
 
-    groups.append(parts_of(chain, start, rules))
+    if holds_together(chain, start, rules) {
+      groups.push(chain)
+    } else {
+      groups.append(parts_of(chain, start, rules))
+    }
   }
 
   groups
@@ -93,17 +99,27 @@ fn holds_together(group: [Member], start: Position, rules: Rules) -> Bool {
 }
 
 fn parts_of(group: [Member], start: Position, rules: Rules) -> List<List<Member>> {
-  require group.size > 0
+  proved require group.size > 0 and not holds_together(group, start, rules)
   claim is_permutation(result.flat_map(part => part), group)
   claim every part in result { part.size > 0 and holds_together(part, start, rules) }
-  claim if holds_together(group, start, rules) { result.size == 1 and result[0] == group }
   claim terminates
-  decreases group.size
-
-  if holds_together(group, start, rules) { return [copy group] }
+  decreases (group.size, 0)
 
   (one_side, other_side) = divide(group)
-  parts_of(one_side, start, rules) + parts_of(other_side, start, rules)
+  groups_on_side(one_side, start, rules) + groups_on_side(other_side, start, rules)
+}
+
+// A side's members may have been joined only through the other side, so its chains are found afresh
+// once it holds together. Doing that after every cut would take half as long again.
+fn groups_on_side(side: [Member], start: Position, rules: Rules) -> List<List<Member>> {
+  require side.size > 0
+  claim is_permutation(result.flat_map(part => part), side)
+  claim every part in result { part.size > 0 and holds_together(part, start, rules) }
+  claim terminates
+  decreases (side.size, 2)
+
+  if holds_together(side, start, rules) { return separate(side, start, rules) }
+  parts_of(side, start, rules)
 }
 
 // Lines the members up from one end of the group to the other, and cuts where the two sides are

@@ -114,6 +114,12 @@ test "chains stay apart, and one is divided only if over a fifth disagrees" (fie
   }
 }
 
+test "every group is still one chain after the cuts" (field: Field) {
+  for group in separate(members_in(field), at(0.0, 0.0), Rules {}) {
+    expect chains(group, at(0.0, 0.0), Rules {}).size == 1
+  }
+}
+
 // ## Order
 
 // Returns each group's models and mean.

@@ -246,6 +246,24 @@ test "a light model doesn't join those that stall to those that leave" {
   })
 }
 
+// a and b go north, and c and d go north-northeast. Only the slow b and c are close, and the cut
+// parts them from the fast a and d, which are over 800 km apart.
+test "a light model isn't averaged with one that it's only joined to across a cut" {
+  families = [
+    lone("a", 10, 35.0, -60.0),
+    lone("b", 10, 23.0, -60.0),
+    lone("c", 10, 22.5, -58.5),
+    lone("d", 1, 33.0, -51.0),
+  ]
+  with_feeds([], () => {
+    expect rows_at_72(families) == [
+      "72 1419 km 1 of 3 NNE 22.75N 59.25W 82 km 65% b c",
+      "2 of 3 N none: 1 family - 32% a",
+      "3 of 3 NNE none: 1 family - 3% d",
+    ]
+  })
+}
+
 // Only e disagrees with the mean.
 fn with_straggler(weight: Int) -> List<Kin> {
   ["a", "b", "c"].map(model => lone(model, 10, 30.0, -60.0))
