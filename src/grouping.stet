@@ -18,11 +18,30 @@ pub fn heading(position: Position, start: Position, rules: Rules) -> F64? {
   if start.km_to(position) <= F64(rules.split_km) { none } else { start.bearing_to(position) }
 }
 
+// Each member after the first agrees with an earlier one, so none is joined only through outsiders.
+pub spec fn is_chain(group: [Member], start: Position, rules: Rules) -> Bool {
+  group.size > 0 and every i in 1..group.size {
+    any j in 0..i { agree(group[j].position, group[i].position, start, rules) }
+  }
+}
+
+// Members with at least four fifths of the group's weight agree with `middle`.
+pub spec fn backs(group: [Member], middle: Position, start: Position, rules: Rules) -> Bool {
+  backing = group.sum(member => {
+    if agree(member.position, middle, start, rules) { member.share } else { 0 }
+  })
+
+  5 * backing >= 4 * group.sum(member => member.share)
+}
+
 // Finds the chains of members that agree, and divides each until its parts hold together.
 pub fn separate(members: [Member], start: Position, rules: Rules) -> List<List<Member>> {
   // No member is lost, or is in two groups.
   claim is_permutation(result.flat_map(group => group), members)
-  claim every group in result { group.size > 0 and holds_together(group, start, rules) }
+  claim every group in result {
+    is_chain(group, start, rules) and holds_together(group, start, rules)
+  }
+
   claim terminates
   decreases (members.size, 1)
 
@@ -49,7 +68,7 @@ pub fn separate(members: [Member], start: Position, rules: Rules) -> List<List<M
 // Two members are in one chain if members that agree join them, however light those are.
 fn chains(members: [Member], start: Position, rules: Rules) -> List<List<Member>> {
   claim is_permutation(result.flat_map(group => group), members)
-  claim every group in result { group.size > 0 }
+  claim every group in result { is_chain(group, start, rules) }
 
   var groups = List<List<Member>>(), left = copy members
   while left.pop() is some(first) {
@@ -68,11 +87,13 @@ fn take_group(
   start: Position,
   rules: Rules,
 ) -> List<Member> {
-  claim result.size > 0
+  claim is_chain(result, start, rules)
   claim is_permutation(result + left, [old first] + old left)
 
   var group: List<Member> = [first], searched = 0
   while searched < group.size {
+    invariant is_chain(group, start, rules)
+
     position = group[searched].position
     joining = left.filter(other => agree(position, other.position, start, rules))
     if not joining.is_empty() {  // Most bring in nobody new, and a second search would be slow.
@@ -90,6 +111,8 @@ fn take_group(
 
 // Members with at least four fifths of the group's weight agree with its mean.
 fn holds_together(group: [Member], start: Position, rules: Rules) -> Bool {
+  claim result == backs(group, blend.weighted_mean(group), start, rules)
+
   middle = blend.weighted_mean(group)
   backing = group.sum(member => {
     if agree(member.position, middle, start, rules) { member.share } else { 0 }
@@ -101,7 +124,10 @@ fn holds_together(group: [Member], start: Position, rules: Rules) -> Bool {
 fn parts_of(group: [Member], start: Position, rules: Rules) -> List<List<Member>> {
   proved require group.size > 0 and not holds_together(group, start, rules)
   claim is_permutation(result.flat_map(part => part), group)
-  claim every part in result { part.size > 0 and holds_together(part, start, rules) }
+  claim every part in result {
+    is_chain(part, start, rules) and holds_together(part, start, rules)
+  }
+
   claim terminates
   decreases (group.size, 0)
 
@@ -114,7 +140,10 @@ fn parts_of(group: [Member], start: Position, rules: Rules) -> List<List<Member>
 fn groups_on_side(side: [Member], start: Position, rules: Rules) -> List<List<Member>> {
   require side.size > 0
   claim is_permutation(result.flat_map(part => part), side)
-  claim every part in result { part.size > 0 and holds_together(part, start, rules) }
+  claim every part in result {
+    is_chain(part, start, rules) and holds_together(part, start, rules)
+  }
+
   claim terminates
   decreases (side.size, 2)
 

@@ -46,14 +46,11 @@ pub fn Outlook.new(received: Inbox, hour: Hour, start: Position, rules: Rules) -
 
   // Models with at least four fifths of a group's weight agree with the position given for it.
   claim every group in result.groups {
-    if group.position is some(middle) {
-      backing = group.members.sum(member => {
-        if grouping.agree(member.position, middle, start, rules) { member.share } else { 0 }
-      })
-
-      5 * backing >= 4 * group.members.sum(member => member.share)
-    }
+    if group.position is some(middle) { grouping.backs(group.members, middle, start, rules) }
   }
+
+  // However light a model is, it's only in a group that agreeing models join it to.
+  claim every group in result.groups { grouping.is_chain(group.members, start, rules) }
 
   guesses = guesses_at(received, hour)
   members = blend.balance(guesses)
