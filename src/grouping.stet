@@ -1,4 +1,6 @@
 // Separates the models that head different ways.
+part proofs/grouping
+
 import ./blend { Member }
 import ./center { Rules }
 import ./geo { Position }
@@ -34,6 +36,38 @@ pub spec fn backs(group: [Member], middle: Position, start: Position, rules: Rul
   5 * backing >= 4 * group.sum(member => member.share)
 }
 
+// Either there's one group, or they're two lots that had to be parted, and the same goes for each
+// lot. Two lots have to be parted if nobody in one agrees with anybody in the other, or if over a
+// fifth of their weight doesn't agree with their joint mean.
+pub spec fn is_parted_for_cause(groups: [List<Member>], start: Position, rules: Rules) -> Bool {
+  groups.size <= 1 or any cut in 1..groups.size {
+    (are_apart(flattened(groups[..cut]), flattened(groups[cut..]), start, rules)
+        or lacks_backing(flattened(groups), start, rules))
+      and is_parted_for_cause(groups[..cut], start, rules)
+      and is_parted_for_cause(groups[cut..], start, rules)
+  }
+}
+
+pub spec fn are_apart(first: [Member], second: [Member], start: Position, rules: Rules) -> Bool {
+  every a in first {
+    every b in second { not agree(a.position, b.position, start, rules) }
+  }
+}
+
+pub spec fn all_agree(group: [Member], start: Position, rules: Rules) -> Bool {
+  every a in group {
+    every b in group { agree(a.position, b.position, start, rules) }
+  }
+}
+
+pub spec fn lacks_backing(group: [Member], start: Position, rules: Rules) -> Bool {
+  any middle: Position {
+    blend.is_mean(middle, group) and not backs(group, middle, start, rules)
+  }
+}
+
+pub spec fn flattened(groups: [List<Member>]) -> [Member] { groups.flat_map(group => group) }
+
 // Finds the chains of members that agree, and divides each until its parts hold together.
 pub fn separate(members: [Member], start: Position, rules: Rules) -> List<List<Member>> {
   // No member is lost, or is in two groups.
@@ -42,6 +76,7 @@ pub fn separate(members: [Member], start: Position, rules: Rules) -> List<List<M
     is_chain(group, start, rules) and holds_together(group, start, rules)
   }
 
+  claim is_parted_for_cause(result, start, rules)
   claim terminates
   decreases (members.size, 1)
 
@@ -52,12 +87,24 @@ pub fn separate(members: [Member], start: Position, rules: Rules) -> List<List<M
   var groups = List<List<Member>>()
   for i, chain in joined {
     invariant is_permutation(groups.flat_map(group => group), joined[..i].flat_map(group => group))
+    invariant is_parted_for_cause(groups, start, rules)
 
-    if holds_together(chain, start, rules) {
-      groups.push(chain)
+    parts: List<List<Member>> = if holds_together(chain, start, rules) {
+      [copy chain]
     } else {
-      groups.append(parts_of(chain, start, rules))
+      parts_of(chain, start, rules)
     }
+
+    proof apart_in_any_order(
+      flattened(joined[..i]),
+      chain,
+      flattened(groups),
+      flattened(parts),
+      start,
+      rules,
+    )
+    proof joined_for_cause(groups, parts, start, rules)
+    groups.append(parts)
   }
 
   groups
@@ -69,10 +116,13 @@ pub fn separate(members: [Member], start: Position, rules: Rules) -> List<List<M
 fn chains(members: [Member], start: Position, rules: Rules) -> List<List<Member>> {
   claim is_permutation(result.flat_map(group => group), members)
   claim every group in result { is_chain(group, start, rules) }
+  claim every i, group in result { are_apart(flattened(result[..i]), group, start, rules) }
 
   var groups = List<List<Member>>(), left = copy members
   while left.pop() is some(first) {
     invariant is_permutation(groups.flat_map(group => group) + left, members)
+    invariant every i, group in groups { are_apart(flattened(groups[..i]), group, start, rules) }
+    invariant are_apart(flattened(groups), left, start, rules)
 
     groups.push(take_group(first, edit left, start, rules))
   }
@@ -89,10 +139,12 @@ fn take_group(
 ) -> List<Member> {
   claim is_chain(result, start, rules)
   claim is_permutation(result + left, [old first] + old left)
+  claim are_apart(result, left, start, rules)
 
   var group: List<Member> = [first], searched = 0
   while searched < group.size {
     invariant is_chain(group, start, rules)
+    invariant are_apart(group[..searched], left, start, rules)
 
     position = group[searched].position
     joining = left.filter(other => agree(position, other.position, start, rules))
@@ -112,6 +164,7 @@ fn take_group(
 // Members with at least four fifths of the group's weight agree with its mean.
 fn holds_together(group: [Member], start: Position, rules: Rules) -> Bool {
   claim result == backs(group, blend.weighted_mean(group), start, rules)
+  claim result or lacks_backing(group, start, rules)
 
   middle = blend.weighted_mean(group)
   backing = group.sum(member => {
@@ -122,17 +175,22 @@ fn holds_together(group: [Member], start: Position, rules: Rules) -> Bool {
 }
 
 fn parts_of(group: [Member], start: Position, rules: Rules) -> List<List<Member>> {
-  proved require group.size > 0 and not holds_together(group, start, rules)
+  proved require lacks_backing(group, start, rules)
   claim is_permutation(result.flat_map(part => part), group)
   claim every part in result {
     is_chain(part, start, rules) and holds_together(part, start, rules)
   }
 
+  claim is_parted_for_cause(result, start, rules)
   claim terminates
   decreases (group.size, 0)
 
   (one_side, other_side) = divide(group)
-  groups_on_side(one_side, start, rules) + groups_on_side(other_side, start, rules)
+  first = groups_on_side(one_side, start, rules)
+  second = groups_on_side(other_side, start, rules)
+  proof unbacked_in_any_order(group, flattened(first + second), start, rules)
+  proof joined_for_cause(first, second, start, rules)
+  first + second
 }
 
 // A side's members may have been joined only through the other side, so its chains are found afresh
@@ -144,6 +202,7 @@ fn groups_on_side(side: [Member], start: Position, rules: Rules) -> List<List<Me
     is_chain(part, start, rules) and holds_together(part, start, rules)
   }
 
+  claim is_parted_for_cause(result, start, rules)
   claim terminates
   decreases (side.size, 2)
 

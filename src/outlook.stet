@@ -52,6 +52,12 @@ pub fn Outlook.new(received: Inbox, hour: Hour, start: Position, rules: Rules) -
   // However light a model is, it's only in a group that agreeing models join it to.
   claim every group in result.groups { grouping.is_chain(group.members, start, rules) }
 
+  // Models are only parted for a reason, and so those that all go one way are never split.
+  claim grouping.is_parted_for_cause(result.groups.map(group => group.members), start, rules)
+  claim if grouping.all_agree(used, start, rules) {
+    result.groups.size <= 1 or grouping.lacks_backing(used, start, rules)
+  }
+
   guesses = guesses_at(received, hour)
   members = blend.balance(guesses)
   separated = grouping.separate(members, start, rules)
@@ -59,6 +65,8 @@ pub fn Outlook.new(received: Inbox, hour: Hour, start: Position, rules: Rules) -
 
   spec grouped = groups.flat_map(group => group.members)
   proof same_members(groups, separated)
+  proof grouping.unanimous_stay_together(separated, start, rules)
+  prove groups.map(group => group.members) == separated
   prove every family: Family {
     family_total(grouped, family) == family_total(members, family)
   }
