@@ -77,17 +77,21 @@ pub fn separate(members: [Member], start: Position, rules: Rules) -> List<List<M
   }
 
   claim is_parted_for_cause(result, start, rules)
+  claim every chain in chains(members, start, rules) {
+    if holds_together(chain, start, rules) { result.has(chain) }
+  }
+
   claim terminates
   decreases (members.size, 1)
 
-  // Order settles ties, and the mean of a group that spans over 180° of longitude. So it mustn't be
-  // the order of the center's file.
-  by_name = members.sorted_by(member => member.model.name[..])
-  joined = chains(by_name, start, rules)
+  joined = chains(members, start, rules)
   var groups = List<List<Member>>()
   for i, chain in joined {
     invariant is_permutation(groups.flat_map(group => group), joined[..i].flat_map(group => group))
     invariant is_parted_for_cause(groups, start, rules)
+    invariant every done in joined[..i] {
+      if holds_together(done, start, rules) { groups.has(done) }
+    }
 
     parts: List<List<Member>> = if holds_together(chain, start, rules) {
       [copy chain]
@@ -113,12 +117,15 @@ pub fn separate(members: [Member], start: Position, rules: Rules) -> List<List<M
 // ## Chains
 
 // Two members are in one chain if members that agree join them, however light those are.
-fn chains(members: [Member], start: Position, rules: Rules) -> List<List<Member>> {
+pub fn chains(members: [Member], start: Position, rules: Rules) -> List<List<Member>> {
   claim is_permutation(result.flat_map(group => group), members)
   claim every group in result { is_chain(group, start, rules) }
   claim every i, group in result { are_apart(flattened(result[..i]), group, start, rules) }
 
-  var groups = List<List<Member>>(), left = copy members
+  // Order settles ties, and the mean of a group that spans over 180° of longitude. So it mustn't be
+  // the order of the center's file.
+  var left = members.sorted_by(member => member.model.name[..])
+  var groups = List<List<Member>>()
   while left.pop() is some(first) {
     invariant is_permutation(groups.flat_map(group => group) + left, members)
     invariant every i, group in groups { are_apart(flattened(groups[..i]), group, start, rules) }
@@ -162,7 +169,7 @@ fn take_group(
 // ## Dividing
 
 // Members with at least four fifths of the group's weight agree with its mean.
-fn holds_together(group: [Member], start: Position, rules: Rules) -> Bool {
+pub fn holds_together(group: [Member], start: Position, rules: Rules) -> Bool {
   claim result == backs(group, blend.weighted_mean(group), start, rules)
   claim result or lacks_backing(group, start, rules)
 

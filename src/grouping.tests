@@ -45,6 +45,37 @@ test "an even fan stays whole, and splits if its middle is missing" {
   expect groups_of([at(10.0, -3.0), at(10.0, 3.0)]) == "0 1"
 }
 
+// The claims ask this of each pair in only one order.
+test "agreeing is mutual, and a position agrees with itself" (
+  a: Position,
+  b: Position,
+  start: Position,
+  split_km: center.Positive,
+  split_degrees: center.Angle,
+) {
+  rules = Rules { split_km, split_degrees }
+  expect agree(a, b, start, rules) == agree(b, a, start, rules)
+  expect agree(a, a, start, rules)
+}
+
+// A degree along the equator or a meridian is 111.2 km.
+test "two positions agree up to the center's limits, and no further" {
+  start = at(0.0, 0.0)
+  expect agree(start, at(1.798, 0.0), start, Rules {})
+  expect not agree(start, at(1.799, 0.0), start, Rules {})
+  expect agree(start, at(1.799, 0.0), start, Rules { split_km: 201 })
+
+  // Their headings are 90° apart, and then 19.9° and 20.1°, on either side of north.
+  expect agree(at(5.0, 0.0), at(0.0, 5.0), start, Rules { split_degrees: 91 })
+  expect not agree(at(5.0, 0.0), at(0.0, 5.0), start, Rules { split_degrees: 89 })
+  expect agree(at(10.0, -1.773), at(10.0, 1.773), start, Rules {})
+  expect not agree(at(10.0, -1.791), at(10.0, 1.791), start, Rules {})
+
+  // The nearer one only has a heading once it's over 200 km out.
+  expect not agree(at(1.798, 0.0), at(10.0, 0.0), start, Rules {})
+  expect agree(at(1.799, 0.0), at(10.0, 0.0), start, Rules {})
+}
+
 type Nearby = Int where -8 <= it <= 8
 type Spots = List<(Nearby, Nearby)> where it.size <= 10
 

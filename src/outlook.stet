@@ -58,6 +58,13 @@ pub fn Outlook.new(received: Inbox, hour: Hour, start: Position, rules: Rules) -
     result.groups.size <= 1 or grouping.lacks_backing(used, start, rules)
   }
 
+  // A chain that holds together is one group, whatever the other models do.
+  claim every chain in grouping.chains(blend.balance(guesses_at(received, hour)), start, rules) {
+    if grouping.holds_together(chain, start, rules) {
+      result.groups.any(group => group.members == chain)
+    }
+  }
+
   guesses = guesses_at(received, hour)
   members = blend.balance(guesses)
   separated = grouping.separate(members, start, rules)
