@@ -4,10 +4,36 @@ import ./inbox { Entry, Inbox, Setback }
 import ./outlook { Outlook }
 import ./runs { Storm }
 
-pub data Draft { storm: Storm, rules: Rules, received: Inbox, outlooks: List<Outlook> }
+// Other modules can't make one or change one, so what `Draft.new` claims is true of every draft.
+pub type Draft {
+  pub readonly storm: Storm,
+  pub readonly rules: Rules,
+  pub readonly received: Inbox,
+  pub readonly outlooks: List<Outlook>,
+}
 
 // It uses no clock and no network, so the same inbox always gives the same draft.
 pub fn Draft.new(storm: Storm, rules: Rules, received: Inbox) -> Draft uses nothing {
+  claim result.storm == storm and result.rules == rules and identical(result.received, received)
+
+  // There's an outlook for each hour that was asked for, in order, and each is from this inbox.
+  claim result.outlooks.map(outlook => outlook.hour) == rules.hours
+  claim every i, outlook in result.outlooks {
+    identical(outlook, Outlook(received, rules.hours[i], storm.position, rules))
+  }
+
+  // No model's position is from a run that came after the cutoff, or is for another hour.
+  claim every outlook in result.outlooks {
+    every member in outlook.groups.flat_map(group => group.members) {
+      any entry in received.entries {
+        entry.model == member.model
+          and entry.arrival is some(held)
+          and held.time <= received.cutoff
+          and held.run.at(outlook.hour) == member.position
+      }
+    }
+  }
+
   outlooks = rules.hours.map(hour => Outlook(received, hour, storm.position, rules))
   Draft { storm, rules, received, outlooks }
 }
@@ -19,6 +45,15 @@ pub data PassedOver { age: Hour, setback: Setback? }
 pub fn Draft.passed_over(self, entry: Entry) -> List<PassedOver> {
   // A model's new run is never left out without a word.
   claim result.any(run => run.age == 0) != (entry.arrival is some(held) and held.run.age == 0)
+
+  // Nor is any other run that was asked for and is newer, and each has its own reason.
+  claim every age: Hour {
+    result.any(run => run.age == age)
+      == ((age == 0 or @rules.stand_in_ages.has(age))
+        and not (entry.arrival is some(held) and held.run.age <= age))
+  }
+
+  claim every run in result { run.setback == entry.setbacks.get(run.age) }
 
   @rules.run_ages()
     .filter(age => entry.wants(age))
@@ -36,6 +71,10 @@ pub table Standing | label: Str {
 }
 
 pub fn standing(entry: Entry) -> Standing {
+  // An older run is never passed off as a new one.
+  claim (result is :stand_in) == (entry.arrival is some(held) and held.run.age > 0)
+  claim (result is :missing) == (entry.arrival is none)
+
   held = entry.arrival else return :missing
   if held.run.age == 0 { :new_run } else { :stand_in }
 }

@@ -43,6 +43,9 @@ pub fn Inbox.new(models: [Model], cutoff: Moment) -> Inbox {
     every j in 0..i { models[i].name != models[j].name }
   }
 
+  claim result.cutoff == cutoff and result.entries.map(entry => entry.model) == models
+  claim every entry in result.entries { entry.arrival is none }
+
   Inbox { cutoff, entries: models.map(model => Entry { model }) }
 }
 
@@ -65,6 +68,7 @@ pub fn Inbox.receive(edit self, index: Size, take run: Run, now: Moment) -> Bool
     @entries[index].arrival == Arrival { run: old run, time: now }
   }
 
+  claim @entries[index].model == (old @entries)[index].model
   claim if not result { identical(self, old self) }
   claim @cutoff == old @cutoff and @entries.size == old @entries.size
   claim every i, entry in @entries {
@@ -82,11 +86,17 @@ pub fn Inbox.note(edit self, index: Size, age: Hour, take setback: Setback, now:
 
   claim if now > old @cutoff { identical(self, old self) }
   claim @cutoff == old @cutoff and @entries.size == old @entries.size
-  claim every i, entry in @entries { entry.arrival == (old @entries)[i].arrival }
+  claim every i, entry in @entries {
+    entry.model == (old @entries)[i].model and entry.arrival == (old @entries)[i].arrival
+  }
 
   if not @wants(index, age, now) or @entries[index].setbacks.get(age) == setback { return false }
   @entries[index].setbacks[age] = setback
   true
 }
 
-pub fn Inbox.snapshot(self) -> Inbox { self }
+pub fn Inbox.snapshot(self) -> Inbox {
+  claim identical(result, self)
+
+  self
+}

@@ -15,6 +15,9 @@ pub data Group { members: List<Member>, heading: F64?, position: Position? }
 pub fn Outlook.new(received: Inbox, hour: Hour, start: Position, rules: Rules) -> Outlook {
   spec used = result.groups.flat_map(group => group.members)
 
+  claim result.hour == hour
+  claim (result.spread_km is not none) == (used.size >= 2)
+
   // No model counts twice, even in different groups, and each is where its one run puts it.
   claim used.all_distinct(member => member.model.name)
   claim every member in used {
