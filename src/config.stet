@@ -17,6 +17,15 @@ pub data Feed { model: Model, site: web.Site }
 // Returns each model's feed, in the file's order. Fails if the file would let a model or a family
 // count twice, or could never give a combined position.
 pub fn File.feeds(self) -> List<Feed> {
+  // Each listed model has a feed, and the name and weight of the family that it's listed under.
+  claim if succeeds {
+    result.map(feed => feed.model) == @families.flat_map(listed => listed_models(listed))
+  }
+
+  // Weights go by the whole family, and the minimum by its name, so a name mustn't have two
+  // weights.
+  claim if succeeds { @families.all_distinct(family => family.name) }
+
   if repeated(@families.map(family => family.name)) is some(name) {
     fail error.other("the family {name} is listed twice")
   }
@@ -40,6 +49,11 @@ pub fn File.feeds(self) -> List<Feed> {
   feeds
 }
 
+pub spec fn listed_models(listed: ListedFamily) -> [Model] {
+  family = Family { name: listed.name, weight: listed.weight }
+  listed.models.map(model => Model { name: model.name, family })
+}
+
 fn ListedModel.site(self) -> web.Site {
   url = settings.parse_url(@feed) else fail error.other("the feed of {@name} isn't an HTTP address")
   web.site(url) catch e { fail error.other("the feed of {@name} can't be used: {e}") }
@@ -47,8 +61,13 @@ fn ListedModel.site(self) -> web.Site {
 
 // Names that differ only in their capitals are taken for the same one.
 fn repeated(names: [Name]) -> Name? {
+  claim if result is none { names.all_distinct(name => name) }
+
   var seen = Set<Text>()
-  for name in names {
+  for i, name in names {
+    invariant every earlier in names[..i] { seen.has(earlier.lower_ascii()) }
+    invariant names[..i].all_distinct(earlier => earlier)
+
     if not seen.add(name.lower_ascii()) { return name }
   }
 

@@ -19,6 +19,14 @@ data Errand { index: Size, feed: read Feed, storm: read Storm, age: Hour }
 
 // Older runs are fetched alongside the new one, since there's no time for that after the cutoff.
 pub fn gather(feeds: [Feed], storm: Storm, rules: Rules, cutoff: Moment) -> Inbox {
+  // The runs go in one inbox, which has this cutoff, and only by way of `deliver`.
+  claim never uses Inbox.receive except [deliver]
+  claim before Inbox.new(models, deadline) {
+    deadline == cutoff and models == feeds.map(feed => feed.model)
+  }
+
+  claim any Inbox.snapshot(_) returned held { identical(held, result) }
+
   ages = rules.run_ages()
   with Arrivals = Inbox(feeds.map(feed => feed.model), cutoff) {
     _ = tasks.within(cutoff - Clock.now(), () => tasks.each_index(feeds.size, index => {
@@ -60,6 +68,10 @@ fn pause(time_left: Duration, rules: Rules) -> Duration {
 
 // Returns whether the reply was a run that the inbox kept.
 fn deliver(errand: Errand, reply: web.SendResult, rules: Rules) -> Bool {
+  // The clock is read once the reply is here, so a slow run can't pass for one that came in time.
+  claim before Arrivals.receive(index, _, now) { index == errand.index and Clock.now returned now }
+  claim before Arrivals.note(index, _, _, now) { index == errand.index and Clock.now returned now }
+
   arrived = Clock.now()
   run = run_in(reply, errand, rules) catch setback {
     if Arrivals.note(errand.index, errand.age, setback, arrived) { log(errand, "{setback}") }

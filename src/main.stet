@@ -15,6 +15,9 @@ import ./geo { Position }
 import ./report
 import ./runs { Storm }
 
+// The only way that it writes a file is one that refuses a name that's taken.
+claim never uses files except [files.read, io.save_new]
+
 // Drafts a storm's combined track from the forecasts that arrive by a cutoff.
 data Options {
   center: cli.File,  // a JSON file of the families, their models and the rules
@@ -47,6 +50,25 @@ fn read_center() -> config.File {
 }
 
 fn run(options: Options) {
+  // The draft is made from what was gathered for this storm, by the cutoff that was asked for.
+  claim before Draft.new(drafted, rules, received) {
+    any gather(_, asked, used_rules, cutoff) returned gathered {
+      identical(gathered, received)
+        and asked == drafted
+        and used_rules == rules
+        and cutoff == options.cutoff
+    }
+  }
+
+  // Only that draft is issued, and only once.
+  claim before issue(wording, _) {
+    any Draft.new(_, _, _) returned made {
+      wording == if options.json { export.text(made) } else { report.text(made) }
+    }
+  }
+
+  claim issue.calls.size <= 1
+
   position = Position.from_degrees(options.lat, options.lon)
     else fail Failure.cannot_start("--lat must be -90 to 90, and --lon -180 to 180")
   storm = Storm { id: options.storm, time: options.time, position }
