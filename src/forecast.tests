@@ -38,6 +38,38 @@ test "an unbelievable track is refused" {
   expect read_with(`"lat": 21`, `"lat": -21`) fails :too_fast(12, 381)
 }
 
+test "a track may go as fast as the center's limit, and no faster" {
+  expect read(good_file, wanted(), Rules { max_speed_kmh: 24 }).points.size == 2
+  expect read(good_file, wanted(), Rules { max_speed_kmh: 23 }) fails :too_fast(12, 24)
+}
+
+test "every step of a track is checked, and not just the first" {
+  expect read_with("-62.5\}", `-62.5}, {"hour": 37, "lat": 21, "lon": -63}`) fails :gap(12, 37)
+  expect read_with("-62.5\}", `-62.5}, {"hour": 13, "lat": 23, "lon": -62.5}`) fails :too_fast(
+    13,
+    222,
+  )
+}
+
+test "each fault gives the forecaster its own reason" {
+  faults: List<Fault> = [
+    :off_the_map(12),
+    :out_of_order,
+    :gap(6, 36),
+    :lacks_hour(18),
+    :far_from_storm(420),
+    :past_pole,
+  ]
+  expect faults.map(fault => "{fault}") == [
+    "its hour 12 isn't a place on the Earth",
+    "its hours are repeated or out of order",
+    "it has nothing between its hours 6 and 36",
+    "it doesn't cover its hour 18",
+    "it has the storm 420 km from the observed position",
+    "moving it to the observed position would take it past a pole",
+  ]
+}
+
 test "a file that's only partly written is refused" {
   expect read(good_file.bytes[..each(0..good_file.size)], wanted(), Rules {}) fails :unreadable(_)
 }
