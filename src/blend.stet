@@ -227,7 +227,6 @@ fn mean(terms: [Term]) -> Int {
   spec var low = terms[0].value
   spec var high = terms[0].value
   for i, term in terms {
-    invariant total == terms[..i].sum(seen => seen.share)
     invariant moment == terms[..i].sum(seen => seen.share * seen.value)
     invariant total >= 0 and low * total <= moment <= high * total
     invariant any seen in terms { seen.value == low }

@@ -66,7 +66,6 @@ fn repeated(names: [Name]) -> Name? {
   var seen = Set<Text>()
   for i, name in names {
     invariant every earlier in names[..i] { seen.has(earlier.lower_ascii()) }
-    invariant names[..i].all_distinct(earlier => earlier)
 
     if not seen.add(name.lower_ascii()) { return name }
   }

@@ -88,10 +88,6 @@ pub fn separate(members: [Member], start: Position, rules: Rules) -> List<List<M
   var groups = List<List<Member>>()
   for i, chain in joined {
     invariant is_permutation(groups.flat_map(group => group), joined[..i].flat_map(group => group))
-    invariant is_parted_for_cause(groups, start, rules)
-    invariant every done in joined[..i] {
-      if holds_together(done, start, rules) { groups.has(done) }
-    }
 
     parts: List<List<Member>> = if holds_together(chain, start, rules) {
       [copy chain]

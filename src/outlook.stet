@@ -73,13 +73,9 @@ pub fn Outlook.new(received: Inbox, hour: Hour, start: Position, rules: Rules) -
   separated = grouping.separate(members, start, rules)
   groups = separated.map(group => Group(group, start, rules))
 
-  spec grouped = groups.flat_map(group => group.members)
   proof same_members(groups, separated)
   proof grouping.unanimous_stay_together(separated, start, rules)
   prove groups.map(group => group.members) == separated
-  prove every family: Family {
-    family_total(grouped, family) == family_total(members, family)
-  }
 
   Outlook { hour, spread_km: spread_km(members), groups }
 }

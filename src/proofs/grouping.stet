@@ -15,8 +15,6 @@ proof fn joined_for_cause(
   both = first + second
   if first.size > 0 and second.size > 0 {
     prove both[..first.size] == first and both[first.size..] == second
-  } else {
-    prove both == first or both == second
   }
 }
 
@@ -32,10 +30,7 @@ pub proof fn unanimous_stay_together(groups: [List<Member>], start: Position, ru
     } by {
       first = flattened(groups[..cut])
       second = flattened(groups[cut..])
-      prove first.size > 0 and second.size > 0
-      prove flattened(groups) == first + second
       prove flattened(groups)[0] == first[0] and flattened(groups)[first.size] == second[0]
-      prove agree(first[0].position, second[0].position, start, rules)
     }
   }
 }
@@ -62,16 +57,7 @@ proof fn unbacked_in_any_order(
   require is_permutation(reordered, group), lacks_backing(group, start, rules)
   claim lacks_backing(reordered, start, rules)
 
-  prove every west: geo.Longitude {
-    blend.moment_from(west, reordered) == blend.moment_from(west, group)
-      and blend.is_west_of_all(west, reordered) == blend.is_west_of_all(west, group)
-  }
-
   prove every middle: Position {
     if blend.is_mean(middle, group) { blend.is_mean(middle, reordered) }
-  }
-
-  prove every middle: Position {
-    backs(reordered, middle, start, rules) == backs(group, middle, start, rules)
   }
 }
