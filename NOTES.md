@@ -15,6 +15,9 @@ None.
    joins all of a group, without going outside it.
 8. Models with at least four fifths of a group's weight agree with the position that's given for it.
 9. Dividing a group never loses a model, counts one twice, or gives a family more weight.
+10. Models are only parted if they don't agree, or if together they'd break rule 8.
+11. A group's position is the mean of its own models, by their shares.
+12. The draft has an outlook for each hour that was asked for.
 
 ## Other rules
 - A family's weight is relative to the other families that are present. When one is missing, the

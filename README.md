@@ -80,22 +80,39 @@ count from the run's own start, and longitudes go from -180 to 180.
 Proved:
 - **One run for each model.** The inbox holds at most one, and only a newer one replaces it. At each
   hour, each model whose run has a position counts exactly once, in one group, at that position.
-- **Family weight.** At each hour, a family's shares over all groups add up to no more than its
-  weight. A group's position is never north or south of all its models. That it's their mean by those
-  shares is only tested.
+- **Stand-ins.** An older run starts from exactly the observed position. At every later hour it's
+  where that run has the storm at the same time, moved by the same degrees. A new run isn't moved.
+  Between a track's points the storm moves steadily, and nothing is made up beyond its ends. The
+  draft lists every newer run that it passed over.
+- **Family weight.** At each hour, a family that has a model with a position gets its weight once,
+  over all groups, divided equally among those models. Each share is rounded down to a millionth. No
+  family is listed twice, and each model has the weight of the family that it's listed under.
 - **Enough families.** A group has a position exactly when it has the required number of families,
   and one family alone never gives one.
-- **Backing.** Models with at least four fifths of a group's weight agree with the position that's
-  given for it. The program checks that for every group and divides any that falls short, which is
-  proved to come to an end. Whether two positions agree is only tested.
-- **The cutoff.** A run or a failure that's timed after the cutoff leaves the inbox unchanged, and
-  the draft is worked out from the inbox with no clock or network. Timing each arrival is only tested.
-- **Stand-ins.** An older run starts from exactly the observed position, and a new one isn't moved.
+- **The position.** It's the mean of the group's own models by their shares, to the nearest thousandth
+  of a degree, and is never north, south, east or west of them all. That holds across the date line.
+  For a group that spans 180° of longitude or more, the longitude is only tested.
+- **Who's together.** A chain of agreeing models within a group joins all of it, so a model that agrees
+  with none of the others is never averaged in. Models with at least four fifths of a group's weight
+  agree with its position. The program checks that for every group and divides any that falls short,
+  which is proved to come to an end.
+- **Who's apart.** A chain that meets the four-fifths test stays one group. Models are only parted
+  where the two sides don't agree at all, or together they fail that test. Where a cut goes is only
+  tested.
+- **The draft.** It has one outlook for each hour that was asked for, in order, worked out from the
+  inbox with no clock or network. Only that draft is issued.
+- **The cutoff.** The inbox has the cutoff that was asked for, and each run is timed by a reading of
+  the clock after its reply has come. A run or a failure that's timed after the cutoff leaves the inbox
+  unchanged. A file is only ever written by a call that refuses a name that's taken.
 
-Only tested, with a simulated network and clock and against real feeds: issuing on time whatever the
-feeds do, the checks on tracks and on the center's file, positions between a track's points,
-distances, which models are grouped together and that the file's order doesn't affect it, putting the
-hours into the text and JSON with their explanations, and that a saved draft is never replaced.
+The proofs are about the values in the draft, and don't rule out a crash. They take distances,
+headings and whether two positions agree as the program works them out.
+
+Only tested, with a simulated network and clock and against real feeds: those distances, headings and
+agreements, the spread and the scatter, issuing on time whatever the feeds do, reading the arguments
+and the feeds' files and checking their tracks, the other checks on the center's file and that its
+order doesn't affect the groups, and putting the draft into text and JSON with its explanations. That
+no two models have one name is checked at run time, before any feed is asked.
 
 With 200 models on a local server, scattered in every direction, the draft came 0.05 s after the
 cutoff, or 0.8 s with guidance for each of 120 hours. With 2,000 it came after 2.2 s, in under 100 MB.
