@@ -98,9 +98,9 @@ Proved:
   which is proved to come to an end.
 - **Who's apart.** A chain that meets the four-fifths test stays one group. Models are only parted
   where the two sides don't agree at all, or together they fail that test. Where a cut goes is only
-  tested.
+  tested, and so is whether a part that spans 180° of longitude or more has to be cut again.
 - **The draft.** It has one outlook for each hour that was asked for, in order, worked out from the
-  inbox with no clock or network. Only that draft is issued.
+  inbox with no clock or network. No other draft is handed on to be printed or saved.
 - **The cutoff.** The inbox has the cutoff that was asked for, and each run is timed by a reading of
   the clock after its reply has come. A run or a failure that's timed after the cutoff leaves the inbox
   unchanged. A file is only ever written by a call that refuses a name that's taken.

@@ -68,6 +68,8 @@ fn run(options: Options) {
   }
 
   claim issue.calls.size <= 1
+  claim never uses Stdout except [issue]
+  claim never uses io.save_new except [issue]
 
   position = Position.from_degrees(options.lat, options.lon)
     else fail Failure.cannot_start("--lat must be -90 to 90, and --lon -180 to 180")
