@@ -131,17 +131,9 @@ pub fn weighted_mean(members: [Member]) -> Position {
   // Wherever longitudes are measured from, each is its offset plus the origin's own.
   prove every west: Longitude {
     if is_west_of_all(west, members) {
-      is_nearest(
-        eastward(west, longitude),
-        moment_from(west, members),
-        members.sum(member => member.share),
-      )
-        and members.any(
-          member => eastward(west, member.position.longitude) >= eastward(west, longitude)
-        )
-        and members.any(
-          member => eastward(west, member.position.longitude) <= eastward(west, longitude)
-        )
+      east_of_west = eastward(west, origin.longitude) + east
+      eastward(west, longitude) == east_of_west
+        and is_nearest(east_of_west, moment_from(west, members), members.sum(each => each.share))
     }
   } by {
     lead = eastward(west, origin.longitude)
