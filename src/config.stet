@@ -64,9 +64,7 @@ fn repeated(names: [Name]) -> Name? {
   claim if result is none { names.all_distinct(name => name) }
 
   var seen = Set<Text>()
-  for i, name in names {
-    invariant every earlier in names[..i] { seen.has(earlier.lower_ascii()) }
-
+  for name in names {
     if not seen.add(name.lower_ascii()) { return name }
   }
 

@@ -87,6 +87,7 @@ pub fn separate(members: [Member], start: Position, rules: Rules) -> List<List<M
   joined = chains(members, start, rules)
   var groups = List<List<Member>>()
   for i, chain in joined {
+    // The groups so far have just the members of the chains so far.
     invariant is_permutation(groups.flat_map(group => group), joined[..i].flat_map(group => group))
 
     parts: List<List<Member>> = if holds_together(chain, start, rules) {
