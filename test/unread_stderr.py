@@ -1,8 +1,10 @@
 #!/usr/bin/env python3
 """Runs the built program, $PROGRAM, while nobody reads its standard error."""
+import contextlib
 import json
 import os
 import pty
+import socket
 import subprocess
 import sys
 import termios
@@ -46,11 +48,65 @@ def paused_terminal():
     return terminal
 
 
+def filled(descriptor):
+    os.set_blocking(descriptor, False)
+    with contextlib.suppress(BlockingIOError):
+        while True:
+            os.write(descriptor, b"." * 512)
+    os.set_blocking(descriptor, True)
+    return descriptor
+
+
+def full_pipe():
+    _, writer = os.pipe()
+    return filled(writer)
+
+
+def full_socket():
+    _, writer = [end.detach() for end in socket.socketpair()]
+    return filled(writer)
+
+
+def closed_pipe():
+    reader, writer = os.pipe()
+    os.close(reader)
+    return writer
+
+
+def full_disk():
+    return os.open("/dev/full", os.O_WRONLY)
+
+
+def outcome(run):
+    """Returns the exit code, and what was printed and saved, without the line that has the cutoff."""
+    saved = Path("draft.txt").read_text() if Path("draft.txt").exists() else ""
+    return run.returncode, *(
+        [line for line in draft.splitlines() if "Runs at the cutoff" not in line]
+        for draft in [run.stdout, saved]
+    )
+
+
 def test_paused_terminal():
     run = advisory("late", paused_terminal(), "--out", "draft.txt")
     assert run.returncode == 0
     assert "1 new, 1 standing in, 0 missing" in Path("draft.txt").read_text()
 
 
+def test_standard_error_never_changes_the_outcome():
+    for code, said, other_model, *more in [
+        (0, "ready: the run of 2027-09-14 12:00 has arrived\n", "ready"),
+        (0, "late: the run of 2027-09-14 12:00 wasn't published", "late", "--out", "draft.txt"),
+        (1, "advisory: the draft has no combined position", "absent"),
+        (2, 'advisory: "center.json" already exists', "ready", "--out", "center.json"),
+        (3, "advisory: the draft couldn't be saved", "ready", "--out", "nowhere/draft.txt"),
+    ]:
+        heard = advisory(other_model, subprocess.PIPE, *more)
+        assert heard.returncode == code and said in heard.stderr, heard
+        expected = outcome(heard)
+        for stalled in [paused_terminal, full_pipe, full_socket, closed_pipe, full_disk]:
+            assert outcome(advisory(other_model, stalled(), *more)) == expected, (code, stalled)
+
+
 feeds.serve(PORT, answer)
+test_standard_error_never_changes_the_outcome()
 test_paused_terminal()
