@@ -8,7 +8,8 @@ None.
 2. Related models together never count for more than their family's weight.
 3. No combined position is given from too few independent families.
 4. A forecast that arrives after the cutoff never changes the issued draft.
-5. Waiting ends at the cutoff and the draft comes out, whatever the feeds do.
+5. Waiting ends at the cutoff and the draft comes out, whatever the feeds do, and whether or not
+   anyone reads standard error.
 6. An older run only stands in after it's moved to the observed position, and the draft says so, and
    why.
 7. Groups of models that head different ways are never averaged together. A chain of agreeing models
@@ -47,4 +48,6 @@ None.
 - Names are letters, digits, - and _. No two models, or two families, may have the same name, even
   in different capitals.
 - Hours go up to 8,760, and positions are kept to a thousandth of a degree.
+- A message is dropped, or cut short, if standard error has no room for it, as on a paused terminal.
+  The exception is a standard error that the system won't open a second time, which is waited for.
 - Redirects aren't followed, and a feed's file may be up to 16 MB.

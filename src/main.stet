@@ -12,6 +12,7 @@ import ./draft { Draft }
 import ./export
 import ./gather { gather }
 import ./geo { Position }
+import ./progress { UnblockedLog }
 import ./report
 import ./runs { Storm }
 
@@ -122,11 +123,13 @@ fn print(wording: Str) {
 
 fn main() -> u8 {
   options = cli.read<Options>("advisory") catch e { return cli.report(e) }
-  run(options) catch failure {
-    return match failure {
-      :no_position(message) => io.report(1, "advisory: {message}")
-      :cannot_start(message) => io.report(2, "advisory: {message}")
-      :not_delivered(message) => io.report(3, "advisory: {message}")
+  with Log = UnblockedLog() {
+    run(options) catch failure {
+      return match failure {
+        :no_position(message) => io.report(1, "advisory: {message}")
+        :cannot_start(message) => io.report(2, "advisory: {message}")
+        :not_delivered(message) => io.report(3, "advisory: {message}")
+      }
     }
   }
 

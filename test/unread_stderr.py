@@ -93,11 +93,12 @@ def test_paused_terminal():
 
 
 def test_standard_error_never_changes_the_outcome():
+    Path("taken.txt").touch()
     for code, said, other_model, *more in [
         (0, "ready: the run of 2027-09-14 12:00 has arrived\n", "ready"),
         (0, "late: the run of 2027-09-14 12:00 wasn't published", "late", "--out", "draft.txt"),
         (1, "advisory: the draft has no combined position", "absent"),
-        (2, 'advisory: "center.json" already exists', "ready", "--out", "center.json"),
+        (2, 'advisory: "taken.txt" already exists', "ready", "--out", "taken.txt"),
         (3, "advisory: the draft couldn't be saved", "ready", "--out", "nowhere/draft.txt"),
     ]:
         heard = advisory(other_model, subprocess.PIPE, *more)
