@@ -264,6 +264,22 @@ test "a light model isn't averaged with one that it's only joined to across a cu
   })
 }
 
+// b and d go north-northwest, and a and c go north. The cuts go by distance, and leave each alone.
+test "families that agree get their position, though the cuts went between them" {
+  families = [
+    lone("a", 1, 35.0, -62.0),
+    lone("b", 3, 27.0, -64.0),
+    lone("c", 2, 26.0, -59.0),
+    lone("d", 3, 24.0, -62.0),
+  ]
+  with_feeds([], () => {
+    expect rows_at_72(families) == [
+      "72 1223 km 1 of 2 NNW 25.50N 63.00W 195 km 67% b d",
+      "2 of 2 N 29.00N 60.00W 463 km 33% a c",
+    ]
+  })
+}
+
 // Only e disagrees with the mean.
 fn with_straggler(weight: Int) -> List<Kin> {
   ["a", "b", "c"].map(model => lone(model, 10, 30.0, -60.0))
