@@ -48,6 +48,20 @@ pub spec fn is_parted_for_cause(groups: [List<Member>], start: Position, rules: 
   }
 }
 
+// Take any two groups, wherever the cuts went. Either somebody in one doesn't agree with somebody
+// in the other, or over a fifth of their weight doesn't agree with their joint mean.
+pub spec fn are_all_distinct(groups: [List<Member>], start: Position, rules: Rules) -> Bool {
+  every j in 0..groups.size {
+    every i in 0..j { are_distinct(groups[i], groups[j], start, rules) }
+  }
+}
+
+spec fn are_distinct(first: [Member], second: [Member], start: Position, rules: Rules) -> Bool {
+  lacks_backing(first + second, start, rules) or any a in first {
+    any b in second { not agree(a.position, b.position, start, rules) }
+  }
+}
+
 pub spec fn are_apart(first: [Member], second: [Member], start: Position, rules: Rules) -> Bool {
   every a in first {
     every b in second { not agree(a.position, b.position, start, rules) }
@@ -77,6 +91,7 @@ pub fn separate(members: [Member], start: Position, rules: Rules) -> List<List<M
   }
 
   claim is_parted_for_cause(result, start, rules)
+  claim are_all_distinct(result, start, rules)
   claim every chain in chains(members, start, rules) {
     if holds_together(chain, start, rules) { result.has(chain) }
   }

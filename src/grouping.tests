@@ -151,6 +151,17 @@ test "every group is still one chain after the cuts" (field: Field) {
   }
 }
 
+test "two groups whose models all agree are apart only if together they'd fail" (field: Field) {
+  groups = separate(members_in(field), at(0.0, 0.0), Rules {})
+  for i, first in groups {
+    for second in groups[i + 1..] {
+      if first.all(a => second.all(b => agree(a.position, b.position, at(0.0, 0.0), Rules {}))) {
+        expect not has_four_fifths(first + second)
+      }
+    }
+  }
+}
+
 // ## Order
 
 // Returns each group's models and mean.

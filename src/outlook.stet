@@ -61,6 +61,9 @@ pub fn Outlook.new(received: Inbox, hour: Hour, start: Position, rules: Rules) -
     result.groups.size <= 1 or grouping.lacks_backing(used, start, rules)
   }
 
+  // No two groups are shown as heading different ways when all of their models agree.
+  claim grouping.are_all_distinct(result.groups.map(group => group.members), start, rules)
+
   // A chain that holds together is one group, whatever the other models do.
   claim every chain in grouping.chains(blend.balance(guesses_at(received, hour)), start, rules) {
     if grouping.holds_together(chain, start, rules) {
