@@ -16,7 +16,7 @@ None.
    joins all of a group, without going outside it.
 8. Models with at least four fifths of a group's weight agree with the position that's given for it.
 9. Dividing a group never loses a model, counts one twice, or gives a family more weight.
-10. Models are only parted if they don't agree, or if together they'd break rule 8.
+10. Two groups are only apart if some of their models don't agree, or if together they'd break rule 8.
 11. A group's position is the mean of its own models, by their shares.
 12. The draft has an outlook for each hour that was asked for.
 
@@ -41,7 +41,7 @@ None.
   be group 1 at the next. A lone model that goes its own way is a group, with no position.
 - A model within `split_km` of the observed position has no heading, so it agrees only with models
   near it. One that's only faster or slower along the same heading agrees with the others. But a
-  cut goes by distance, so it may part them in a group that has to be divided anyway.
+  cut goes by distance, so they may end up in two groups whose other models don't all agree.
 - A group's fifth is counted exactly, by the shares in the JSON, which are rounded down to millionths.
 - The models' names settle a tie between two cuts, and which way around the Earth to average a group
   that spans over 180° of longitude.

@@ -48,8 +48,11 @@ position.
 
 To divide a group, its models are lined up from one end to the other, and cut where the two sides are
 tightest, which is where their weighted variance along that line is least. The ends are the model
-that's farthest from the mean and the one that's farthest from that model. The order of the center's
-file makes no difference.
+that's farthest from the mean and the one that's farthest from that model.
+
+Last, two parts are joined again if every model in one agrees with every model in the other, and
+together they meet the test. The heaviest go first, and each joins the closest that it can. The order
+of the center's file makes no difference.
 
 **A chain can still hide a branch:** a light one, with up to a fifth of the group's weight, or two
 that are so close that both agree with the mean between them. So read the spread too.
@@ -96,9 +99,11 @@ Proved:
   with none of the others is never averaged in. Models with at least four fifths of a group's weight
   agree with its position. The program checks that for every group and divides any that falls short,
   which is proved to come to an end.
-- **Who's apart.** A chain that meets the four-fifths test stays one group. Models are only parted
-  where the two sides don't agree at all, or together they fail that test. Where a cut goes is only
-  tested, and so is whether a part that spans 180° of longitude or more has to be cut again.
+- **Who's apart.** A chain that meets the four-fifths test stays one group, and only what fails the
+  test is cut. Two groups are only left apart if some of their models don't agree, or together they
+  fail the test. Joining parts again never brings together two models that don't agree. Where a cut
+  goes and which part joins which are only tested. So is whether a part that spans 180° of longitude
+  or more has to be cut again or left apart.
 - **The draft.** It has one outlook for each hour that was asked for, in order, worked out from the
   inbox with no clock or network. No other draft is handed on to be printed or saved.
 - **The cutoff.** The inbox has the cutoff that was asked for, and each run is timed by a reading of

@@ -82,7 +82,31 @@ pub spec fn lacks_backing(group: [Member], start: Position, rules: Rules) -> Boo
 
 pub spec fn flattened(groups: [List<Member>]) -> [Member] { groups.flat_map(group => group) }
 
-// Finds the chains of members that agree, and divides each until its parts hold together.
+// Each of `parts` is within one of `groups`.
+spec fn keeps_whole(groups: [List<Member>], parts: [List<Member>]) -> Bool {
+  every part in parts {
+    any group in groups { part.all(member => group.has(member)) }
+  }
+}
+
+// Any two members of `group` agree, unless one of `parts` has both.
+spec fn adds_no_dissent(
+  group: [Member],
+  parts: [List<Member>],
+  start: Position,
+  rules: Rules,
+) -> Bool {
+  every a in group {
+    every b in group {
+      agree(a.position, b.position, start, rules)
+        or agree(b.position, a.position, start, rules)
+        or any part in parts { part.has(a) and part.has(b) }
+    }
+  }
+}
+
+// Finds the chains of members that agree, and divides each until its parts hold together. Parts
+// that turn out to belong together are then joined again.
 pub fn separate(members: [Member], start: Position, rules: Rules) -> List<List<Member>> {
   // No member is lost, or is in two groups.
   claim is_permutation(result.flat_map(group => group), members)
@@ -90,25 +114,34 @@ pub fn separate(members: [Member], start: Position, rules: Rules) -> List<List<M
     is_chain(group, start, rules) and holds_together(group, start, rules)
   }
 
-  claim is_parted_for_cause(result, start, rules)
   claim are_all_distinct(result, start, rules)
+  claim if all_agree(flattened(result), start, rules) {
+    result.size <= 1 or lacks_backing(flattened(result), start, rules)
+  }
+
+  // A chain is parted only by the cuts of `parts_of`, each of which has a cause.
   claim every chain in chains(members, start, rules) {
-    if holds_together(chain, start, rules) { result.has(chain) }
+    if holds_together(chain, start, rules) {
+      result.has(chain)
+    } else {
+      keeps_whole(result, parts_of(chain, start, rules))
+    }
   }
 
   claim terminates
-  decreases (members.size, 1)
 
   joined = chains(members, start, rules)
   var groups = List<List<Member>>()
   for i, chain in joined {
     // The groups so far have just the members of the chains so far.
     invariant is_permutation(groups.flat_map(group => group), joined[..i].flat_map(group => group))
+    invariant are_all_distinct(groups, start, rules)
+    invariant groups.size <= 1 or i > 1 or (i == 1 and lacks_backing(joined[0], start, rules))
 
     parts: List<List<Member>> = if holds_together(chain, start, rules) {
       [copy chain]
     } else {
-      parts_of(chain, start, rules)
+      rejoin(parts_of(chain, start, rules), start, rules)
     }
 
     proof apart_in_any_order(
@@ -119,10 +152,11 @@ pub fn separate(members: [Member], start: Position, rules: Rules) -> List<List<M
       start,
       rules,
     )
-    proof joined_for_cause(groups, parts, start, rules)
+    proof distinct_if_apart(groups, parts, start, rules)
     groups.append(parts)
   }
 
+  proof unanimous_are_one_chain(joined, flattened(groups), start, rules)
   groups
 }
 
@@ -225,8 +259,46 @@ fn groups_on_side(side: [Member], start: Position, rules: Rules) -> List<List<Me
   claim terminates
   decreases (side.size, 2)
 
-  if holds_together(side, start, rules) { return separate(side, start, rules) }
+  if holds_together(side, start, rules) { return regroup(side, start, rules) }
   parts_of(side, start, rules)
+}
+
+// Finds the chains within one side of a cut, and divides each until its parts hold together.
+fn regroup(members: [Member], start: Position, rules: Rules) -> List<List<Member>> {
+  claim is_permutation(result.flat_map(group => group), members)
+  claim every group in result {
+    is_chain(group, start, rules) and holds_together(group, start, rules)
+  }
+
+  claim is_parted_for_cause(result, start, rules)
+  claim terminates
+  decreases (members.size, 1)
+
+  joined = chains(members, start, rules)
+  var groups = List<List<Member>>()
+  for i, chain in joined {
+    // The groups so far have just the members of the chains so far.
+    invariant is_permutation(groups.flat_map(group => group), joined[..i].flat_map(group => group))
+
+    parts: List<List<Member>> = if holds_together(chain, start, rules) {
+      [copy chain]
+    } else {
+      parts_of(chain, start, rules)
+    }
+
+    proof apart_in_any_order(
+      flattened(joined[..i]),
+      chain,
+      flattened(groups),
+      flattened(parts),
+      start,
+      rules,
+    )
+    proof joined_for_cause(groups, parts, start, rules)
+    groups.append(parts)
+  }
+
+  groups
 }
 
 // Lines the members up from one end of the group to the other, and cuts where the two sides are
@@ -284,4 +356,89 @@ fn tightest_cut(line: [Member], ends: Ends) -> Size {
   }
 
   best_cut
+}
+
+// ## Rejoining
+
+// A cut is made before its sides are divided, so it may go between models that would have made a
+// sound group. Only parts whose models all agree are joined, so this never hides a branch.
+fn rejoin(parts: [List<Member>], start: Position, rules: Rules) -> List<List<Member>> {
+  proved require every part in parts {
+    is_chain(part, start, rules) and holds_together(part, start, rules)
+  }
+
+  claim is_permutation(flattened(result), flattened(parts))
+  claim every group in result {
+    is_chain(group, start, rules) and holds_together(group, start, rules)
+  }
+
+  claim keeps_whole(result, parts)
+  claim every group in result { adds_no_dissent(group, parts, start, rules) }
+  claim are_all_distinct(result, start, rules)
+  claim terminates
+
+  // Heaviest first, each part joins the closest earlier group that it belongs with. What they make
+  // then gets a turn too.
+  var left = parts.sorted_by(part => part.sum(member => member.share))
+  var groups = List<List<Member>>()
+  proof reordered_groups(left, parts)
+  while left.pop() is some(next) {
+    invariant is_permutation(flattened(groups) + flattened(left), flattened(parts))
+    invariant keeps_whole(groups + left, parts)
+    invariant every group in groups + left { adds_no_dissent(group, parts, start, rules) }
+    invariant are_all_distinct(groups, start, rules)
+    invariant every group in groups {
+      is_chain(group, start, rules) and holds_together(group, start, rules)
+    }
+
+    invariant every group in left {
+      is_chain(group, start, rules) and holds_together(group, start, rules)
+    }
+
+    decreases groups.size + 2 * left.size
+
+    prove flattened(left + [next]) == flattened(left) + next
+    if closest_partner(groups, next, start, rules) is some(index) {
+      proof joined_chains(groups[index], next, start, rules)
+      proof without_one(groups, index, start, rules)
+      proof still_whole(groups, index, left, next, parts)
+      whole = groups.remove(index) + next
+      prove is_chain(whole, start, rules)
+      prove adds_no_dissent(whole, parts, start, rules)
+      prove holds_together(whole, start, rules)
+      prove flattened(left + [whole]) == flattened(left) + whole
+      left.push(whole)
+    } else {
+      prove flattened(groups + [next]) == flattened(groups) + next
+      groups.push(next)
+    }
+  }
+
+  groups
+}
+
+fn closest_partner(groups: [List<Member>], part: [Member], start: Position, rules: Rules) -> Size? {
+  claim if result is some(index) {
+    index < groups.size and belong_together(groups[index], part, start, rules)
+  } else {
+    every group in groups { are_distinct(group, part, start, rules) }
+  }
+
+  middle = blend.weighted_mean(part)
+  List
+    .filled_by(groups.size, index => Size(index))
+    .filter(index => belong_together(groups[index], part, start, rules))
+    .min_by(index => blend.weighted_mean(groups[index]).km_to(middle))
+}
+
+fn belong_together(first: [Member], second: [Member], start: Position, rules: Rules) -> Bool {
+  claim result or are_distinct(first, second, start, rules)
+  claim if result {
+    holds_together(first + second, start, rules) and every a in first {
+      every b in second { agree(a.position, b.position, start, rules) }
+    }
+  }
+
+  first.all(a => second.all(b => agree(a.position, b.position, start, rules)))
+    and holds_together(first + second, start, rules)
 }

@@ -155,11 +155,22 @@ test "two groups whose models all agree are apart only if together they'd fail" 
   groups = separate(members_in(field), at(0.0, 0.0), Rules {})
   for i, first in groups {
     for second in groups[i + 1..] {
-      if first.all(a => second.all(b => agree(a.position, b.position, at(0.0, 0.0), Rules {}))) {
-        expect not has_four_fifths(first + second)
-      }
+      expect first.any(
+        a => second.any(b => not agree(a.position, b.position, at(0.0, 0.0), Rules {}))
+      ) or not has_four_fifths(first + second)
     }
   }
+}
+
+// Each member is a part by itself.
+fn rejoined(places: [(Position, Int)]) -> Text {
+  parts: List<List<Member>> = members_of(places).map(member => [copy member])
+  written(rejoin(parts, at(0.0, 0.0), Rules {}))
+}
+
+test "a part that agrees with two branches joins the closer, and doesn't bridge them" {
+  expect rejoined([(toward(-15.0), 40), (toward(10.0), 30), (toward(0.0), 1)]) == "0 12"
+  expect rejoined([(toward(-10.0), 40), (toward(15.0), 30), (toward(0.0), 1)]) == "02 1"
 }
 
 // ## Order

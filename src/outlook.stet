@@ -55,8 +55,10 @@ pub fn Outlook.new(received: Inbox, hour: Hour, start: Position, rules: Rules) -
   // However light a model is, it's only in a group that agreeing models join it to.
   claim every group in result.groups { grouping.is_chain(group.members, start, rules) }
 
-  // Models are only parted for a reason, and so those that all go one way are never split.
-  claim grouping.is_parted_for_cause(result.groups.map(group => group.members), start, rules)
+  // The groups are those of `separate`, which only parts models for a reason. So those that all go
+  // one way are never split.
+  claim result.groups.map(group => group.members)
+    == grouping.separate(blend.balance(guesses_at(received, hour)), start, rules)
   claim if grouping.all_agree(used, start, rules) {
     result.groups.size <= 1 or grouping.lacks_backing(used, start, rules)
   }
@@ -77,7 +79,6 @@ pub fn Outlook.new(received: Inbox, hour: Hour, start: Position, rules: Rules) -
   groups = separated.map(group => Group(group, start, rules))
 
   proof same_members(groups, separated)
-  proof grouping.unanimous_stay_together(separated, start, rules)
   prove groups.map(group => group.members) == separated
 
   Outlook { hour, spread_km: spread_km(members), groups }

@@ -18,23 +18,6 @@ proof fn joined_for_cause(
   }
 }
 
-pub proof fn unanimous_stay_together(groups: [List<Member>], start: Position, rules: Rules) {
-  require is_parted_for_cause(groups, start, rules), every group in groups { group.size > 0 }
-  claim if all_agree(flattened(groups), start, rules) {
-    groups.size <= 1 or lacks_backing(flattened(groups), start, rules)
-  }
-
-  if all_agree(flattened(groups), start, rules) {
-    prove every cut in 1..groups.size {
-      not are_apart(flattened(groups[..cut]), flattened(groups[cut..]), start, rules)
-    } by {
-      first = flattened(groups[..cut])
-      second = flattened(groups[cut..])
-      prove flattened(groups)[0] == first[0] and flattened(groups)[first.size] == second[0]
-    }
-  }
-}
-
 proof fn apart_in_any_order(
   first: [Member],
   second: [Member],
@@ -59,5 +42,102 @@ proof fn unbacked_in_any_order(
 
   prove every middle: Position {
     if blend.is_mean(middle, group) { blend.is_mean(middle, reordered) }
+  }
+}
+
+proof fn distinct_if_apart(
+  first: [List<Member>],
+  second: [List<Member>],
+  start: Position,
+  rules: Rules,
+) {
+  require are_all_distinct(first, start, rules), are_all_distinct(second, start, rules)
+  require every group in first { group.size > 0 }, every group in second { group.size > 0 }
+  require are_apart(flattened(first), flattened(second), start, rules)
+  claim are_all_distinct(first + second, start, rules)
+
+  prove every a in first {
+    every b in second { are_distinct(a, b, start, rules) }
+  } by {
+    prove not agree(a[0].position, b[0].position, start, rules)
+  }
+}
+
+// `members` has those of `joined`, in any order.
+proof fn unanimous_are_one_chain(
+  joined: [List<Member>],
+  members: [Member],
+  start: Position,
+  rules: Rules,
+) {
+  require is_permutation(members, flattened(joined)), every chain in joined { chain.size > 0 }
+  require every i, chain in joined { are_apart(flattened(joined[..i]), chain, start, rules) }
+  claim if all_agree(members, start, rules) { joined.size <= 1 }
+  claim if joined.size == 1 and lacks_backing(joined[0], start, rules) {
+    lacks_backing(members, start, rules)
+  }
+
+  if joined.size > 1 {
+    prove not agree(joined[0][0].position, joined[1][0].position, start, rules)
+    prove members.has(joined[0][0]) and members.has(joined[1][0])
+  }
+
+  if joined.size == 1 and lacks_backing(joined[0], start, rules) {
+    unbacked_in_any_order(joined[0], members, start, rules)
+  }
+}
+
+proof fn without_one(groups: [List<Member>], index: Size, start: Position, rules: Rules) {
+  require index < groups.size, are_all_distinct(groups, start, rules)
+
+  spec rest = groups[..index] + groups[index + 1..]
+  claim is_permutation(flattened(rest) + groups[index], flattened(groups))
+  claim are_all_distinct(rest, start, rules)
+
+  prove groups == groups[..index] + [groups[index]] + groups[index + 1..]
+}
+
+proof fn joined_chains(first: [Member], second: [Member], start: Position, rules: Rules) {
+  require is_chain(first, start, rules), is_chain(second, start, rules)
+  require agree(first[0].position, second[0].position, start, rules)
+  claim is_chain(first + second, start, rules)
+}
+
+proof fn reordered_groups(groups: [List<Member>], others: [List<Member>]) {
+  require is_permutation(groups, others)
+  claim is_permutation(flattened(groups), flattened(others))
+
+  prove every member: Member {
+    flattened(groups).count_of(member) == flattened(others).count_of(member)
+  } by {
+    permutation_sum(groups, others, group => group.count_of(member))
+    count_by_groups(groups, member)
+    count_by_groups(others, member)
+  }
+}
+
+proof fn count_by_groups(groups: [List<Member>], member: Member) {
+  claim flattened(groups).count_of(member) == groups.sum(group => group.count_of(member))
+
+  if groups.size > 0 { count_by_groups(groups[..groups.size - 1], member) }
+}
+
+proof fn still_whole(
+  groups: [List<Member>],
+  index: Size,
+  left: [List<Member>],
+  next: [Member],
+  parts: [List<Member>],
+) {
+  require index < groups.size, keeps_whole(groups + (left + [next]), parts)
+
+  spec after = groups[..index] + groups[index + 1..] + (left + [groups[index] + next])
+  claim keeps_whole(after, parts)
+
+  prove every old_group in groups + (left + [next]) {
+    any group in after { old_group.all(member => group.has(member)) }
+  } by {
+    prove after.has(old_group) or old_group == groups[index] or old_group == next
+    prove after[after.size - 1] == groups[index] + next
   }
 }
