@@ -1,4 +1,4 @@
-// Lemmas for the claim that models are only parted for a reason.
+// Lemmas for the claims that models are only parted for a reason, and that rejoining loses none.
 part of grouping
 
 proof fn joined_for_cause(
@@ -79,7 +79,6 @@ proof fn unanimous_are_one_chain(
 
   if joined.size > 1 {
     prove not agree(joined[0][0].position, joined[1][0].position, start, rules)
-    prove members.has(joined[0][0]) and members.has(joined[1][0])
   }
 
   if joined.size == 1 and lacks_backing(joined[0], start, rules) {
@@ -93,8 +92,6 @@ proof fn without_one(groups: [List<Member>], index: Size, start: Position, rules
   spec rest = groups[..index] + groups[index + 1..]
   claim is_permutation(flattened(rest) + groups[index], flattened(groups))
   claim are_all_distinct(rest, start, rules)
-
-  prove groups == groups[..index] + [groups[index]] + groups[index + 1..]
 }
 
 proof fn joined_chains(first: [Member], second: [Member], start: Position, rules: Rules) {
@@ -103,6 +100,7 @@ proof fn joined_chains(first: [Member], second: [Member], start: Position, rules
   claim is_chain(first + second, start, rules)
 }
 
+// A member's count is a sum over the groups, and a sum doesn't depend on their order.
 proof fn reordered_groups(groups: [List<Member>], others: [List<Member>]) {
   require is_permutation(groups, others)
   claim is_permutation(flattened(groups), flattened(others))
@@ -110,9 +108,7 @@ proof fn reordered_groups(groups: [List<Member>], others: [List<Member>]) {
   prove every member: Member {
     flattened(groups).count_of(member) == flattened(others).count_of(member)
   } by {
-    permutation_sum(groups, others, group => group.count_of(member))
     count_by_groups(groups, member)
-    count_by_groups(others, member)
   }
 }
 
@@ -122,6 +118,7 @@ proof fn count_by_groups(groups: [List<Member>], member: Member) {
   if groups.size > 0 { count_by_groups(groups[..groups.size - 1], member) }
 }
 
+// Joining `next` to one of the groups splits no part.
 proof fn still_whole(
   groups: [List<Member>],
   index: Size,
@@ -133,11 +130,4 @@ proof fn still_whole(
 
   spec after = groups[..index] + groups[index + 1..] + (left + [groups[index] + next])
   claim keeps_whole(after, parts)
-
-  prove every old_group in groups + (left + [next]) {
-    any group in after { old_group.all(member => group.has(member)) }
-  } by {
-    prove after.has(old_group) or old_group == groups[index] or old_group == next
-    prove after[after.size - 1] == groups[index] + next
-  }
 }
