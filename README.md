@@ -115,10 +115,12 @@ headings and whether two positions agree as the program works them out.
 
 Only tested, with a simulated network and clock and against real feeds: those distances, headings
 and agreements, the spread and the scatter, issuing on time whatever the feeds do and while standard
-error is unread, reading the arguments and the feeds' files and checking their tracks, the other
-checks on the center's file and that its order doesn't affect the groups, and putting the draft into
-text and JSON with its explanations. That no two models have one name is checked at run time, before
-any feed is asked.
+error is unread, reading the arguments and the feeds' files and checking their tracks, that each
+feed's runs go to its own model, the other checks on the center's file and that its order doesn't
+affect the groups, and putting the draft into text and JSON with its explanations. That no two
+models have one name is checked at run time, before any feed is asked.
 
 With 200 models on a local server, scattered in every direction, the draft came 0.05 s after the
 cutoff, or 0.8 s with guidance for each of 120 hours. With 2,000 it came after 2.2 s, in under 100 MB.
+Each model can hold a connection for each run that it's asked for, so the hard limit on open files has
+to allow that many, or feeds that hang can shut out the others.
