@@ -13,7 +13,14 @@ with scenarios
 // ## The fake feeds
 
 // A file that a feed has from some time on. A later one replaces it.
-data Posting { model: Text, age: Int, from: Duration = 0s, body: Text, delay_ms: Int = 0 }
+data Posting {
+  model: Text,
+  age: Int,
+  from: Duration = 0s,
+  status: Int = 200,
+  body: Text,
+  delay_ms: Int = 0,
+}
 
 shared type Feeds { postings: List<Posting> = [] }
 
@@ -26,7 +33,7 @@ Feeds is Peers {
         and request.at >= nine() + each.from
     }) else return FakeResponse { status: 404 }
 
-    FakeResponse { body: posting.body, delay_ms: posting.delay_ms }
+    FakeResponse { status: posting.status, body: posting.body, delay_ms: posting.delay_ms }
   }
 }
 
@@ -134,6 +141,102 @@ test "--json writes the same draft for a program" {
   })
 }
 
+// ## Runs that are published a piece at a time
+
+// A run that goes due north from the observed position by so many degrees a day, and ends at this
+// hour of the advisory.
+fn northward(model: Str, age: Int, pace: Int, last_hour: Int) -> Posting {
+  places = List.filled_by((age + last_hour) / 6 + 1, i => {
+    (6 * i, 20.0 + F64(pace * (6 * i - age)) / 24.0, -60.0)
+  })
+
+  run_posting(model, age, places)
+}
+
+fn short_copy(age: Int) -> Posting { northward("b", age, 2, 24) }
+
+fn whole_copy(age: Int) -> Posting { northward("b", age, 3, 72) }
+
+// Guidance is for hours 24 and 72. The new run of a is whole from the start, and b has these.
+fn with_pieces(postings: [Posting], scene: fn()) {
+  with_feeds([northward("a", 0, 4, 72)] + postings, () => {
+    write_file(
+      "center.json",
+      """
+        \{"rules": \{"hours": [24, 72]}, "families": [
+          \{"name": "a", "weight": 1, "models": [{listed("a")}]},
+          \{"name": "b", "weight": 1, "models": [{listed("b")}]}
+        ]}
+        """,
+    )
+    scene()
+  })
+}
+
+// The rows of the draft's table, with one space between words.
+fn rows_of(draft: Str) -> List<Text> {
+  draft.lines().filter(line => line.contains("%")).map(line => line.words().list().join(" "))
+}
+
+fn expect_at_cutoff() { expect 10m <= Clock.now() - nine() < 10m + 1s }
+
+test "a short new run is asked for again, and the draft comes once it's whole" {
+  with_pieces([short_copy(0), Posting { ..whole_copy(0), from: 2m }], () => {
+    run = run_command(arguments)
+    expect 2m <= Clock.now() - nine() < 2m + 16s
+    expect rows_of(run.stdout) == [
+      "24 111 km all N 23.50N 60.00W 56 km 100% a b",
+      "72 334 km all N 30.50N 60.00W 167 km 100% a b",
+    ]
+    expect run.exit_code == 0 and not run.stdout.contains("It ends")
+  })
+}
+
+test "a short new run beats a whole older one, and the rest of it is too late after the cutoff" {
+  // One is published late. The other is asked for in time, but takes too long to come.
+  late = each(
+    Posting { ..whole_copy(0), from: 10m + 1ms },
+    Posting { ..whole_copy(0), from: 9m + 50s, delay_ms: 11_000 },
+  )
+  with_pieces([short_copy(0), late, whole_copy(6)], () => {
+    draft = run_command(arguments).stdout
+    expect_at_cutoff()
+    expect rows_of(draft)
+      == ["24 222 km all N 23.00N 60.00W 111 km 100% a b", "72 - all N none: 1 family - 100% a"]
+    expect draft.ends_with("b (b family, weight 1): new run.\n  It ends at hour 24.\n")
+  })
+}
+
+test "only a sound copy that reaches further changes what the draft has of a run" {
+  whole = whole_copy(0)
+  postings = [
+    northward("b", 0, 2, 48),
+    Posting { ..whole, from: 1m, body: whole.body.first_bytes(whole.body.size / 2) },
+    Posting { ..whole, from: 2m, status: 503 },
+    Posting { ..northward("b", 0, 3, 48), from: 3m },
+    Posting { ..northward("b", 0, 3, 24), from: 4m },
+    Posting { ..whole, from: 5m, status: 404 },
+  ]
+  with_pieces(postings, () => {
+    draft = run_command(arguments).stdout
+    expect_at_cutoff()
+    expect rows_of(draft)[0] == "24 222 km all N 23.00N 60.00W 111 km 100% a b"
+    expect draft.ends_with("b (b family, weight 1): new run.\n  It ends at hour 48.\n")
+  })
+}
+
+test "a short older run is asked for again too" {
+  with_pieces([short_copy(6), Posting { ..whole_copy(6), from: 2m }], () => {
+    draft = run_command(arguments).stdout
+    expect_at_cutoff()
+    expect rows_of(draft) == [
+      "24 111 km all N 23.50N 60.00W 56 km 100% a b*",
+      "72 334 km all N 30.50N 60.00W 167 km 100% a b*",
+    ]
+    expect draft.contains("b* (b family, weight 1): the run of 2027-03-01 00:00 stands in.")
+  })
+}
+
 // ## Splits
 
 // A model, and where it has the storm at hour 72.
@@ -167,13 +270,7 @@ fn draft_at_72(families: [Kin], options: Str = "") -> Text {
   run.stdout
 }
 
-// The rows of the draft's table, with one space between words.
-fn rows_at_72(families: [Kin]) -> List<Text> {
-  draft_at_72(families)
-    .lines()
-    .filter(line => line.contains("%"))
-    .map(line => line.words().list().join(" "))
-}
+fn rows_at_72(families: [Kin]) -> List<Text> { rows_of(draft_at_72(families)) }
 
 // Two models go west and two go north, and a light ensemble fills the space between them.
 fn bridged_branches(west_weight: Int, north_weight: Int) -> List<Kin> {
