@@ -237,6 +237,71 @@ test "a short older run is asked for again too" {
   })
 }
 
+// What b's feed has for one of its runs, from this minute on. Its age is in sixes of hours.
+data Piece { age: Sixes, minute: Minute, content: Content }
+type Content = sound(days: Days) | half_written | down | withdrawn
+type Sixes = Int where 0 <= it <= 2
+type Days = Int where 1 <= it <= 4
+type Minute = Int where 0 <= it <= 4
+type Pieces = List<Piece> where it.size <= 10
+
+// Each minute's copy has its own pace, so the draft shows which one it's from.
+fn Piece.posting(self) -> Posting {
+  days = if @content is :sound(reach) { reach } else { 3 }
+  posting = Posting { ..northward("b", 6 * @age, 2 + @minute, 24 * days), from: 1m * @minute }
+  match @content {
+    :sound(_) => posting
+    :half_written => Posting { ..posting, body: posting.body.first_bytes(100) }
+    :down => Posting { ..posting, status: 503 }
+    :withdrawn => Posting { ..posting, status: 404 }
+  }
+}
+
+data SoundCopy { age: Sixes, minute: Minute, days: Days }
+
+// Of the newest sound run, the first copy that reaches hour 72, or else the first of the longest.
+fn expected_copy(in_time: [Piece]) -> SoundCopy? {
+  copies = in_time.filter_map(piece => {
+    :sound(days) = piece.content else return none
+    SoundCopy { age: piece.age, minute: piece.minute, days }
+  })
+
+  newest = try copies.map(each => each.age).min()
+  of_newest = copies.filter(each => each.age == newest)
+  longest = try of_newest.map(each => each.days).max()
+  of_newest.first_where(each => each.days >= 3)
+    else of_newest.first_where(each => each.days == longest)
+}
+
+test "whatever a feed has from minute to minute, the draft uses the right copy" (drawn: Pieces) {
+  var pieces = drawn.sorted_by(piece => (piece.minute, piece.age))
+  pieces.dedup_by(piece => (piece.minute, piece.age))
+  expected = expected_copy(pieces.filter(piece => piece.minute <= 3))
+
+  with_pieces(pieces.map(piece => piece.posting()), () => {
+    written = json.parse(run_command("{arguments.replace("T09:10:00", "T09:03:30")} --json").stdout)
+    ready = if expected is some(used) and used.age == 0 and used.days >= 3 {
+      1m * used.minute
+    } else {
+      3m + 30s
+    }
+
+    expect ready <= Clock.now() - nine() < ready + 16s
+
+    b = written.at("models").item(1)
+    used = expected else {
+      expect b.at("standing").text() == "missing"
+      return
+    }
+
+    expect b.at("run").at("start").text() == "{nine() - 3h - 6h * used.age}"
+    expect b.at("passed_over").items().count() == used.age
+
+    member = written.at("hours").item(0).at("groups").item(0).at("members").item(1)
+    expect member.at("position").at("lat").json() == "{22 + used.minute}.000"
+  })
+}
+
 // ## Splits
 
 // A model, and where it has the storm at hour 72.
