@@ -5,10 +5,6 @@ The positions are for hour 72, with the storm seen at 20N 60W and the default ru
 - **Should the families that a position needs have to agree with it?** Now they only have to be in
   its group. A family of weight 10 at 30N 60W (twice) and 30N 56.5W, and one of weight 1 at 30N 52W,
   give 30.00N 58.21W, which only the first agrees with. Counting only those that agree would withhold it.
-- **Should a short new run be final?** A feed that publishes its run as it goes may first give just 12
-  hours. That replaces a whole older run, and the rest is never asked for, so later hours can lose
-  their position though the rest came before the cutoff. The command could keep asking until the run
-  reaches the last hour, but a model that's always short would then hold every draft to the cutoff.
 - **Is it still right that a chain can hide a branch?** Two heavy models at 30N 63.5W and 30N 56.5W,
   with a light one between, give 30.00N 60.00W and no SPLIT, though they're 674 km apart. A branch at
   right angles with a sixth of the weight is hidden too. A warning could name models that don't agree.
@@ -16,10 +12,11 @@ The positions are for hour 72, with the storm seen at 20N 60W and the default ru
   when the draft is ready, prints it, and exits with 3.
 
 ## Rules that must always hold
-1. Each model contributes at most one run: the newest sound one that came in time.
+1. Each model contributes at most one copy of one run: of its newest sound run, the first copy that
+   reaches the last hour, or else the first of the longest that came in time.
 2. Related models together never count for more than their family's weight.
 3. No combined position is given from too few independent families.
-4. A forecast that arrives after the cutoff never changes the issued draft.
+4. A forecast that arrives after the cutoff never changes the issued draft, and nor does a longer copy.
 5. Waiting ends at the cutoff and the draft comes out, whatever the feeds do, and whether or not
    anyone reads standard error.
 6. An older run only stands in after it's moved to the observed position, and the draft says so, and
@@ -40,9 +37,8 @@ The positions are for hour 72, with the storm seen at 20N 60W and the default ru
 - A split hour has no overall position. Each group gets its own.
 - An older run counts as much as a new one, and is marked.
 - Each model's tracks come from an HTTP feed of JSON files.
-- The draft comes before the cutoff if every model's new run is in.
 - A run has arrived when its last byte has. The cutoff's own instant is in time.
-- A model's first sound copy of a run is final. One that's refused is asked for again.
+- A run that's refused is asked for again.
 - The reason for passing over a run is from its last request that ended by the cutoff. So a run that's
   still on its way then may be called unpublished.
 - A run is refused if it names another model, storm or start, if its hours don't rise, if it doesn't

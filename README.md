@@ -79,10 +79,22 @@ count from the run's own start, and longitudes go from -180 to 180.
     {"model": "ATLAS", "storm": "AL09", "start": "2027-09-14T12:00:00Z",
      "points": [{"hour": 0, "lat": 24.5, "lon": -71.2}, {"hour": 12, "lat": 25.4, "lon": -73.0}]}
 
+A model may publish a run as it goes. While the run that's held for it, new or older, ends before the
+last of `hours`, it's asked for again at the usual pace. A sound copy that reaches further replaces
+the held one whole, and any other reply changes nothing in the draft. A copy that reaches the last
+hour is final. The draft comes early only when every model's new run is final, so a model that's
+always short holds it to the cutoff.
+
+**A newer run beats an older one, however short it is,** since a track may end where the storm dies.
+It only has to reach the first of `hours`. So later hours can lose a position that the older run
+would have given them.
+
 ## What's proved, and what's tested
 Proved:
-- **One run for each model.** The inbox holds at most one, and only a newer one replaces it. At each
-  hour, each model whose run has a position counts exactly once, in one group, at that position.
+- **One run for each model.** The inbox holds at most one copy of one run. One that comes in time
+  replaces it exactly when it's of a newer run, or of the same run and covers more of the hours up to
+  the last of `hours`. At each hour, each model whose run has a position counts exactly once, in one
+  group, at that position. Asking again for a short run is only tested.
 - **Stand-ins.** An older run starts from exactly the observed position. At every later hour it's
   where that run has the storm at the same time, moved by the same degrees. A new run isn't moved.
   Between a track's points the storm moves steadily, and nothing is made up beyond its ends. The

@@ -35,6 +35,12 @@ pub Rules is Json
 // The ages in hours of the runs to ask each model for, newest first.
 pub fn Rules.run_ages(self) -> List<Hour> { [0] + @stand_in_ages }
 
+pub fn Rules.last_hour(self) -> Hour {
+  claim @hours.has(result) and every hour in @hours { hour <= result }
+
+  @hours.max() else panic("there's at least one hour")
+}
+
 pub type FamilyMinimum = Int where it >= 2, "must be at least 2"
 pub type Angle = Int where 0 <= it <= 180
 

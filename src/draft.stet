@@ -56,7 +56,7 @@ pub fn Draft.passed_over(self, entry: Entry) -> List<PassedOver> {
   claim every run in result { run.setback == entry.setbacks.get(run.age) }
 
   @rules.run_ages()
-    .filter(age => entry.wants(age))
+    .filter(age => entry.prefers(age))
     .map(age => PassedOver { age, setback: entry.setbacks.get(age) })
 }
 

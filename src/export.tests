@@ -50,7 +50,7 @@ fn written_draft(plans: Plans, hours: center.Hours) -> DraftJson {
   rules = Rules { hours }
   cutoff = storm.time + 3h
   models = List.filled_by(plans.size, i => model("{i}", "f{plans[i].family}", plans[i].family))
-  var received = Inbox(models, cutoff)
+  var received = Inbox(models, cutoff, rules.last_hour())
   for i, plan in plans {
     path = track_of([0, 24, 48].map(hour => (Hour(hour), plan.after(hour - plan.age, plan.miss))))
     run = Run(path, plan.age, storm, rules)

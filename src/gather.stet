@@ -1,4 +1,5 @@
-// Asks every model's feed for its runs at the same time, until they're all in or the cutoff comes.
+// Asks every model's feed for its runs at the same time, until the new runs are all final or the
+// cutoff comes.
 import system
 import tasks
 import time
@@ -21,14 +22,16 @@ data Errand { index: Size, feed: read Feed, storm: read Storm, age: Hour }
 pub fn gather(feeds: [Feed], storm: Storm, rules: Rules, cutoff: Moment) -> Inbox {
   // The runs go in one inbox, which has this cutoff, and only by way of `deliver`.
   claim never uses Inbox.receive except [deliver]
-  claim before Inbox.new(models, deadline) {
-    deadline == cutoff and models == feeds.map(feed => feed.model)
+  claim before Inbox.new(models, deadline, last_hour) {
+    deadline == cutoff
+      and last_hour == rules.last_hour()
+      and models == feeds.map(feed => feed.model)
   }
 
   claim any Inbox.snapshot(_) returned held { identical(held, result) }
 
   ages = rules.run_ages()
-  with Arrivals = Inbox(feeds.map(feed => feed.model), cutoff) {
+  with Arrivals = Inbox(feeds.map(feed => feed.model), cutoff, rules.last_hour()) {
     _ = tasks.within(cutoff - Clock.now(), () => tasks.each_index(feeds.size, index => {
       tasks.each_index(ages.size, i => {
         poll(Errand { index, feed: feeds[index], storm, age: ages[i] }, rules, cutoff)
@@ -39,24 +42,25 @@ pub fn gather(feeds: [Feed], storm: Storm, rules: Rules, cutoff: Moment) -> Inbo
   }
 }
 
-// A refused file is asked for again too, since it may be half written, or be corrected.
+// A refused file is asked for again too, since it may be half written, or be corrected. So is a run
+// that ends early, since its model may publish as it goes.
 fn poll(errand: Errand, rules: Rules, cutoff: Moment) {
   client = web.Client {
     site: errand.feed.site,
     timeout: Duration.from_seconds(rules.timeout_seconds),
   }
 
-  while Arrivals.wants(errand.index, errand.age, Clock.now()) {
+  while errand.is_wanted() {
     reply = client.send("/{errand.storm.id}/{stamp(errand.start())}.json", web.Request {})
 
     // Being cut off is no fault of the feed's.
     if reply is not :response(_) and tasks.is_canceled() { return }
-    if deliver(errand, reply, rules) {
-      // The model's other tasks are after older runs, and one that hangs mustn't hold up the draft.
-      if errand.age == 0 { tasks.cancel_siblings() }
-      return
-    }
 
+    // The model's other tasks are after older runs, and one that hangs mustn't hold up the draft.
+    if deliver(errand, reply, rules) and errand.age == 0 { tasks.cancel_siblings() }
+
+    // Nor must a pause after the last request.
+    if not errand.is_wanted() { return }
     if tasks.sleep(pause(cutoff - Clock.now(), rules)) is not :woke { return }
   }
 }
@@ -93,6 +97,8 @@ fn run_in(reply: web.SendResult, errand: Errand, rules: Rules) -> Run {
     fail Setback.refused(fault)
   }
 }
+
+fn Errand.is_wanted(self) -> Bool { Arrivals.wants(@index, @age, Clock.now()) }
 
 fn Errand.start(self) -> Moment { @storm.run_start(@age) }
 

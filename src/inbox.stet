@@ -19,15 +19,20 @@ pub Setback is Shown {
 
 pub data Arrival { run: Run, time: Moment }
 
-// `setbacks` has the latest one for each age of run, to explain why that run isn't used.
+// `setbacks` has the latest one for each age of run, to explain why a newer run isn't used.
 pub data Entry { model: Model, arrival: Arrival? = none, setbacks: Map<Hour, Setback> = Map() }
 
 // Whether a run of this age would be newer than the one that's held.
-pub fn Entry.wants(self, age: Hour) -> Bool {
+pub fn Entry.prefers(self, age: Hour) -> Bool {
   if @arrival is some(held) { age < held.run.age } else { true }
 }
 
-pub type Inbox { pub readonly cutoff: Moment, pub readonly entries: List<Entry> }
+// A copy of a run is final once it reaches `last_hour`, the last that guidance is given for.
+pub type Inbox {
+  pub readonly cutoff: Moment,
+  pub readonly last_hour: Hour,
+  pub readonly entries: List<Entry>,
+}
   // Each model has one entry, which has room for one run.
   claim every i in 0..@entries.size {
     every j in 0..i { @entries[i].model.name != @entries[j].model.name }
@@ -38,20 +43,30 @@ pub type Inbox { pub readonly cutoff: Moment, pub readonly entries: List<Entry> 
     if entry.arrival is some(held) { held.time <= @cutoff }
   }
 
-pub fn Inbox.new(models: [Model], cutoff: Moment) -> Inbox {
+pub fn Inbox.new(models: [Model], cutoff: Moment, last_hour: Hour) -> Inbox {
   require every i in 0..models.size {
     every j in 0..i { models[i].name != models[j].name }
   }
 
-  claim result.cutoff == cutoff and result.entries.map(entry => entry.model) == models
+  claim result.cutoff == cutoff and result.last_hour == last_hour
+  claim result.entries.map(entry => entry.model) == models
   claim every entry in result.entries { entry.arrival is none }
 
-  Inbox { cutoff, entries: models.map(model => Entry { model }) }
+  Inbox { cutoff, last_hour, entries: models.map(model => Entry { model }) }
 }
 
 // Whether it's still worth asking the model at this index for its run of this age.
 pub fn Inbox.wants(self, index: Size, age: Hour, now: Moment) -> Bool {
-  now <= @cutoff and @entries[index].wants(age)
+  if now > @cutoff { return false }
+  held = @entries[index].arrival else return true
+  age < held.run.age or (age == held.run.age and held.run.last_hour() < @last_hour)
+}
+
+// A newer run is better however short it is. Of two copies of one run, the better covers more of
+// the hours up to `last_hour`.
+pub spec fn is_better(run: Run, other: Run, last_hour: Hour) -> Bool {
+  if run.age != other.age { return run.age < other.age }
+  min(run.last_hour(), last_hour) > min(other.last_hour(), last_hour)
 }
 
 // Returns whether the run was kept.
@@ -60,22 +75,37 @@ pub fn Inbox.receive(edit self, index: Size, take run: Run, now: Moment) -> Bool
 
   claim if now > old @cutoff { identical(self, old self) }
 
-  // A run that's in time is kept, unless the model has delivered one that's at least as new.
+  // A run that's in time is kept, unless the model has delivered one that's at least as good.
   claim result
     == (now <= @cutoff
-      and not ((old @entries)[index].arrival is some(held) and held.run.age <= (old run).age))
+      and not ((old @entries)[index].arrival is some(held)
+        and not is_better(old run, held.run, @last_hour)))
   claim if result {
     @entries[index].arrival == Arrival { run: old run, time: now }
   }
 
+  // A model never goes back to an older run, or to less of the same one.
+  claim if (old @entries)[index].arrival is some(before) {
+    @entries[index].arrival is some(held)
+      and held.run.age <= before.run.age
+      and (held.run.age < before.run.age or held.run.last_hour() >= before.run.last_hour())
+  }
+
   claim @entries[index].model == (old @entries)[index].model
   claim if not result { identical(self, old self) }
-  claim @cutoff == old @cutoff and @entries.size == old @entries.size
+  claim @cutoff == old @cutoff and @last_hour == old @last_hour
+  claim @entries.size == old @entries.size
   claim every i, entry in @entries {
     if i != index { identical(entry, (old @entries)[i]) }
   }
 
   if not @wants(index, run.age, now) { return false }
+  if @entries[index].arrival?.run is some(held)
+      and held.age == run.age
+      and held.last_hour() >= run.last_hour() {
+    return false
+  }
+
   @entries[index].arrival = Arrival { run, time: now }
   true
 }
@@ -85,7 +115,8 @@ pub fn Inbox.note(edit self, index: Size, age: Hour, take setback: Setback, now:
   require index < @entries.size
 
   claim if now > old @cutoff { identical(self, old self) }
-  claim @cutoff == old @cutoff and @entries.size == old @entries.size
+  claim @cutoff == old @cutoff and @last_hour == old @last_hour
+  claim @entries.size == old @entries.size
   claim every i, entry in @entries {
     entry.model == (old @entries)[i].model and entry.arrival == (old @entries)[i].arrival
   }

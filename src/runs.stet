@@ -16,6 +16,7 @@ pub type Run {
   pub readonly miss_km: Int,  // how far from the observed position the track had the storm
   pub readonly shift: Offset,
 }
+  claim @track.points.size > 0  // So every run has a last hour.
 
 // Fails if the run isn't following this storm, or has nothing to say about the advisory's hours.
 pub fn Run.new(take path: Track, age: Hour, storm: Storm, rules: Rules) -> Run {
@@ -35,6 +36,13 @@ pub fn Run.new(take path: Track, age: Hour, storm: Storm, rules: Rules) -> Run {
         none => result.at(hour) is none
         some(published) => result.at(hour) is some(used) and is_moved(published, used, result.shift)
       }
+    }
+  }
+
+  // It has a position for every hour up to its last, and for none after that.
+  claim if succeeds {
+    every hour: Hour {
+      (result.at(hour) is not none) == (hour <= result.last_hour())
     }
   }
 

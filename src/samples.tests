@@ -39,7 +39,7 @@ pub fn steady_run(age: Hour, north: F64, east: F64) -> Run {
 
 // An inbox that has had these runs, an hour before its cutoff.
 pub fn inbox_of(delivered: [(Model, Run)]) -> Inbox {
-  var received = Inbox(delivered.map(((sender, _)) => sender), storm().time + 3h)
+  var received = Inbox(delivered.map(((sender, _)) => sender), storm().time + 3h, 48)
   for index, (_, run) in delivered { _ = received.receive(index, run, storm().time + 2h) }
   received
 }
@@ -54,7 +54,7 @@ pub fn busy_draft() -> Draft {
     model("DRI", "drift"),
   ]
   now = storm().time + 2h
-  var received = Inbox(models, now + 1h)
+  var received = Inbox(models, now + 1h, 72)
   _ = received.receive(0, steady_run(0, 0.0, -3.0), now)
   _ = received.receive(1, steady_run(12, 0.5, -3.0), now)
   _ = received.note(1, 0, :not_published, now)
