@@ -313,7 +313,7 @@ fn lone(model: Str, weight: Int, north: F64, east: F64) -> Kin {
 }
 
 // Runs the tool for hour 72 alone, with each model's new run moving steadily to its place.
-fn draft_at_72(families: [Kin], options: Str = "") -> Text {
+fn run_at_72(families: [Kin], options: Str = "", min_families: Int = 2) -> CommandResult {
   for bound in families.flat_map(family => family.models) {
     Peers.post(run_posting(bound.model, 0, [0, 24, 48, 72].map(hour => {
       part = F64(hour) / 72.0
@@ -329,8 +329,17 @@ fn draft_at_72(families: [Kin], options: Str = "") -> Text {
       .finish()
   })
 
-  write_file("center.json", `{"rules": {"hours": [72]}, "families": [` + listing.join(", ") + "]}")
-  run = run_command(arguments + options)
+  write_file(
+    "center.json",
+    """
+      \{"rules": \{"hours": [72], "min_families": {min_families}}, "families": [{listing.join(", ")}]}
+      """,
+  )
+  run_command(arguments + options)
+}
+
+fn draft_at_72(families: [Kin], options: Str = "") -> Text {
+  run = run_at_72(families, options)
   expect run.exit_code == 0
   run.stdout
 }
@@ -477,6 +486,51 @@ test "models that differ only in speed stay one group" {
   )
   with_feeds([], () => {
     expect rows_at_72(families) == ["72 1223 km all N 29.50N 60.00W 556 km 100% a b c d"]
+  })
+}
+
+// ## The families behind a position
+
+// How many families the JSON gives for each group.
+fn families_at_72(families: [Kin]) -> List<Text> {
+  json.parse(run_at_72(families, " --json").stdout)
+    .at("hours")
+    .item(0)
+    .at("groups")
+    .items()
+    .map(group => group.at("families").json())
+}
+
+// Only a3 joins b to the others, and b doesn't agree with their mean.
+fn with_bystander() -> List<Kin> {
+  models = [("a1", -60.0), ("a2", -60.0), ("a3", -56.5)].map(((model, east)) => Bound {
+    model,
+    north: 30.0,
+    east,
+  })
+
+  [Kin { name: "a", weight: 10, models }, lone("b", 1, 30.0, -52.0)]
+}
+
+test "a family that's in the group but doesn't agree with its mean doesn't give it a position" {
+  with_feeds([], () => {
+    run = run_at_72(with_bystander())
+    expect rows_of(run.stdout) == ["72 770 km all N none: 1 family - 100% a1 a2 a3 b"]
+    expect run.stdout.contains("NO POSITION at hour 72") and not run.stdout.contains("SPLIT")
+    expect run.exit_code == 1
+    expect families_at_72(with_bystander()) == ["1"]
+  })
+}
+
+test "two of a group's three families agree, which is enough unless the center asks for three" {
+  families = with_bystander() + [lone("c", 1, 30.0, -59.0)]
+  with_feeds([], () => {
+    expect rows_at_72(families) == ["72 770 km all N 30.00N 58.28W 196 km 100% a1 a2 a3 b c"]
+    expect families_at_72(families) == ["2"]
+
+    run = run_at_72(families, min_families: 3)
+    expect rows_of(run.stdout) == ["72 770 km all N none: 2 families - 100% a1 a2 a3 b c"]
+    expect run.exit_code == 1
   })
 }
 
