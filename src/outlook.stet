@@ -40,6 +40,13 @@ pub fn Outlook.new(received: Inbox, hour: Hour, start: Position, rules: Rules) -
     (group.position is not none) == (families.size >= rules.min_families)
   }
 
+  // No position is given unless enough families each have a model that agrees with it.
+  claim every group in result.groups {
+    if group.position is some(middle) {
+      families_behind(middle, group.members, start, rules) >= rules.min_families
+    }
+  }
+
   // A group's position is its own models' mean by their shares, and is never beyond them all.
   claim every group in result.groups {
     if group.position is some(middle) {
@@ -82,6 +89,16 @@ pub fn Outlook.new(received: Inbox, hour: Hour, start: Position, rules: Rules) -
   prove groups.map(group => group.members) == separated
 
   Outlook { hour, spread_km: spread_km(members), groups }
+}
+
+pub spec fn families_behind(
+  middle: Position,
+  members: [Member],
+  start: Position,
+  rules: Rules,
+) -> Int {
+  backers = members.filter(member => grouping.agree(member.position, middle, start, rules))
+  Set.of(backers.map(member => member.model.family.name)).size
 }
 
 proof fn same_members(groups: [Group], lists: [List<Member>]) {

@@ -82,6 +82,29 @@ test "four fifths of a group's weight agree with its position" (field: Field) {
   }
 }
 
+// Models that fan out toward the northeast, so that most are one group and some are at its edge.
+// The first of each pair is how far east one goes, in steps of about 14 degrees of heading.
+type Step = Int where 0 <= it <= 4
+type Fan = List<(Step, FamilyNumber)> where it.size <= 8
+
+test "enough families agree with every position that's given" (fan: Fan) {
+  delivered = List.filled_by(fan.size, i => {
+    (step, family) = fan[i]
+    (model("M{i}", "f{family}", family * family), steady_run(0, 10.0, 3.0 * F64(step)))
+  })
+
+  rules = Rules { min_families: each(2, 3) }
+  for group in Outlook(inbox_of(delivered), 24, storm().position, rules).groups {
+    middle = group.position else continue
+    backing_families = ["f1", "f2", "f3", "f4"].count(name => group.members.any(member => {
+      member.model.family.name == name
+        and grouping.agree(member.position, middle, storm().position, rules)
+    }))
+
+    expect backing_families >= rules.min_families
+  }
+}
+
 test "a group with too few families is divided too, and so is its family's weight" {
   outlook = outlook_at(24, [
     (model("A1", "atlas"), steady_run(0, 0.0, 0.0)),
