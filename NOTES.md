@@ -2,9 +2,6 @@
 
 ## Open questions about the spec
 The positions are for hour 72, with the storm seen at 20N 60W and the default rules.
-- **Should the families that a position needs have to agree with it?** Now they only have to be in
-  its group. A family of weight 10 at 30N 60W (twice) and 30N 56.5W, and one of weight 1 at 30N 52W,
-  give 30.00N 58.21W, which only the first agrees with. Counting only those that agree would withhold it.
 - **Is it still right that a chain can hide a branch?** Two heavy models at 30N 63.5W and 30N 56.5W,
   with a light one between, give 30.00N 60.00W and no SPLIT, though they're 674 km apart. A branch at
   right angles with a sixth of the weight is hidden too. A warning could name models that don't agree.
@@ -15,7 +12,7 @@ The positions are for hour 72, with the storm seen at 20N 60W and the default ru
 1. Each model contributes at most one copy of one run: of its newest sound run, the first copy that
    reaches the last hour, or else the first of the longest that came in time.
 2. Related models together never count for more than their family's weight.
-3. No combined position is given from too few independent families.
+3. At least `min_families` independent families agree with every position that's given.
 4. A forecast that arrives after the cutoff never changes the issued draft, and nor does a longer copy.
 5. Waiting ends at the cutoff and the draft comes out, whatever the feeds do, and whether or not
    anyone reads standard error.

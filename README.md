@@ -46,6 +46,10 @@ meets it is then grouped afresh, since its models may have been joined only thro
 parts are ordinary groups: every model keeps its share, and each part needs its own families for a
 position.
 
+A group gets a position if at least `min_families` families agree with its weighted mean. A family
+does if any one of its models in the group does. That's the count in "none: 1 family", and in the
+JSON's `families` for every group.
+
 To divide a group, its models are lined up from one end to the other, and cut where the two sides are
 tightest, which is where their weighted variance along that line is least. The ends are the model
 that's farthest from the mean and the one that's farthest from that model.
@@ -65,7 +69,7 @@ that are so close that both agree with the mean between them. So read the spread
 |-|-|-|
 | `hours` | 12, 24, 36, 48, 72, 96, 120 | The hours after `--time` to give guidance for |
 | `stand_in_ages` | 6, 12 | How many hours older a run that stands in may be. The newest is preferred |
-| `min_families` | 2 | The families that a combined position needs, at least 2 |
+| `min_families` | 2 | The families that have to agree with a combined position, at least 2 |
 | `split_km`, `split_degrees` | 200, 20 | Two positions agree if they're this close, or their headings are |
 | `max_miss_km` | 300 | A run is refused if it has the storm farther than this from where it was observed, |
 | `max_speed_kmh` | 150 | or moves faster than this, |
@@ -102,8 +106,8 @@ Proved:
 - **Family weight.** At each hour, a family that has a model with a position gets its weight once,
   over all groups, divided equally among those models. Each share is rounded down to a millionth. No
   family is listed twice, and each model has the weight of the family that it's listed under.
-- **Enough families.** A group has a position exactly when it has the required number of families,
-  and one family alone never gives one.
+- **Enough families.** A group has a position exactly when the required number of families each have
+  a model in it that agrees with its mean, and one family alone never gives one.
 - **The position.** It's the mean of the group's own models by their shares, to the nearest thousandth
   of a degree, and is never north, south, east or west of them all. That holds across the date line.
   For a group that spans 180° of longitude or more, the longitude is only tested.

@@ -97,21 +97,6 @@ pub fn family_count(members: [Member]) -> Size {
   Set.of(members.map(member => member.model.family.name)).size
 }
 
-// Returns none if the members come from too few families.
-pub fn combine(members: [Member], min_families: center.FamilyMinimum) -> Position? {
-  claim (result is not none)
-    == (Set.of(members.map(member => member.model.family.name)).size >= min_families)
-
-  // One family never speaks for all, however many models it has.
-  claim if result is not none {
-    any member in members { member.model.family.name != members[0].model.family.name }
-  }
-
-  claim if result is some(middle) { is_mean(middle, members) and is_among(middle, members) }
-
-  if family_count(members) >= min_families { weighted_mean(members) } else { none }
-}
-
 // Longitudes are measured from the first member's, so 179 E and 179 W meet at the date line.
 pub fn weighted_mean(members: [Member]) -> Position {
   require members.size > 0

@@ -17,23 +17,24 @@ test "a family's weight is divided among its models" {
     guess("A3", "atlas", 2, at(20.0, -60.0)),
   ])
   expect members.map(member => member.share) == [666_666, 1_000_000, 666_666, 666_666]
-  expect combine(members, 2) == at(21.0, -61.0)
-  expect combine(members, 3) is none
+  expect weighted_mean(members) == at(21.0, -61.0)
+  expect family_count(members) == 2
 }
 
 test "copies of a model don't pull the position toward it" {
   copies = List.filled_by(each(1, 2, 7, 50), i => guess("A{i}", "atlas", 1, at(20.0, -60.0)))
-  expect combine(balance(copies), 2) is none
-  expect combine(balance(copies + [guess("B", "boreas", 1, at(22.0, -64.0))]), 2) == at(21.0, -62.0)
+  expect family_count(balance(copies)) == 1
+  expect weighted_mean(balance(copies + [guess("B", "boreas", 1, at(22.0, -64.0))]))
+    == at(21.0, -62.0)
 }
 
-test "no members give no position" { expect combine(balance([]), 2) is none }
+test "no members are of no family" { expect family_count(balance([])) == 0 }
 
 test "positions on both sides of the date line are combined near it" {
   west = guess("A", "atlas", 1, at(-15.0, 179.0))
   east = guess("B", "boreas", 3, at(-19.0, -177.0))
-  expect combine(balance([west, east]), 2) == at(-18.0, -178.0)
-  expect combine(balance([east, west]), 2) == at(-18.0, -178.0)
+  expect weighted_mean(balance([west, east])) == at(-18.0, -178.0)
+  expect weighted_mean(balance([east, west])) == at(-18.0, -178.0)
 }
 
 test "members that span 180° or more are averaged the short way from the first" {

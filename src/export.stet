@@ -66,7 +66,7 @@ fn group_json(group: Group) -> GroupJson {
   GroupJson {
     position: group.position.map(position => place(position)),
     scatter_km: group.scatter_km(),
-    families: group.family_count(),
+    families: group.agreeing_families,
     members: group.members
       .sorted_by(member => member.model.name[..])
       .map(member => member_json(member)),

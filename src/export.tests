@@ -1,4 +1,5 @@
 import ./center { Rules }
+import ./grouping
 import ./inbox { Inbox }
 import ./runs { Run }
 import ./samples { busy_draft, model, storm_at, track_of }
@@ -80,9 +81,7 @@ fn PlaceJson.read_back(self) -> Position {
 }
 
 // Every longitude is within 21° of the date line, so those west of Greenwich get a full turn.
-fn expected_position(members: [MemberJson]) -> PlaceJson? {
-  if Set.of(members.map(member => member.family)).size < 2 { return none }
-
+fn expected_mean(members: [MemberJson]) -> Position {
   var whole = 0, north = 0, east = 0
   for member in members {
     position = member.position.read_back()
@@ -93,7 +92,15 @@ fn expected_position(members: [MemberJson]) -> PlaceJson? {
   }
 
   longitude = geo.wrapped((east + whole / 2) / whole)
-  place(Position { latitude: (north + whole / 2) / whole, longitude })
+  Position { latitude: (north + whole / 2) / whole, longitude }
+}
+
+fn expected_families(members: [MemberJson]) -> Int {
+  middle = expected_mean(members)
+  ["f1", "f2", "f3"].count(family => members.any(member => {
+    member.family == family
+      and grouping.agree(member.position.read_back(), middle, from_storm(0, 0), Rules {})
+  }))
 }
 
 fn expected_spread(members: [MemberJson]) -> Int? {
@@ -112,7 +119,11 @@ test "each hour has the runs that came in time, their weights, means and spread"
     expect members.sorted_by(member => member.model[..]) == expected_members(plans, outlook.hour)
     expect outlook.spread_km == expected_spread(members)
     expect outlook.is_split == (outlook.groups.size > 1)
-    for group in outlook.groups { expect group.position == expected_position(group.members) }
+    for group in outlook.groups {
+      expect group.families == expected_families(group.members)
+      expect group.position
+        == if group.families >= 2 { place(expected_mean(group.members)) } else { none }
+    }
   }
 }
 

@@ -10,7 +10,13 @@ import ./inbox { Entry, Inbox }
 pub data Outlook { hour: Hour, spread_km: Int?, groups: List<Group> }
 
 // `heading` is a bearing from the observed position, or none if the group is still near there.
-pub data Group { members: List<Member>, heading: F64?, position: Position? }
+// `agreeing_families` counts those with a member that agrees with the group's mean.
+pub data Group {
+  members: List<Member>,
+  heading: F64?,
+  agreeing_families: Size,
+  position: Position?,
+}
 
 pub fn Outlook.new(received: Inbox, hour: Hour, start: Position, rules: Rules) -> Outlook {
   spec used = result.groups.flat_map(group => group.members)
@@ -35,9 +41,11 @@ pub fn Outlook.new(received: Inbox, hour: Hour, start: Position, rules: Rules) -
   claim every family: Family { blend.is_weight_divided(used, family) }
   claim blend.are_shares_equal(used)
 
+  // A group has a position exactly when enough families agree with its mean.
   claim every group in result.groups {
-    families = Set.of(group.members.map(member => member.model.family.name))
-    (group.position is not none) == (families.size >= rules.min_families)
+    group.agreeing_families
+        == families_behind(blend.weighted_mean(group.members), group.members, start, rules)
+      and (group.position is not none) == (group.agreeing_families >= rules.min_families)
   }
 
   // No position is given unless enough families each have a model that agrees with it.
@@ -134,10 +142,19 @@ fn guess_of(entry: Entry, hour: Hour) -> Guess? {
 fn Group.new(members: [Member], start: Position, rules: Rules) -> Group {
   claim result.members == members
 
+  // One family never speaks for all, however many models it has.
+  claim if result.position is not none {
+    any member in members { member.model.family.name != members[0].model.family.name }
+  }
+
+  middle = blend.weighted_mean(members)
+  backers = members.filter(member => grouping.agree(member.position, middle, start, rules))
+  agreeing_families = blend.family_count(backers)
   Group {
     members,
-    heading: grouping.heading(blend.weighted_mean(members), start, rules),
-    position: blend.combine(members, rules.min_families),
+    heading: grouping.heading(middle, start, rules),
+    agreeing_families,
+    position: if agreeing_families >= rules.min_families { middle } else { none },
   }
 }
 
@@ -163,8 +180,6 @@ pub fn Outlook.heaviest_first(self) -> List<Group> {
     group => (-group.share(), group.members.map(member => member.model.name).sorted())
   )
 }
-
-pub fn Group.family_count(self) -> Size { blend.family_count(@members) }
 
 pub fn Group.share(self) -> Int { @members.sum(member => member.share) }
 

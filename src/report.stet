@@ -63,7 +63,7 @@ fn track_table(draft: Draft) -> Text {
 }
 
 fn group_cells(group: Group, outlook: Outlook, stand_ins: Set<Name>) -> List<Text> {
-  families = group.family_count().with_noun("family", "families")
+  families = group.agreeing_families.with_noun("family", "families")
   percent = 100.0 * F64(group.share()) / F64(outlook.groups.sum(each => each.share()))
   names = group.members.map(member => member.model.name).sorted()
   [
