@@ -464,6 +464,32 @@ test "a group stays whole if exactly a fifth of its weight disagrees" {
   })
 }
 
+// As `with_straggler`, but a has several models in one place, so their shares may be rounded.
+fn with_ensemble(size: Int, weight: Int, b_weight: Int) -> List<Kin> {
+  models = List.filled_by(size, i => Bound { model: "a{i + 1}", north: 30.0, east: -60.0 })
+  [
+    Kin { name: "a", weight, models },
+    lone("b", b_weight, 30.0, -60.0),
+    lone("c", weight, 30.0, -60.0),
+    lone("d", weight, 30.0, -56.0),
+    lone("e", weight, 30.0, -52.0),
+  ]
+}
+
+test "a group with exactly a fifth against it stays whole, however many models a family has" {
+  families = with_ensemble(each(2, 3, 7), 10, 10)
+  with_feeds([], () => {
+    expect rows_at_72(families)[0].starts_with("72 770 km all NNE 30.00N 57.60W 277 km 100%")
+    expect families_at_72(families) == ["4"]
+  })
+}
+
+test "the slack for rounding doesn't cover a family that's lighter by one in a thousand" {
+  with_feeds([], () => {
+    expect draft_at_72(with_ensemble(3, 1000, 999)).contains("SPLIT at hour 72")
+  })
+}
+
 test "a group is divided if just over a fifth of its weight disagrees" {
   with_feeds([], () => {
     expect rows_at_72(with_straggler(11)) == [
