@@ -50,6 +50,15 @@ pub spec fn are_shares_equal(members: [Member]) -> Bool {
   }
 }
 
+// A member's share before it's rounded, times `scale`. `everyone` is all of the hour's members.
+pub spec fn exact_share(member: Member, everyone: [Member], scale: Int) -> Int {
+  member.model.family.weight * share_unit * scale / max(family_size(member, everyone), 1)
+}
+
+pub spec fn family_size(member: Member, everyone: [Member]) -> Int {
+  everyone.count(other => other.model.family == member.model.family)
+}
+
 // Each share is rounded down by less than one unit.
 pub spec fn is_weight_divided(members: [Member], family: Family) -> Bool {
   size = members.count(member => member.model.family == family)

@@ -36,6 +36,31 @@ pub spec fn backs(group: [Member], middle: Position, start: Position, rules: Rul
   5 * backing >= 4 * group.sum(member => member.share)
 }
 
+// Models are only parted where `backs` is false, and rounding their shares never makes it so. Exact
+// shares are fractions, so they're compared at a `scale` that makes them all whole.
+pub proof fn rounding_loses_no_backing(
+  group: [Member],
+  everyone: [Member],
+  scale: Int,
+  middle: Position,
+  start: Position,
+  rules: Rules,
+) {
+  require blend.are_shares_equal(everyone), every member in group { everyone.has(member) }
+  require scale > 0, every member in everyone { scale % blend.family_size(member, everyone) == 0 }
+
+  spec whole = group.sum(member => blend.exact_share(member, everyone, scale))
+  spec backing = group.sum(member => {
+    if agree(member.position, middle, start, rules) {
+      blend.exact_share(member, everyone, scale)
+    } else {
+      0
+    }
+  })
+
+  claim if 5 * backing >= 4 * whole { backs(group, middle, start, rules) }
+}
+
 // Either there's one group, or they're two lots that had to be parted, and the same goes for each
 // lot. Two lots have to be parted if nobody in one agrees with anybody in the other, or if over a
 // fifth of their weight doesn't agree with their joint mean.

@@ -105,6 +105,23 @@ test "enough families agree with every position that's given" (fan: Fan) {
   }
 }
 
+type FamilySize = Int where 1 <= it <= 30
+
+// Only the last family disagrees with the mean, and it has exactly a fifth of the weight.
+test "how many models the families have never decides a split" (
+  sizes: [FamilySize; 5],
+  weight: center.Weight,
+) {
+  var delivered = List<(Model, Run)>()
+  for family, east in [0.0, 0.0, 0.0, 4.0, 8.0] {
+    for i in 0..sizes[family] {
+      delivered.push((model("M{family}-{i}", "f{family}", weight), steady_run(0, 10.0, east)))
+    }
+  }
+
+  expect outlook_at(24, delivered).groups.map(group => group.position) == [at(30.0, -57.6)]
+}
+
 test "a group with too few families is divided too, and so is its family's weight" {
   outlook = outlook_at(24, [
     (model("A1", "atlas"), steady_run(0, 0.0, 0.0)),
