@@ -2,6 +2,11 @@
 
 ## Open questions about the spec
 The positions are for hour 72, with the storm seen at 20N 60W and the default rules.
+- **Should a group's mean be taken by exact shares?** Rounding the shares can still part a group in one
+  way: it can tip the mean to the next thousandth of a degree, and so past a model that's within some
+  100 m of the limit for agreeing. Put family a (weight 1) at 21.5N 60W, b (1) at 20.1N 60W and c (2) at
+  18.603N 60W. They're one group if a has two models there, but a SPLIT if it has three. Keeping it whole
+  would break rule 8, or else rule 11 with the shares in the JSON, so those rules are kept.
 - **Is it still right that a chain can hide a branch?** Two heavy models at 30N 63.5W and 30N 56.5W,
   with a light one between, give 30.00N 60.00W and no SPLIT, though they're 674 km apart. A branch at
   right angles with a sixth of the weight is hidden too. A warning could name models that don't agree.
@@ -21,6 +26,7 @@ The positions are for hour 72, with the storm seen at 20N 60W and the default ru
 7. Groups of models that head different ways are never averaged together. A chain of agreeing models
    joins all of a group, without going outside it.
 8. Models with at least four fifths of a group's weight agree with the position that's given for it.
+   Shares are rounded down to millionths, so each model that agrees is allowed one millionth more.
 9. Dividing a group never loses a model, counts one twice, or gives a family more weight.
 10. Two groups are only apart if some of their models don't agree, or if together they'd break rule 8.
 11. A group's position is the mean of its own models, by their shares.
@@ -49,7 +55,6 @@ The positions are for hour 72, with the storm seen at 20N 60W and the default ru
 - A model within `split_km` of the observed position has no heading, so it agrees only with models
   near it. One that's only faster or slower along the same heading agrees with the others. But a
   cut goes by distance, so they may end up in two groups whose other models don't all agree.
-- A group's fifth is counted exactly, by the shares in the JSON, which are rounded down to millionths.
 - The models' names settle a tie between two cuts, and which way around the Earth to average a group
   that spans over 180° of longitude.
 - Names are letters, digits, - and _. No two models, or two families, may have the same name, even

@@ -41,7 +41,8 @@ program, and `--out FILE` saves it in a file that mustn't exist yet. Progress go
 ## How models are grouped
 At each hour, models start in one group if a chain of agreeing models joins them. A group stays whole
 if the models that don't agree with its weighted mean position hold at most a fifth of its weight.
-Otherwise it's divided in two, and so are its parts, until each one meets that test. A part that
+Shares are rounded down, so each model that agrees counts for a millionth more in that test.
+A group that fails is divided in two, and so are its parts, until each one meets the test. A part that
 meets it is then grouped afresh, since its models may have been joined only through another part. The
 parts are ordinary groups: every model keeps its share, and each part needs its own families for a
 position.
@@ -113,13 +114,16 @@ Proved:
   For a group that spans 180° of longitude or more, the longitude is only tested.
 - **Who's together.** A chain of agreeing models within a group joins all of it, so a model that agrees
   with none of the others is never averaged in. Models with at least four fifths of a group's weight
-  agree with its position. The program checks that for every group and divides any that falls short,
-  which is proved to come to an end.
+  agree with its position, allowing each of them a millionth for rounding. The program checks that for
+  every group and divides any that falls short, which is proved to come to an end.
 - **Who's apart.** A chain that meets the four-fifths test stays one group, and only what fails the
   test is cut. Two groups are only left apart if some of their models don't agree, or together they
   fail the test. Joining parts again never brings together two models that don't agree. Where a cut
   goes and which part joins which are only tested. So is whether a part that spans 180° of longitude
   or more has to be cut again or left apart.
+- **Rounding.** If the models that agree with a group's mean have four fifths of its weight by exact
+  shares, it meets the test. The mean itself is by the rounded shares, and NOTES.md has a case
+  where that matters.
 - **The draft.** It has one outlook for each hour that was asked for, in order, worked out from the
   inbox with no clock or network. No other draft is handed on to be printed or saved.
 - **The cutoff.** The inbox has the cutoff that was asked for, and each run is timed by a reading of

@@ -27,13 +27,16 @@ pub spec fn is_chain(group: [Member], start: Position, rules: Rules) -> Bool {
   }
 }
 
-// Members with at least four fifths of the group's weight agree with `middle`.
+// Members with at least four fifths of the group's weight agree with `middle`, which is four times
+// the weight of the rest. Each of them is allowed the millionth that its share may have lost.
 pub spec fn backs(group: [Member], middle: Position, start: Position, rules: Rules) -> Bool {
-  backing = group.sum(member => {
-    if agree(member.position, middle, start, rules) { member.share } else { 0 }
-  })
+  surplus(group, middle, start, rules) >= 0
+}
 
-  5 * backing >= 4 * group.sum(member => member.share)
+spec fn surplus(group: [Member], middle: Position, start: Position, rules: Rules) -> Int {
+  group.sum(member => {
+    if agree(member.position, middle, start, rules) { member.share + 1 } else { -4 * member.share }
+  })
 }
 
 // Models are only parted where `backs` is false, and rounding their shares never makes it so. Exact
@@ -59,6 +62,14 @@ pub proof fn rounding_loses_no_backing(
   })
 
   claim if 5 * backing >= 4 * whole { backs(group, middle, start, rules) }
+
+  prove every member in group {
+    scale * member.share <= blend.exact_share(member, everyone, scale) <= scale * (member.share + 1)
+  } by {
+    blend.share_is_rounded_down(member, everyone, scale)
+  }
+
+  surplus_covers_rounding(group, everyone, scale, middle, start, rules)
 }
 
 // Either there's one group, or they're two lots that had to be parted, and the same goes for each
@@ -245,11 +256,18 @@ pub fn holds_together(group: [Member], start: Position, rules: Rules) -> Bool {
   claim result or lacks_backing(group, start, rules)
 
   middle = blend.weighted_mean(group)
-  backing = group.sum(member => {
-    if agree(member.position, middle, start, rules) { member.share } else { 0 }
-  })
+  var backing = 0, dissent = 0
+  for i, member in group {
+    invariant backing - 4 * dissent == surplus(group[..i], middle, start, rules)
 
-  5 * backing >= 4 * group.sum(member => member.share)
+    if agree(member.position, middle, start, rules) {
+      backing += member.share + 1  // Its share was rounded down, by less than this.
+    } else {
+      dissent += member.share
+    }
+  }
+
+  backing >= 4 * dissent
 }
 
 fn parts_of(group: [Member], start: Position, rules: Rules) -> List<List<Member>> {

@@ -1,10 +1,11 @@
 import random
 import ./samples { at, model }
 
-// The members are named by their indexes.
+// The members are named by their indexes, and each has a whole weight.
 fn members_of(places: [(Position, Int)]) -> List<Member> {
   List.filled_by(places.size, i => {
-    Member { model: model("{i}", "atlas"), position: places[i].0, share: places[i].1 }
+    (position, weight) = places[i]
+    Member { model: model("{i}", "atlas"), position, share: weight * blend.share_unit }
   })
 }
 

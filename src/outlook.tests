@@ -72,13 +72,21 @@ fn runs_of(field: Field) -> List<(Model, Run)> {
   })
 }
 
+// Their shares before rounding, times a number that every family's size divides.
+fn exact_weight(members: [Member], field: Field) -> Int {
+  members.sum(member => {
+    family = member.model.family
+    family.weight * 720_720 / field.count(((_, _, number)) => "f{number}" == family.name)
+  })
+}
+
 test "four fifths of a group's weight agree with its position" (field: Field) {
   for group in outlook_at(24, runs_of(field)).groups {
     middle = group.position else continue
     backers = group.members.filter(
       member => grouping.agree(member.position, middle, storm().position, Rules {})
     )
-    expect 5 * backers.sum(member => member.share) >= 4 * group.share()
+    expect 5 * exact_weight(backers, field) >= 4 * exact_weight(group.members, field)
   }
 }
 

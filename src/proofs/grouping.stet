@@ -131,3 +131,33 @@ proof fn still_whole(
   spec after = groups[..index] + groups[index + 1..] + (left + [groups[index] + next])
   claim keeps_whole(after, parts)
 }
+
+// Member by member, the surplus is at least what the exact shares would give.
+proof fn surplus_covers_rounding(
+  group: [Member],
+  everyone: [Member],
+  scale: Int,
+  middle: Position,
+  start: Position,
+  rules: Rules,
+) {
+  require every member in group {
+    scale * member.share <= blend.exact_share(member, everyone, scale) <= scale * (member.share + 1)
+  }
+
+  spec whole = group.sum(member => blend.exact_share(member, everyone, scale))
+  spec backing = group.sum(member => {
+    if agree(member.position, middle, start, rules) {
+      blend.exact_share(member, everyone, scale)
+    } else {
+      0
+    }
+  })
+
+  claim scale * surplus(group, middle, start, rules) >= 5 * backing - 4 * whole
+
+  last = group.size - 1
+  if last >= 0 {
+    surplus_covers_rounding(group[..last], everyone, scale, middle, start, rules)
+  }
+}
