@@ -55,7 +55,7 @@ fn written_draft(plans: Plans, hours: center.Hours) -> DraftJson {
   for i, plan in plans {
     path = track_of([0, 24, 48].map(hour => (Hour(hour), plan.after(hour - plan.age, plan.miss))))
     run = Run(path, plan.age, storm, rules)
-    _ = received.receive(i, run, if plan.is_late { cutoff + 1us } else { cutoff })
+    _ = received.receive(i, run, if plan.is_late { cutoff + 1us } else { cutoff - 1m * i })
   }
 
   json.decode<DraftJson>(text(Draft(storm, rules, received)))
@@ -138,5 +138,15 @@ test "each stand-in has the shift that undoes its miss, and no other run has one
     if shift is some(moved) {
       expect moved.north == Degrees.units(-100 * plan.miss) and moved.east == moved.north
     }
+  }
+}
+
+test "each run has its own time of arrival, and its last hour on the advisory's clock" (
+  plans: Plans,
+) {
+  written = written_draft(plans, [12])
+  for i, plan in plans {
+    run = written.models[i].run else continue
+    expect run.arrived == written.cutoff - 1m * i and run.last_hour == 48 - plan.age
   }
 }

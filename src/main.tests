@@ -237,6 +237,17 @@ test "a short older run is asked for again too" {
   })
 }
 
+test "the JSON says when the copy in use arrived, and the last hour of the advisory that it reaches" {
+  with_pieces([short_copy(6), Posting { ..whole_copy(6), from: 2m }], () => {
+    written = json.parse(run_command("{arguments} --json").stdout)
+    run = written.at("models").item(1).at("run")
+    expect run.at("last_hour").int() == 72
+
+    arrived = time.parse(run.at("arrived").text()) else panic("it's a time")
+    expect 2m <= arrived - nine() < 2m + 16s
+  })
+}
+
 // What b's feed has for one of its runs, from this minute on. Its age is in sixes of hours.
 data Piece { age: Sixes, minute: Minute, content: Content }
 type Content = sound(days: Days) | half_written | down | withdrawn
