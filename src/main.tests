@@ -22,10 +22,11 @@ data Posting {
   delay_ms: Int = 0,
 }
 
-shared type Feeds { postings: List<Posting> = [] }
+shared type Feeds { postings: List<Posting> = [], requests: List<PeerRequest> = [] }
 
 Feeds is Peers {
   fn respond(edit self, request: PeerRequest) -> FakeResponse {
+    @requests.push(request)
     ["GET", "AL09", file] = request.route else return FakeResponse { status: 400 }
     posting = @postings.last_where(each => {
       each.model == request.peer
@@ -38,6 +39,12 @@ Feeds is Peers {
 }
 
 fn Feeds.post(edit self, take posting: Posting) { @postings.push(posting) }
+
+fn Feeds.times_asked(self, model: Str, age: Int) -> List<Moment> {
+  @requests
+    .filter(request => request.peer == model and request.route.last() == file_name(age))
+    .map(request => request.at)
+}
 
 with Peers = Feeds {}
 
@@ -245,6 +252,33 @@ test "the JSON says when the copy in use arrived, and the last hour of the advis
 
     arrived = time.parse(run.at("arrived").text()) else panic("it's a time")
     expect 2m <= arrived - nine() < 2m + 16s
+  })
+}
+
+test "a feed is left alone for poll_seconds between requests, until the cutoff is near" {
+  // The run is short and stays so, or is never published.
+  age = each(0, 6)
+  postings: List<Posting> = each([short_copy(age)], [])
+  (rule, pause) = each(("", 15s), (`"poll_seconds": 40, `, 40s))
+  with_pieces(postings, () => {
+    listing = read_file("center.json") else panic("it was written")
+    write_file("center.json", listing.replace(`"hours"`, rule + `"hours"`))
+    _ = run_command(arguments)
+
+    times = Peers.times_asked("b", age)
+    near_cutoff = nine() + 10m - pause * 2
+    expect times.any(asked => asked > near_cutoff)
+    for i in 1..times.size {
+      if times[i - 1] <= near_cutoff { expect pause <= times[i] - times[i - 1] < pause + 1s }
+    }
+  })
+}
+
+test "a run that's final isn't asked for again" {
+  age = each(0, 6)
+  with_pieces([whole_copy(age)], () => {
+    _ = run_command(arguments)
+    expect Peers.times_asked("a", 0).size == 1 and Peers.times_asked("b", age).size == 1
   })
 }
 
