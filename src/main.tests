@@ -621,6 +621,14 @@ test "two of a group's three families agree, which is enough unless the center a
   })
 }
 
+test "NO POSITION gives the center's own minimum" {
+  families = with_bystander() + [lone("c", 1, 30.0, -59.0)]
+  with_feeds([], () => {
+    expect run_at_72(families, min_families: 3).stdout
+      .contains("NO POSITION at hour 72: it takes 3 independent families that agree.")
+  })
+}
+
 // ## The cutoff, and feeds that misbehave
 
 // With these, only bor's new run is awaited.
