@@ -7,11 +7,6 @@ The positions are for hour 72, with the storm seen at 20N 60W and the default ru
   100 m of the limit for agreeing. Put family a (weight 1) at 21.5N 60W, b (1) at 20.1N 60W and c (2) at
   18.603N 60W. They're one group if a has two models there, but a SPLIT if it has three. Keeping it whole
   would break rule 8, or else rule 11 with the shares in the JSON, so those rules are kept.
-- **Is it still right that a chain can hide a branch?** Two heavy models at 30N 63.5W and 30N 56.5W,
-  with a light one between, give 30.00N 60.00W and no SPLIT, though they're 674 km apart. A branch at
-  right angles with a sixth of the weight is hidden too. A warning could name models that don't agree.
-- **Should the command refuse an `--out` whose folder is missing before it starts?** Now it finds out
-  when the draft is ready, prints it, and exits with 3.
 
 ## Rules that must always hold
 1. Each model contributes at most one copy of one run: of its newest sound run, the first copy that
@@ -55,6 +50,9 @@ The positions are for hour 72, with the storm seen at 20N 60W and the default ru
 - A model within `split_km` of the observed position has no heading, so it agrees only with models
   near it. One that's only faster or slower along the same heading agrees with the others. But a
   cut goes by distance, so they may end up in two groups whose other models don't all agree.
+- A chain may hide a light branch, or two close ones, and no warning names the models that disagree.
+- An `--out` whose folder is missing isn't refused at the start. The draft is printed, with exit code
+  3, since that loses no draft.
 - The models' names settle a tie between two cuts, and which way around the Earth to average a group
   that spans over 180° of longitude.
 - Names are letters, digits, - and _. No two models, or two families, may have the same name, even

@@ -795,6 +795,24 @@ test "a draft that can't be saved is printed" {
   })
 }
 
+test "a draft whose folder is missing is printed" {
+  with_feeds(all_but_one(), () => {
+    run = run_command("{arguments} --out missing/draft.txt")
+    expect run.exit_code == 3 and run.stdout.contains("20.00N 62.00W")
+  })
+}
+
+test "a file that's in the way is found at the start, however far off the cutoff is" {
+  with_feeds([], () => {
+    write_file("drafts/draft.txt", "issued\n")
+    run = run_command(
+      "{arguments.replace("2027-03-01T09:10", "2099-01-01T00:00")} --out drafts/draft.txt"
+    )
+    expect run.exit_code == 2 and run.stdout == "" and run.stderr.contains("exists")
+    expect read_file("drafts/draft.txt") == "issued\n"
+  })
+}
+
 // ## Mistakes
 
 // Returns what the tool says when one piece of its arguments or its center's file is replaced.
@@ -820,7 +838,9 @@ test "a mistake in the center's file is pointed out" {
     expect complaint("[12, 24]", each("[24, 12]", "[12, 12]", "[0]")).contains("in rising order")
     expect complaint("[12, 24]", "[]").contains("at least one hour")
     expect complaint("hours", "huors").contains("huors")
-    expect complaint(`"hours"`, `"min_families": 1, "hours"`).contains("must be at least 2")
+    expect complaint(`"hours"`, `"poll_seconds": 0, "hours"`).contains("poll_seconds")
+    expect complaint(`"hours"`, `"min_families": 1, "hours"`)
+      .contains("min_families: must be at least 2")
     expect complaint(`"hours"`, `"min_families": 3, "hours"`).contains("needs 3 families")
   })
 }
