@@ -5,6 +5,7 @@ import os
 import subprocess
 import sys
 import time
+from collections import Counter
 from datetime import datetime, timezone
 from pathlib import Path
 
@@ -100,6 +101,28 @@ def test_many_models_that_split():
     assert heavy == [["heavy0", "heavy1"], ["heavy2", "heavy3"], ["heavy4", "heavy5"]], heavy
 
 
+def test_many_models_that_publish_as_they_go():
+    """Each request finds a new run two days longer, and the older runs are whole from the start."""
+    asked = Counter()
+
+    def answer(model, age):
+        asked[model, age] += 1
+        return feeds.run_file(model, age, 0, 17, 132 if age else 48 * asked[model, age])
+
+    feeds.serve(PORT + 3, answer)
+    models = [{"name": str(n), "feed": f"http://127.0.0.1:{PORT + 3}/{n}"} for n in range(200)]
+    listed = [{"name": model["name"], "weight": 1, "models": [model]} for model in models]
+
+    center = json.dumps({"families": listed, "rules": {"poll_seconds": 1}})
+    printed, overrun = advisory(center, 30, "--json")
+    draft = json.loads(printed)
+    assert overrun < -5, overrun
+    assert [model["run"]["last_hour"] for model in draft["models"]] == [144] * 200
+    assert [group["families"] for group in draft["hours"][-1]["groups"]] == [200]
+    assert [asked[model["name"], 0] for model in models] == [3] * 200
+
+
 test_demo()
 test_many_models()
 test_many_models_that_split()
+test_many_models_that_publish_as_they_go()
