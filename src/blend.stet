@@ -66,13 +66,13 @@ pub spec fn is_weight_divided(members: [Member], family: Family) -> Bool {
   shortfall >= 0 and (size == 0 or shortfall < size)
 }
 
+// The exact share is no less than the rounded one, and at most one unit more.
 pub proof fn share_is_rounded_down(member: Member, everyone: [Member], scale: Int) {
   require are_shares_equal(everyone), everyone.has(member), scale > 0
   claim scale * member.share <= exact_share(member, everyone, scale) <= scale * (member.share + 1)
 
   size = family_size(member, everyone)
   weight = member.model.family.weight * share_unit
-  prove member.share * size <= weight < (member.share + 1) * size
   prove scale * member.share * size <= weight * scale < scale * (member.share + 1) * size
 }
 

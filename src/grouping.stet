@@ -171,7 +171,7 @@ pub fn separate(members: [Member], start: Position, rules: Rules) -> List<List<M
   for i, chain in joined {
     // The groups so far have just the members of the chains so far.
     invariant is_permutation(groups.flat_map(group => group), joined[..i].flat_map(group => group))
-    invariant are_all_distinct(groups, start, rules)
+    invariant are_all_distinct(groups, start, rules)  // Two chains' parts never agree.
     invariant groups.size <= 1 or i > 1 or (i == 1 and lacks_backing(joined[0], start, rules))
 
     parts: List<List<Member>> = if holds_together(chain, start, rules) {
