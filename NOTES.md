@@ -1,12 +1,7 @@
 # Notes
 
 ## Open questions about the spec
-The positions are for hour 72, with the storm seen at 20N 60W and the default rules.
-- **Should a group's mean be taken by exact shares?** Rounding the shares can still part a group in one
-  way: it can tip the mean to the next thousandth of a degree, and so past a model that's within some
-  100 m of the limit for agreeing. Put family a (weight 1) at 21.5N 60W, b (1) at 20.1N 60W and c (2) at
-  18.603N 60W. They're one group if a has two models there, but a SPLIT if it has three. Keeping it whole
-  would break rule 8, or else rule 11 with the shares in the JSON, so those rules are kept.
+None.
 
 ## Rules that must always hold
 1. Each model contributes at most one copy of one run: of its newest sound run, the first copy that
@@ -24,10 +19,21 @@ The positions are for hour 72, with the storm seen at 20N 60W and the default ru
    Shares are rounded down to millionths, so each model that agrees is allowed one millionth more.
 9. Dividing a group never loses a model, counts one twice, or gives a family more weight.
 10. Two groups are only apart if some of their models don't agree, or if together they'd break rule 8.
-11. A group's position is the mean of its own models, by their shares.
+11. A group's position is the mean of its own models, by their rounded shares.
 12. The draft has an outlook for each hour that was asked for.
+13. A plain replay gives, byte for byte, the draft that was issued, in text or JSON, whatever the feeds
+    did.
+14. A what-if is always marked, and keeps every rule that a draft keeps.
+15. Nothing that came from a model that's set aside, or after a replay's cutoff, changes that replay's
+    draft.
+16. The record is saved after the draft goes out, or fails to, and never delays or changes it. It never
+    replaces a file, and has no feed's address.
 
 ## Other rules
+- Since means are by the rounded shares, rounding can tip a mean to the next thousandth of a degree,
+  and so past a model that's within some 100 m of the limit for agreeing. With the storm seen at 20N 60W,
+  put family a (weight 1) at 21.5N 60W, b (1) at 20.1N 60W and c (2) at 18.603N 60W. They're one group
+  if a has two models there, but a SPLIT if it has three.
 - A family's weight is relative to the other families that are present. When one is missing, the
   others keep their weights and their percentages rise.
 - Too few families is fewer than two, unless the center asks for more. The same minimum holds for
@@ -61,3 +67,14 @@ The positions are for hour 72, with the storm seen at 20N 60W and the default ru
 - A message is dropped, or cut short, if standard error has no room for it, as on a paused terminal.
   The exception is a standard error that the system won't open a second time, which is waited for.
 - Redirects aren't followed, and a feed's file may be up to 16 MB.
+- A `--record` whose folder is missing or closed isn't refused at the start. The draft goes out, and the
+  exit code is 3, even if no hour has a position.
+- `--record` and `--out` have the same name if they lead to the same place, as `a` and `./a` do.
+- A reason is a repeat if it has the same words as that run's last one. A run that's held but short is
+  still wanted, so a failure to get more of it is in the record, though it's in no draft.
+- A record has each point to a thousandth of a degree, and nothing else that was in the feed's file.
+- As in the center's file, an unknown or repeated field makes a record unreadable. So do a `time` that
+  isn't on the hour and an `observed` that's off the map. A null `points` or `reason` counts as absent.
+- Malformed `points` cost only that reply, as a feed's would. But a reply that gets a record refused
+  does so even if it's late or its model is set aside.
+- A character in a reason that isn't safe to print, such as a line break, is shown as U+FFFD.

@@ -537,7 +537,7 @@ test "the slack for rounding doesn't cover a family that's lighter by one in a t
 
 // By exact shares the mean is 19.7015 N, which rounds to a place 199.9 km from a. By three rounded
 // thirds it rounds the other way, to 200.04 km, and a has a quarter of the weight. NOTES.md has
-// this as an open question.
+// this among its rules.
 test "no position is given that over a fifth disagrees with, even if rounding moved it" {
   size = each(2, 3)
   models = List.filled_by(size, i => Bound { model: "a{i + 1}", north: 21.5, east: -60.0 })
