@@ -2,6 +2,7 @@
 import ./center { Hour, Model }
 import ./forecast { Fault }
 import ./runs { Run }
+import ./track { Track }
 
 // Why asking for a run didn't bring one.
 pub type Setback = not_published | feed_failed(Text) | refused(Fault)
@@ -27,11 +28,18 @@ pub fn Entry.prefers(self, age: Hour) -> Bool {
   if @arrival is some(held) { age < held.run.age } else { true }
 }
 
+// Something that changed the entry at `index`. The tracks are shared, so that however many there
+// have been, copying the inbox doesn't hold up the draft.
+pub data Reply { index: Size, age: Hour, time: Moment, news: News }
+pub type News = held(Frozen<Track>) | reason(Text)
+
 // A copy of a run is final once it reaches `last_hour`, the last that guidance is given for.
+// `replies` is in the order that they were taken, whatever the clock did.
 pub type Inbox {
   pub readonly cutoff: Moment,
   pub readonly last_hour: Hour,
   pub readonly entries: List<Entry>,
+  pub readonly replies: List<Reply> = [],
 }
   // Each model has one entry, which has room for one run.
   claim every i in 0..@entries.size {
@@ -43,6 +51,8 @@ pub type Inbox {
     if entry.arrival is some(held) { held.time <= @cutoff }
   }
 
+  claim every reply in @replies { reply.index < @entries.size and reply.time <= @cutoff }
+
 pub fn Inbox.new(models: [Model], cutoff: Moment, last_hour: Hour) -> Inbox {
   require every i in 0..models.size {
     every j in 0..i { models[i].name != models[j].name }
@@ -51,6 +61,7 @@ pub fn Inbox.new(models: [Model], cutoff: Moment, last_hour: Hour) -> Inbox {
   claim result.cutoff == cutoff and result.last_hour == last_hour
   claim result.entries.map(entry => entry.model) == models
   claim every entry in result.entries { entry.arrival is none }
+  claim result.replies.is_empty()
 
   Inbox { cutoff, last_hour, entries: models.map(model => Entry { model }) }
 }
@@ -84,6 +95,13 @@ pub fn Inbox.receive(edit self, index: Size, take run: Run, now: Moment) -> Bool
     @entries[index].arrival == Arrival { run: old run, time: now }
   }
 
+  // Every copy that's kept is listed, as it was published.
+  claim if result {
+    @replies
+      == old @replies
+        + [Reply { index, age: (old run).age, time: now, news: :held(Frozen.of((old run).track)) }]
+  }
+
   // A model never goes back to an older run, or to less of the same one.
   claim if (old @entries)[index].arrival is some(before) {
     @entries[index].arrival is some(held)
@@ -106,11 +124,12 @@ pub fn Inbox.receive(edit self, index: Size, take run: Run, now: Moment) -> Bool
     return false
   }
 
+  @replies.push(Reply { index, age: run.age, time: now, news: :held(Frozen.of(run.track)) })
   @entries[index].arrival = Arrival { run, time: now }
   true
 }
 
-// Returns whether this is news, and not the same setback again.
+// Returns whether this is news, and not a setback in the same words as the last.
 pub fn Inbox.note(edit self, index: Size, age: Hour, take setback: Setback, now: Moment) -> Bool {
   require index < @entries.size
 
@@ -121,7 +140,18 @@ pub fn Inbox.note(edit self, index: Size, age: Hour, take setback: Setback, now:
     entry.model == (old @entries)[i].model and entry.arrival == (old @entries)[i].arrival
   }
 
-  if not @wants(index, age, now) or @entries[index].setbacks.get(age) == setback { return false }
+  // No reason changes without being listed.
+  claim if not result { identical(self, old self) }
+  claim if result {
+    @replies
+      == old @replies + [Reply { index, age, time: now, news: :reason((old setback).text()) }]
+  }
+
+  if not @wants(index, age, now) { return false }
+  reason = setback.text()
+  if @entries[index].setbacks.get(age)?.text() == reason { return false }
+
+  @replies.push(Reply { index, age, time: now, news: :reason(reason) })
   @entries[index].setbacks[age] = setback
   true
 }

@@ -58,3 +58,40 @@ test "a run's latest setback is kept, and is news only once" {
   expect inbox.note(1, 0, :refused(:out_of_order), cutoff())
   expect inbox.entries[1].setbacks.get(0) == Setback.refused(:out_of_order)
 }
+
+test "the replies are every copy that was held and every change of reason, in the order taken" {
+  var inbox = empty_inbox()
+  _ = inbox.note(0, 0, :not_published, cutoff() - 9m)
+  _ = inbox.note(0, 0, :not_published, cutoff() - 8m)  // a repeat
+  _ = inbox.receive(1, run_until(6, 24), cutoff() - 7m)
+  _ = inbox.receive(1, run_until(6, 24), cutoff() - 6m)  // no longer
+  _ = inbox.note(1, 12, :not_published, cutoff() - 5m)   // not wanted
+  _ = inbox.note(0, 0, :feed_failed("status 503"), cutoff() - 4m)
+  _ = inbox.note(0, 0, :not_published, cutoff())
+  _ = inbox.receive(1, run_until(6, 48), cutoff() - 1h)  // The clock was put back.
+  _ = inbox.receive(1, run_until(0, 72), cutoff() + 1us)
+
+  listed = inbox.replies.map(reply => {
+    news = match reply.news {
+      :held(path) => "to hour {path.points[1].hour}"
+      :reason(words) => words
+    }
+
+    "{reply.index} {reply.age} {(cutoff() - reply.time).seconds() / 60} {news}"
+  })
+
+  expect listed == [
+    "0 0 9 wasn't published when last asked for",
+    "1 6 7 to hour 30",
+    "0 0 4 couldn't be fetched: status 503",
+    "0 0 0 wasn't published when last asked for",
+    "1 6 60 to hour 54",
+  ]
+}
+
+test "faults that differ only in what the draft leaves out are a repeat" {
+  var inbox = empty_inbox()
+  long = "x".repeat(200)
+  expect inbox.note(0, 0, :refused(:unreadable("{long}a")), cutoff())
+  expect not inbox.note(0, 0, :refused(:unreadable("{long}b")), cutoff())
+}
