@@ -35,8 +35,27 @@ program, and `--out FILE` saves it in a file that mustn't exist yet. Progress go
 |-|-|
 | 0 | The draft was issued |
 | 1 | It was issued, but no hour has a combined position |
-| 2 | No draft: a wrong argument or center's file, or the cutoff had passed, or FILE exists |
-| 3 | The draft couldn't be printed, or couldn't be saved and was printed instead |
+| 2 | No draft: a wrong argument or center's file, or the cutoff had passed, or a file to save exists |
+| 3 | The draft couldn't be printed, or couldn't be saved and was printed instead, or the record couldn't be saved |
+
+## Records
+`--record FILE` also saves what the draft was made from. FILE mustn't exist yet, or be the same as
+`--out`. It's saved after the draft goes out, or fails to, so it never delays or changes the draft.
+
+    {"storm": "AL09", "time": "2027-09-14T12:00:00Z", "observed": {"lat": 20, "lon": -60},
+     "cutoff": "2027-09-14T15:00:00Z",
+     "families": [{"name": "a", "weight": 2, "models": ["A1", "A2"]},
+                  {"name": "b", "weight": 1, "models": ["B"]}],
+     "rules": {"hours": [24]},
+     "replies": [
+       {"model": "B", "start": "2027-09-14T12:00:00Z", "arrived": "2027-09-14T14:00:01Z",
+        "reason": "wasn't published when last asked for"},
+       {"model": "B", "start": "2027-09-14T12:00:00Z", "arrived": "2027-09-14T14:20:00Z",
+        "points": [{"hour": 0, "lat": 20, "lon": -60}, {"hour": 24, "lat": 23, "lon": -60}]}]}
+
+`replies` lists what came by the cutoff, in order. Every copy that was ever held has its `points`,
+unmoved, and every change in why a wanted run wasn't had has a `reason`. Repeats aren't listed, and
+nor are the feeds' addresses. A saved record spells out every rule.
 
 ## How models are grouped
 At each hour, models start in one group if a chain of agreeing models joins them. A group stays whole

@@ -8,7 +8,7 @@ import ./track { Point, Track }
 pub data Label { model: Name, storm: Name, start: Moment }
 
 data Published is Json { model: Name, storm: Name, start: Moment, points: List<PublishedPoint> }
-data PublishedPoint is Json { hour: Hour, lat: F64, lon: F64 }
+pub data PublishedPoint is Json { hour: Hour, lat: F64, lon: F64 }
 
 // Why a file can't be used.
 pub type Fault =

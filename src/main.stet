@@ -1,5 +1,5 @@
 // advisory CENTER --storm ID --time TIME --lat DEGREES --lon DEGREES --cutoff TIME
-//   [--json] [--out FILE]
+//   [--json] [--out FILE] [--record FILE]
 //
 // Gathers the models' forecasts until the cutoff, and prints draft guidance for the storm's track.
 import cli
@@ -13,22 +13,24 @@ import ./export
 import ./gather { gather }
 import ./geo { Position }
 import ./progress { UnblockedLog }
+import ./record
 import ./report
-import ./runs { Storm }
+import ./runs { Storm, WholeHour }
 
 // The only way that it writes a file is one that refuses a name that's taken.
 claim never uses files except [files.read, io.save_new]
 
 // Drafts a storm's combined track from the forecasts that arrive by a cutoff.
 data Options {
-  center: cli.File,  // a JSON file of the families, their models and the rules
-  storm: Name,       // the storm's id, such as AL09
-  time: WholeHour,   // when it was observed and the new runs start, such as 2027-09-14T12:00:00Z
-  lat: F64,          // its observed latitude, negative in the south
-  lon: F64,          // its observed longitude, negative in the west
-  cutoff: Moment,    // when to stop waiting, and issue the draft
-  json: Bool,        // write the draft as JSON
-  out: cli.File?,    // save the draft in this new file, in place of printing it
+  center: cli.File,   // a JSON file of the families, their models and the rules
+  storm: Name,        // the storm's id, such as AL09
+  time: WholeHour,    // when it was observed and the new runs start, such as 2027-09-14T12:00:00Z
+  lat: F64,           // its observed latitude, negative in the south
+  lon: F64,           // its observed longitude, negative in the west
+  cutoff: Moment,     // when to stop waiting, and issue the draft
+  json: Bool,         // write the draft as JSON
+  out: cli.File?,     // save the draft in this new file, in place of printing it
+  record: cli.File?,  // also save what the draft was made from, in this new file
 }
 
 Options is cli.Cli {
@@ -38,10 +40,9 @@ Options is cli.Cli {
   lat as "--lat DEGREES",
   lon as "--lon DEGREES",
   cutoff as "--cutoff TIME",
-  out as "--out FILE"
+  out as "--out FILE",
+  record as "--record FILE"
 }
-
-type WholeHour = Moment where it.micros() % 1h.micros() == 0, "must be on the hour"
 
 // The ways that a run can fail. Each one holds the message for the user.
 type Failure = no_position(LogLine) | cannot_start(LogLine) | not_delivered(LogLine)
@@ -70,11 +71,25 @@ fn run(options: Options) {
 
   claim issue.calls.size <= 1
   claim never uses Stdout except [issue]
-  claim never uses io.save_new except [issue]
+  claim never uses io.save_new except [issue, save_record]
+
+  // The record is of that draft, and isn't begun until the draft has gone out or failed to.
+  claim before save_record(recorded, _) {
+    (issue returned _ or issue failed _)
+      and any Draft.new(_, _, _) returned made { identical(made, recorded) }
+  }
+
+  claim after issue(_, _) returned _ { save_record called }
+  claim after issue(_, _) failed _ { save_record called }
 
   position = Position.from_degrees(options.lat, options.lon)
     else fail Failure.cannot_start("--lat must be -90 to 90, and --lon -180 to 180")
   storm = Storm { id: options.storm, time: options.time, position }
+
+  out = options.out?.path()
+  record_file = options.record?.path()
+  if record_file is some(file) { check_record_is_free(file, out) }
+
   listing = read_center() catch e { fail Failure.cannot_start("{e}") }
   feeds = listing.feeds() catch e { fail Failure.cannot_start("{e}") }
 
@@ -83,7 +98,6 @@ fn run(options: Options) {
     fail Failure.cannot_start("the cutoff, {options.cutoff}, has passed")
   }
 
-  out = options.out?.path()
   if out is some(file) { check_is_free(file) }
 
   Log.line("asking {feeds.size} models, until {options.cutoff} at the latest")
@@ -92,7 +106,12 @@ fn run(options: Options) {
   }
 
   issued = Draft(storm, listing.rules, received)
-  issue(if options.json { export.text(issued) } else { report.text(issued) }, out)
+  issue(if options.json { export.text(issued) } else { report.text(issued) }, out) catch failure {
+    save_record(issued, record_file) catch another { _ = report_failure(another) }
+    fail failure
+  }
+
+  save_record(issued, record_file)
   if not issued.has_any_position() {
     fail Failure.no_position("the draft has no combined position for any hour")
   }
@@ -103,6 +122,25 @@ fn check_is_free(file: Path) {
   is_taken = io.exists(file) catch e { fail Failure.cannot_start("{e}") }
   if is_taken {
     fail Failure.cannot_start("{file} already exists, and a draft is never replaced")
+  }
+}
+
+// A name that can't be looked up is left to fail when it's saved, since that loses no draft.
+fn check_record_is_free(file: Path, out: Path?) {
+  is_taken = io.exists(file) catch _ { false }
+  if is_taken {
+    fail Failure.cannot_start("{file} already exists, and a record is never replaced")
+  }
+
+  if out is some(other) and is_same_place(file, other) {
+    fail Failure.cannot_start("--record and --out are the same file, {file}")
+  }
+}
+
+// Neither exists yet, so it goes by their full names, or else by how they're written.
+fn is_same_place(one: Path, other: Path) -> Bool {
+  (io.is_within(one, other) and io.is_within(other, one)) catch _ {
+    one.display() == other.display()
   }
 }
 
@@ -121,16 +159,26 @@ fn print(wording: Str) {
   }
 }
 
+fn save_record(issued: Draft, record_file: Path?) {
+  file = record_file else return
+  io.save_new(file, record.text(issued), wait: 5s) catch e {
+    fail Failure.not_delivered("the record couldn't be saved: {e}")
+  }
+}
+
+// Returns the exit code.
+fn report_failure(failure: Failure) -> u8 {
+  match failure {
+    :no_position(message) => io.report(1, "advisory: {message}")
+    :cannot_start(message) => io.report(2, "advisory: {message}")
+    :not_delivered(message) => io.report(3, "advisory: {message}")
+  }
+}
+
 fn main() -> u8 {
   options = cli.read<Options>("advisory") catch e { return cli.report(e) }
   with Log = UnblockedLog() {
-    run(options) catch failure {
-      return match failure {
-        :no_position(message) => io.report(1, "advisory: {message}")
-        :cannot_start(message) => io.report(2, "advisory: {message}")
-        :not_delivered(message) => io.report(3, "advisory: {message}")
-      }
-    }
+    run(options) catch failure { return report_failure(failure) }
   }
 
   0

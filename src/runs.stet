@@ -4,6 +4,8 @@ import ./forecast { Fault }
 import ./geo { Offset, Position, whole_km }
 import ./track { Track }
 
+pub type WholeHour = Moment where it.micros() % 1h.micros() == 0, "must be on the hour"
+
 // The storm was seen at `position` at `time`, which is the advisory's hour 0.
 pub data Storm { id: Name, time: Moment, position: Position }
 
