@@ -35,7 +35,7 @@ program, and `--out FILE` saves it in a file that mustn't exist yet. Progress go
 |-|-|
 | 0 | The draft was issued |
 | 1 | It was issued, but no hour has a combined position |
-| 2 | No draft: a wrong argument or center's file, or the cutoff had passed, or a file to save exists |
+| 2 | No draft: a wrong argument, center's file or record, or the cutoff had passed, or a file to save exists |
 | 3 | The draft couldn't be printed, or couldn't be saved and was printed instead, or the record couldn't be saved |
 
 ## Records
@@ -56,6 +56,15 @@ program, and `--out FILE` saves it in a file that mustn't exist yet. Progress go
 `replies` lists what came by the cutoff, in order. Every copy that was ever held has its `points`,
 unmoved, and every change in why a wanted run wasn't had has a `reason`. Repeats aren't listed, and
 nor are the feeds' addresses. A saved record spells out every rule.
+
+`advisory --replay FILE` gives that draft again at once, byte for byte, with no center's file and no
+network, whatever the date. `--json`, `--out` and the exit codes work as usual. A center's file,
+`--storm`, `--time`, `--lat`, `--lon` and `--record` are refused beside it.
+
+Replies are taken in the list's order by the usual rules, and those after the cutoff are ignored. Points
+are checked as a feed's are, and rules that are left out take their defaults. A record is refused if it
+can't be read or breaks a rule of the center's file. So is one with a reply for an unlisted model, for a
+start that wouldn't be asked for, or with both or neither of `points` and `reason`.
 
 ## How models are grouped
 At each hour, models start in one group if a chain of agreeing models joins them. A group stays whole

@@ -26,17 +26,11 @@ pub fn File.feeds(self) -> List<Feed> {
   // weights.
   claim if succeeds { @families.all_distinct(family => family.name) }
 
-  if repeated(@families.map(family => family.name)) is some(name) {
-    fail error.other("the family {name} is listed twice")
-  }
-
-  if repeated(@families.flat_map(family => family.models.map(model => model.name))) is some(name) {
-    fail error.other("the model {name} is listed twice")
-  }
-
-  if @families.size < @rules.min_families {
-    fail error.other("a combined position needs {@rules.min_families} families, so list more")
-  }
+  check_names(
+    @families.map(family => family.name),
+    @families.flat_map(family => family.models.map(model => model.name)),
+    @rules,
+  )
 
   var feeds = List<Feed>()
   for listed in @families {
@@ -47,6 +41,17 @@ pub fn File.feeds(self) -> List<Feed> {
   }
 
   feeds
+}
+
+// A record's families and models have to pass this too.
+pub fn check_names(families: [Name], models: [Name], rules: Rules) {
+  claim if succeeds { families.all_distinct(name => name) }
+
+  if repeated(families) is some(name) { fail error.other("the family {name} is listed twice") }
+  if repeated(models) is some(name) { fail error.other("the model {name} is listed twice") }
+  if families.size < rules.min_families {
+    fail error.other("a combined position needs {rules.min_families} families, so list more")
+  }
 }
 
 pub spec fn listed_models(listed: ListedFamily) -> [Model] {

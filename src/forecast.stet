@@ -1,5 +1,5 @@
 // Reads the file that a model publishes for one run, and checks that it's a believable track.
-import json { Json }
+import json { Json, RawJson }
 import ./center { Hour, Name, Rules }
 import ./geo { Position, whole_km }
 import ./track { Point, Track }
@@ -54,6 +54,17 @@ pub fn read(body: [u8], wanted: Label, rules: Rules) -> Track {
   path = Track.of(file.points.map(point => point.on_map())) else fail Fault.out_of_order
   for i in 1..path.points.size { check_step(path.points[i - 1], path.points[i], rules) }
   path
+}
+
+// Reads points as if they were in that run's file, so that any fault is in the same words.
+pub fn read_points(points: RawJson, label: Label, rules: Rules) -> Track {
+  body = json.object()
+    .put("model", label.model)
+    .put("storm", label.storm)
+    .put("start", label.start)
+    .put("points", points)
+    .finish()
+  read(body, label, rules)
 }
 
 fn PublishedPoint.on_map(self) -> Point {

@@ -1,20 +1,24 @@
 // What has come from each model by the cutoff. The draft is made from this alone.
+import printf
 import ./center { Hour, Model }
 import ./forecast { Fault }
 import ./runs { Run }
 import ./track { Track }
 
-// Why asking for a run didn't bring one.
-pub type Setback = not_published | feed_failed(Text) | refused(Fault)
+// Why asking for a run didn't bring one. A record has only the words.
+pub type Setback = not_published | feed_failed(Text) | refused(Fault) | recorded(Text)
 
-// Finishes a sentence that begins with the run.
+// Finishes a sentence that begins with the run. Whoever chose the words can't add lines to a draft.
 pub Setback is Shown {
   fn text(self) -> Text {
-    match self {
+    words: Text = match self {
       :not_published => "wasn't published when last asked for"
       :feed_failed(why) => "couldn't be fetched: {why}"
       :refused(fault) => "was refused: {fault}"
+      :recorded(reason) => reason
     }
+
+    printf.replace_control_chars(words)
   }
 }
 

@@ -1,5 +1,6 @@
 // advisory CENTER --storm ID --time TIME --lat DEGREES --lon DEGREES --cutoff TIME
 //   [--json] [--out FILE] [--record FILE]
+// advisory --replay FILE [--json] [--out FILE]
 //
 // Gathers the models' forecasts until the cutoff, and prints draft guidance for the storm's track.
 import cli
@@ -13,24 +14,27 @@ import ./export
 import ./gather { gather }
 import ./geo { Position }
 import ./progress { UnblockedLog }
-import ./record
+import ./record { Record }
+import ./replay { replay }
 import ./report
 import ./runs { Storm, WholeHour }
 
 // The only way that it writes a file is one that refuses a name that's taken.
 claim never uses files except [files.read, io.save_new]
 
-// Drafts a storm's combined track from the forecasts that arrive by a cutoff.
+// Drafts a storm's combined track from the forecasts that arrive by a cutoff. It needs CENTER,
+// --storm, --time, --lat, --lon and --cutoff, or else --replay.
 data Options {
-  center: cli.File,   // a JSON file of the families, their models and the rules
-  storm: Name,        // the storm's id, such as AL09
-  time: WholeHour,    // when it was observed and the new runs start, such as 2027-09-14T12:00:00Z
-  lat: F64,           // its observed latitude, negative in the south
-  lon: F64,           // its observed longitude, negative in the west
-  cutoff: Moment,     // when to stop waiting, and issue the draft
+  center: cli.File?,  // a JSON file of the families, their models and the rules
+  storm: Name?,       // the storm's id, such as AL09
+  time: WholeHour?,   // when it was observed and the new runs start, such as 2027-09-14T12:00:00Z
+  lat: F64?,          // its observed latitude, negative in the south
+  lon: F64?,          // its observed longitude, negative in the west
+  cutoff: Moment?,    // when to stop waiting, and issue the draft
   json: Bool,         // write the draft as JSON
   out: cli.File?,     // save the draft in this new file, in place of printing it
   record: cli.File?,  // also save what the draft was made from, in this new file
+  replay: cli.File?,  // make the draft again from this record
 }
 
 Options is cli.Cli {
@@ -41,24 +45,40 @@ Options is cli.Cli {
   lon as "--lon DEGREES",
   cutoff as "--cutoff TIME",
   out as "--out FILE",
-  record as "--record FILE"
+  record as "--record FILE",
+  replay as "--replay FILE"
 }
 
 // The ways that a run can fail. Each one holds the message for the user.
 type Failure = no_position(LogLine) | cannot_start(LogLine) | not_delivered(LogLine)
 
 fn read_center() -> config.File {
-  settings.load(() => settings.read_json<config.File>(cli.given<Options>().center.path()))
+  settings.load(() => {
+    file = cli.given<Options>().center else panic("the caller has checked that it's given")
+    settings.read_json<config.File>(file.path())
+  })
 }
 
 fn run(options: Options) {
+  issued = if options.replay is some(file) {
+    issue_again(file.path(), options)
+  } else {
+    gather_and_issue(options)
+  }
+
+  if not issued.has_any_position() {
+    fail Failure.no_position("the draft has no combined position for any hour")
+  }
+}
+
+fn gather_and_issue(options: Options) -> Draft {
   // The draft is made from what was gathered for this storm, by the cutoff that was asked for.
   claim before Draft.new(drafted, rules, received) {
-    any gather(_, asked, used_rules, cutoff) returned gathered {
+    any gather(_, asked, used_rules, deadline) returned gathered {
       identical(gathered, received)
         and asked == drafted
         and used_rules == rules
-        and cutoff == options.cutoff
+        and options.cutoff == deadline
     }
   }
 
@@ -82,9 +102,16 @@ fn run(options: Options) {
   claim after issue(_, _) returned _ { save_record called }
   claim after issue(_, _) failed _ { save_record called }
 
-  position = Position.from_degrees(options.lat, options.lon)
+  id = options.storm else fail missing("--storm")
+  time = options.time else fail missing("--time")
+  lat = options.lat else fail missing("--lat")
+  lon = options.lon else fail missing("--lon")
+  cutoff = options.cutoff else fail missing("--cutoff")
+  if options.center is none { fail missing("CENTER") }
+
+  position = Position.from_degrees(lat, lon)
     else fail Failure.cannot_start("--lat must be -90 to 90, and --lon -180 to 180")
-  storm = Storm { id: options.storm, time: options.time, position }
+  storm = Storm { id, time, position }
 
   out = options.out?.path()
   record_file = options.record?.path()
@@ -94,15 +121,15 @@ fn run(options: Options) {
   feeds = listing.feeds() catch e { fail Failure.cannot_start("{e}") }
 
   // Whatever was fetched now would be late.
-  if Clock.now() >= options.cutoff {
-    fail Failure.cannot_start("the cutoff, {options.cutoff}, has passed")
+  if Clock.now() >= cutoff {
+    fail Failure.cannot_start("the cutoff, {cutoff}, has passed")
   }
 
   if out is some(file) { check_is_free(file) }
 
-  Log.line("asking {feeds.size} models, until {options.cutoff} at the latest")
+  Log.line("asking {feeds.size} models, until {cutoff} at the latest")
   received = with Http = client.new_pool(quiet: true) {
-    gather(feeds, storm, listing.rules, options.cutoff)
+    gather(feeds, storm, listing.rules, cutoff)
   }
 
   issued = Draft(storm, listing.rules, received)
@@ -112,9 +139,49 @@ fn run(options: Options) {
   }
 
   save_record(issued, record_file)
-  if not issued.has_any_position() {
-    fail Failure.no_position("the draft has no combined position for any hour")
+  issued
+}
+
+fn missing(argument: Literal) -> Failure { :cannot_start("{argument} is needed (see --help)") }
+
+fn issue_again(file: Path, options: Options) -> Draft {
+  // Only the replay's draft is issued, and only once.
+  claim before issue(wording, _) {
+    any replay(_) returned made {
+      wording == if options.json { export.text(made) } else { report.text(made) }
+    }
   }
+
+  claim issue.calls.size <= 1
+  claim never uses Stdout except [issue]
+  claim never uses io.save_new except [issue]
+
+  // The log writes to standard error as if it were a connection.
+  claim never uses network except [Log.line]
+
+  if options.only_for_gathering() is some(argument) {
+    fail Failure.cannot_start("{argument} can't be given with --replay")
+  }
+
+  out = options.out?.path()
+  if out is some(target) { check_is_free(target) }
+
+  saved = settings.json_file<Record>(file) catch e { fail Failure.cannot_start("{e}") }
+  issued = replay(saved) catch e { fail Failure.cannot_start("{file}: {e}") }
+  issue(if options.json { export.text(issued) } else { report.text(issued) }, out)
+  issued
+}
+
+// Returns an argument that was given, and has no place in a replay.
+fn Options.only_for_gathering(self) -> Literal? {
+  if @center is not none { return "a center's file" }
+  if @storm is not none { return "--storm" }
+  if @time is not none { return "--time" }
+  if @lat is not none { return "--lat" }
+  if @lon is not none { return "--lon" }
+  if @cutoff is not none { return "--cutoff" }
+  if @record is not none { return "--record" }
+  none
 }
 
 // Finding this out at the cutoff would be too late.

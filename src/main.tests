@@ -912,6 +912,213 @@ test "of two commands at once, one saves its record and both print their drafts"
   })
 }
 
+// ## Replaying
+
+// A reply on 2027-09-14, for the run that started at this hour.
+fn reply_at(model: Str, start: Str, arrived: Str) -> json.Writer {
+  json.object()
+    .put("model", model)
+    .put("start", "2027-09-14T{start}:00:00Z")
+    .put("arrived", "2027-09-14T{arrived}Z")
+}
+
+fn reason_reply(model: Str, arrived: Str, reason: Str) -> Text {
+  reply_at(model, "12", arrived).put("reason", reason).finish()
+}
+
+// It has a place for each day, from the advisory's hour 0.
+fn points_reply(model: Str, age: Int, arrived: Str, places: [(F64, F64)]) -> Text {
+  points = List.filled_by(places.size, day => {
+    json.object()
+      .put("hour", age + 24 * day)
+      .put("lat", places[day].0)
+      .put("lon", places[day].1)
+      .finish()
+  })
+
+  reply_at(model, (12 - age).zero_pad(2), arrived).raw_list("points", points).finish()
+}
+
+fn along(east: F64, norths: [F64]) -> List<(F64, F64)> { norths.map(north => (north, east)) }
+
+fn record_of(families: Str, rules: Str, replies: [Text]) -> Text {
+  """
+    \{"storm": "AL09", "time": "2027-09-14T12:00:00Z", "observed": \{"lat": 20, "lon": -60},
+    "cutoff": "2027-09-14T15:00:00Z", "families": [{families}], "rules": {rules},
+    "replies": [{replies.join(",\n")}]}
+    """
+}
+
+// B's new run is unpublished, down, refused and then late. C's is short until the cutoff's instant.
+fn eventful_record(more: [Text] = []) -> Text {
+  families = `{"name": "a", "weight": 2, "models": ["A1", "A2"]}, {"name": "b", "weight": 1, "models": ["B"]}, {"name": "c", "weight": 1, "models": ["C"]}`
+  replies: List<Text> = [
+    points_reply("A1", 0, "14:00:01", along(-60.0, [20.0, 24.0, 28.0, 32.0])),
+    reason_reply("B", "14:00:01", "wasn't published when last asked for"),
+    points_reply("B", 6, "14:00:02", along(-60.5, [20.5, 23.5, 26.5, 29.5])),
+    points_reply("C", 0, "14:00:03", along(-60.0, [20.0, 22.0])),
+    reason_reply("B", "14:20:00", "couldn't be fetched: status 503"),
+    points_reply("A2", 0, "14:20:01", [(20.0, -60.0), (24.0, -59.2), (28.0, -58.4), (32.0, -57.6)]),
+    points_reply("B", 0, "14:40:00", along(-60.0, [24.0, 27.0, 30.0, 33.0])),
+    points_reply("C", 0, "15:00:00", along(-60.0, [20.0, 23.0, 27.0, 31.0])),
+    points_reply("B", 0, "15:00:01", [(20.0, -60.0), (24.0, -61.0), (28.0, -62.0), (32.0, -63.0)]),
+  ]
+  record_of(families, `{"hours": [24, 72], "stand_in_ages": [6]}`, replies + more)
+}
+
+fn replayed(saved: Str, options: Str = "") -> CommandResult {
+  write_file("record.json", saved)
+  run_command("--replay record.json {options}")
+}
+
+fn replay_refusal(saved: Str, options: Str = "") -> Text {
+  run = replayed(saved, options)
+  expect run.exit_code == 2 and run.stdout == ""
+  run.stderr
+}
+
+test "a replay takes the replies by the usual rules, at once, before or after their date" {
+  with_feeds([], () => {
+    move_clock(each(0h, 24h * 400))
+    began = Clock.monotonic()
+    run = replayed(eventful_record())
+    expect Clock.monotonic() - began < 1s and Peers.requests.is_empty()
+    expect run.exit_code == 0 and run.stdout == """
+      DRAFT TRACK GUIDANCE for AL09 (times are UTC)
+      Observed at 20.00N 60.00W on 2027-09-14 12:00, which is hour 0.
+      Runs at the cutoff, 2027-09-14 15:00: 3 new, 1 standing in, 0 missing.
+
+      Hour  Spread  Group  Heading  Position       Scatter  Weight  Models
+        24  138 km  all    N        23.50N 59.80W    65 km    100%  A1 A2 B* C
+        72  405 km  all    N        31.00N 59.40W   154 km    100%  A1 A2 B* C
+
+      Models (* marks an older run that stands in)
+      A1 (a family, weight 2): new run.
+      A2 (a family, weight 2): new run.
+      B* (b family, weight 1): the run of 2027-09-14 06:00 stands in.
+        It's moved 76 km to the observed position: 0.50° south, 0.50° east.
+        The run of 2027-09-14 12:00 was refused: it has the storm 445 km from the observed position.
+      C (c family, weight 1): new run.
+
+      """
+  })
+}
+
+test "a replay's draft can be saved, but never over a file" {
+  with_feeds([], () => {
+    printed = replayed(eventful_record(), "--json").stdout
+    expect replayed(eventful_record(), "--json --out draft.json") == CommandResult { exit_code: 0 }
+    expect replay_refusal(eventful_record(), "--out draft.json").contains("already exists")
+    expect read_file("draft.json") == printed
+
+    unsaved = replayed(eventful_record(), "--json --out missing/draft.json")
+    expect unsaved.exit_code == 3 and unsaved.stdout == printed
+  })
+}
+
+test "replies go by the list's order, and not by their times" {
+  with_feeds([], () => {
+    earlier = reason_reply("B", "13:00:00", "was lost")
+    expect replayed(eventful_record([earlier])).stdout.contains("12:00 was lost.\n")
+  })
+}
+
+test "a record's points are refused in the same words as a feed's" {
+  points = each(
+    `[{"hour": -1, "lat": 20, "lon": -60}]`,
+    `[{"hour": 0, "lat": "20", "lon": -60}]`,
+    `[{"hour": 0, "lat": 1e999, "lon": -60}]`,
+    `[{"hour": 0, "lat": 91, "lon": -60}]`,
+    `[{"hour": 0, "lat": 20}]`,
+    `[{"hour": 0, "lat": 20, "lon": -60, "wind_kt": 85}, {"hour": 25, "lat": 20, "lon": -60}]`,
+    `[]`,
+    `7`,
+  )
+  published =
+    `{"model": "bor", "storm": "AL09", "start": "2027-03-01T06:00:00Z", "points": ` + points + "\}"
+  with_feeds(all_but_one() + [Posting { model: "bor", age: 0, body: published }], () => {
+    (_, some(said)) = run_command(arguments).stdout.cut_text("was refused: ")
+      else panic("the feed's run is refused")
+
+    reply = reply_at("B", "12", "14:50:00").raw("points", points).finish()
+    expect replayed(eventful_record([reply])).stdout.contains("was refused: {said}")
+  })
+}
+
+test "a record can't write lines of its own into the draft" {
+  with_feeds([], () => {
+    forged = reason_reply("B", "14:50:00", "x\nFORGED\u{1b}")
+    expect replayed(eventful_record([forged])).stdout.contains("x\u{fffd}FORGED\u{fffd}.\n")
+  })
+}
+
+test "a record that no draft could have had is refused, with the cause" {
+  (piece, replacement, cause) = each(
+    (`"replies": [`, `"replies": [[`, "record.json"),
+    (`"replies"`, `"answers"`, ":3: the name at column 1 isn't allowed here"),
+    (`"hours"`, `"huors"`, "huors"),
+    ("[24, 72]", "[72, 24]", "in rising order"),
+    (`"hours"`, `"min_families": 4, "hours"`, "needs 4 families"),
+    (`"weight": 2`, `"weight": 0`, "weight must be 1 to 1000"),
+    (`"A1", "A2"`, `"A1", "A2", "a1"`, "the model a1 is listed twice"),
+    (`"name": "b"`, `"name": "A"`, "the family A is listed twice"),
+    (`["C"]`, "[]", "can't be empty"),
+    ("AL09", "AL 9", "must be letters, digits, - or _"),
+    (`"time": "2027-09-14T12:00`, `"time": "2027-09-14T12:30`, "must be on the hour"),
+    (`"lat": 20`, `"lat": 91`, "observed must have a lat"),
+  )
+  with_feeds([], () => {
+    expect replay_refusal(eventful_record().replace(piece, replacement)).contains(cause)
+    expect run_command("--replay missing.json").exit_code == 2
+  })
+}
+
+test "so is one with a reply that couldn't have come, even a late one" {
+  arrived = each("14:00:01", "16:00:00")
+  unpublished = "wasn't published when last asked for"
+  (reply, cause) = each(
+    (reason_reply("STRAY", arrived, unpublished), "STRAY"),
+    (reason_reply("b", arrived, unpublished), "isn't listed"),
+    (points_reply("B", 12, arrived, []), "wouldn't be asked for"),
+    (reply_at("B", "13", arrived).put("reason", "x").finish(), "wouldn't be asked for"),
+    (reply_at("B", "12", arrived).put("reason", "x").raw("points", "[]").finish(), "both"),
+    (reply_at("B", "12", arrived).finish(), "neither"),
+    (reply_at("B", "12", arrived).raw("points", "null").finish(), "neither"),
+  )
+  with_feeds([], () => {
+    expect replay_refusal(eventful_record([reply])).contains(cause)
+  })
+}
+
+test "what's only for gathering is refused beside --replay" {
+  (options, cause) = each(
+    ("center.json", "a center's file"),
+    ("--storm AL09", "--storm"),
+    ("--time 2027-09-14T12:00:00Z", "--time"),
+    ("--lat 20", "--lat"),
+    ("--lon -60", "--lon"),
+    ("--record new.json", "--record"),
+  )
+  with_feeds([], () => {
+    expect replay_refusal(eventful_record(), options)
+      == "advisory: {cause} can't be given with --replay\n"
+  })
+}
+
+test "without --replay, each of the usual arguments is still needed" {
+  (piece, name) = each(
+    ("center.json", "CENTER"),
+    ("--storm AL09", "--storm"),
+    ("--time 2027-03-01T06:00:00Z", "--time"),
+    ("--lat 20", "--lat"),
+    ("--lon -60", "--lon"),
+    ("--cutoff 2027-03-01T09:10:00Z", "--cutoff"),
+  )
+  with_feeds([], () => {
+    expect complaint(piece, "") == "advisory: {name} is needed (see --help)\n"
+  })
+}
+
 // ## Mistakes
 
 // Returns what the tool says when one piece of its arguments or its center's file is replaced.

@@ -1,0 +1,87 @@
+// Makes a draft again from its record, by putting the replies through an inbox as they first came.
+import error
+import json { RawJson }
+import ./center { Family, Hour, Model, Name }
+import ./config
+import ./draft { Draft }
+import ./forecast { Label }
+import ./geo { Position }
+import ./inbox { Inbox }
+import ./record { Record, RecordedReply }
+import ./runs { Run, Storm }
+
+// A reply that the center could have asked for. `index` is its model's place in the inbox.
+data Answer { index: Size, age: Hour, arrived: Moment, content: Content }
+type Content = points(RawJson) | reason(Text)
+
+// Fails if no draft could have had this record.
+pub fn replay(saved: Record) -> Draft uses nothing {
+  position = Position.from_degrees(saved.observed.lat, saved.observed.lon)
+    else fail error.other("observed must have a lat of -90 to 90, and a lon of -180 to 180")
+  storm = Storm { id: saved.storm, time: saved.time, position }
+  models = models_of(saved)
+
+  var received = Inbox(models, saved.cutoff, saved.rules.last_hour())
+  for answer in answers_of(saved, models, storm) {
+    deliver(edit received, answer, storm, saved.rules)
+  }
+
+  Draft(storm, saved.rules, received)
+}
+
+fn models_of(saved: Record) -> List<Model> {
+  config.check_names(
+    saved.families.map(listed => listed.name),
+    saved.families.flat_map(listed => listed.models),
+    saved.rules,
+  )
+
+  saved.families.flat_map(listed => {
+    family = Family { name: listed.name, weight: listed.weight }
+    listed.models.map(name => Model { name, family })
+  })
+}
+
+fn answers_of(saved: Record, models: [Model], storm: Storm) -> List<Answer> {
+  var indexes = Map<Name, Size>()
+  for index, model in models { indexes[model.name] = index }
+  ages = Map.of(saved.rules.run_ages(), age => (storm.run_start(age).micros(), age))
+
+  saved.replies.map(reply => {
+    index = indexes.get(reply.model) else fail refusal(reply, "is for a model that isn't listed")
+    age = ages.get(reply.start.micros())
+      else fail refusal(reply, "is for a start that wouldn't be asked for")
+    Answer { index, age, arrived: reply.arrived, content: content_of(reply) }
+  })
+}
+
+fn content_of(reply: RecordedReply) -> Content {
+  points = if reply.points?.text() == "null" { none } else { reply.points }
+  match (points, reply.reason) {
+    (some(given), none) => :points(given)
+    (none, some(given)) => :reason(given)
+    (some(_), some(_)) => fail refusal(reply, "has both points and a reason")
+    (none, none) => fail refusal(reply, "has neither points nor a reason")
+  }
+}
+
+fn refusal(reply: RecordedReply, cause: Literal) -> error.Error {
+  error.other("the reply of {reply.model} for the run of {reply.start} {cause}")
+}
+
+fn deliver(edit received: Inbox, answer: Answer, storm: Storm, rules: center.Rules) {
+  Answer { index, age, arrived, content } = answer
+  match content {
+    :reason(words) => _ = received.note(index, age, :recorded(words), arrived)
+    :points(points) => {
+      model = received.entries[index].model.name
+      label = Label { model, storm: storm.id, start: storm.run_start(age) }
+      run = Run(forecast.read_points(points, label, rules), age, storm, rules) catch fault {
+        _ = received.note(index, age, :refused(fault), arrived)
+        return
+      }
+
+      _ = received.receive(index, run, arrived)
+    }
+  }
+}
