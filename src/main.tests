@@ -1119,6 +1119,72 @@ test "without --replay, each of the usual arguments is still needed" {
   })
 }
 
+// ## Replaying what was recorded
+
+// Runs the command with a record, which has to give the same draft and exit code.
+fn expect_replays(command: Str, format: Str) {
+  live = run_command("{command} {format} --record record.json")
+  again = run_command("--replay record.json {format}")
+  expect live.exit_code <= 1 and again.exit_code == live.exit_code and again.stdout == live.stdout
+}
+
+test "whatever a feed has from minute to minute, a replay is the same" (
+  drawn: Pieces,
+  is_json: Bool,
+) {
+  with_pieces(drawn.sorted_by(piece => piece.minute).map(piece => piece.posting()), () => {
+    command = arguments.replace("T09:10:00", "T09:03:30.000500")
+    expect_replays(command, if is_json { "--json" } else { "" })
+  })
+}
+
+test "a replay is the same however a feed is broken" {
+  with_feeds(all_but_one(), () => {
+    set_peer("ate", each(:stall, :drop, :down, :status(500), :status(302), :slow(1h)))
+    expect_replays(arguments.replace("T09:10", "T09:01"), each("", "--json"))
+  })
+}
+
+test "a replay is the same whatever words a feed gets into a reason" {
+  body = each(
+    `{"x\nFORGED\u001b\u2028\u202e\\\"": [}`,
+    `{"start": "\ud800"}`,
+    westward("é".repeat(300), 0).body,
+    westward("x".repeat(300), 0).body,
+  )
+  with_feeds(all_but_one() + [Posting { model: "bor", age: 0, body }], () => {
+    expect_replays(arguments.replace("T09:10", "T09:01"), each("", "--json"))
+  })
+}
+
+test "a replay is the same whatever the network does" {
+  with_feeds(all_but_one() + [Posting { ..westward("bor", 0, 21.0), from: 30s }], () => {
+    set_peer(each("atl", "bor"), :flaky(50), optional: true)
+    simulate(only: [], () => expect_replays(arguments.replace("T09:10", "T09:01"), "--json"))
+  })
+}
+
+test "a replay is the same if the clock jumped while the replies came" {
+  down = Posting { ..westward("bor", 0), status: 503, delay_ms: 20_000 }
+  jump = each(1h, 0s - 2m)
+  with_feeds(all_but_one() + [down], () => {
+    _ = tasks.all(
+      () => expect_replays(arguments, "--json"),
+      () => {
+        _ = tasks.sleep(10s)
+        move_clock(jump)
+      },
+    )
+  })
+}
+
+test "a replay is the same for the earliest and latest times that can be written" {
+  with_feeds([], () => {
+    odd = arguments.replace("2027-03-01T06", each("0000-01-01T00", "9999-12-31T23"))
+    expect_replays(odd.replace("T09:10", "T09:01"), "--json")
+  })
+}
+
 // ## Mistakes
 
 // Returns what the tool says when one piece of its arguments or its center's file is replaced.

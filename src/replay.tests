@@ -1,0 +1,66 @@
+import ./export
+import ./inbox { Setback }
+import ./report
+import ./samples { at, model, storm_at, track_of }
+
+// What a model's feed gave, at any minute around the cutoff, in any order. Its age is in sixes of
+// hours.
+data Event { sender: Sender, age: Sixes, minute: Minute, outcome: Outcome }
+type Outcome = sound(days: Days, north: Pace, east: Pace) | unpublished | down | garbled(Text)
+type Sender = Int where 0 <= it <= 3
+type Sixes = Int where 0 <= it <= 2
+type Minute = Int where 0 <= it <= 6
+type Days = Int where 1 <= it <= 4
+type Pace = Int where -3 <= it <= 3
+type Events = List<Event> where it.size <= 24
+
+// Many of the runs cross the date line.
+fn storm() -> Storm { storm_at(at(20.0, 179.0)) }
+
+fn rules() -> center.Rules { center.Rules { hours: [24, 72] } }
+
+fn models() -> List<Model> {
+  [model("A1", "a", 2), model("A2", "a", 2), model("B", "b"), model("C", "c")]
+}
+
+fn at_minute(minute: Int) -> Moment { storm().time + 2h + 1m * minute + 123us }
+
+// The draft of a center that these came to, with no record involved. Its cutoff is at minute 5.
+fn live_draft(events: [Event], cutoff_minute: Int = 5) -> Draft {
+  var received = Inbox(models(), at_minute(cutoff_minute), 72)
+  for event in events {
+    age = 6 * event.age
+    now = at_minute(event.minute)
+    _ = match event.outcome {
+      :unpublished => received.note(event.sender, age, :not_published, now)
+      :down => received.note(event.sender, age, :feed_failed("status 503"), now)
+      :garbled(words) => received.note(event.sender, age, :refused(:unreadable(words)), now)
+      :sound(days, north, east) => {
+        path = track_of(List.filled_by(days + 1, day => {
+          position = Position {
+            latitude: 20_101 + 1001 * north * day,
+            longitude: geo.wrapped(179_003 + 1001 * east * day),
+          }
+
+          (Hour(age + 24 * day), position)
+        }))
+
+        received.receive(event.sender, Run(path, age, storm(), rules()), now)
+      }
+    }
+  }
+
+  Draft(storm(), rules(), received)
+}
+
+fn record_of(events: [Event]) -> Record {
+  json.decode_strict<Record>(record.text(live_draft(events)))
+}
+
+test "a plain replay gives the same text, JSON and record" (events: Events) {
+  issued = live_draft(events)
+  again = replay(record_of(events))
+  expect report.text(again) == report.text(issued)
+  expect export.text(again) == export.text(issued)
+  expect record.text(again) == record.text(issued)
+}
