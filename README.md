@@ -66,6 +66,13 @@ are checked as a feed's are, and rules that are left out take their defaults. A 
 can't be read or breaks a rule of the center's file. So is one with a reply for an unlisted model, for a
 start that wouldn't be asked for, or with both or neither of `points` and `reason`.
 
+### What if
+In a replay, `--cutoff TIME` gives the draft as things stood then, with the copies and reasons of that
+moment. A time after the record's cutoff is refused.
+
+If the cutoff is earlier, the title begins with WHAT-IF in place of DRAFT, and the JSON ends with
+`"what_if":true`.
+
 ## How models are grouped
 At each hour, models start in one group if a chain of agreeing models joins them. A group stays whole
 if the models that don't agree with its weighted mean position hold at most a fifth of its weight.

@@ -10,11 +10,18 @@ pub type Draft {
   pub readonly rules: Rules,
   pub readonly received: Inbox,
   pub readonly outlooks: List<Outlook>,
+  pub readonly is_cutoff_earlier: Bool,  // than that of the draft that was issued
 }
 
 // It uses no clock and no network, so the same inbox always gives the same draft.
-pub fn Draft.new(storm: Storm, rules: Rules, received: Inbox) -> Draft uses nothing {
+pub fn Draft.new(
+  storm: Storm,
+  rules: Rules,
+  received: Inbox,
+  is_cutoff_earlier: Bool = false,
+) -> Draft uses nothing {
   claim result.storm == storm and result.rules == rules and identical(result.received, received)
+  claim result.is_cutoff_earlier == is_cutoff_earlier
 
   // There's an outlook for each hour that was asked for, in order, and each is from this inbox.
   claim result.outlooks.map(outlook => outlook.hour) == rules.hours
@@ -35,8 +42,10 @@ pub fn Draft.new(storm: Storm, rules: Rules, received: Inbox) -> Draft uses noth
   }
 
   outlooks = rules.hours.map(hour => Outlook(received, hour, storm.position, rules))
-  Draft { storm, rules, received, outlooks }
+  Draft { storm, rules, received, outlooks, is_cutoff_earlier }
 }
+
+pub fn Draft.is_what_if(self) -> Bool { @is_cutoff_earlier }
 
 // A run that would have been preferred. With no setback, its feed hadn't answered by the cutoff.
 pub data PassedOver { age: Hour, setback: Setback? }

@@ -18,6 +18,7 @@ data DraftJson {
   cutoff: Moment,
   hours: List<HourJson>,
   models: List<ModelJson>,
+  what_if: Bool?,
 }
 
 data PlaceJson { lat: Degrees, lon: Degrees }
@@ -47,6 +48,7 @@ pub fn text(draft: Draft) -> Text {
     cutoff: draft.received.cutoff,
     hours: draft.outlooks.map(outlook => hour_json(outlook)),
     models: draft.received.entries.map(entry => model_json(entry, draft)),
+    what_if: if draft.is_what_if() { true } else { none },
   }
 
   json.encode(whole) + "\n"

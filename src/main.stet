@@ -1,6 +1,6 @@
 // advisory CENTER --storm ID --time TIME --lat DEGREES --lon DEGREES --cutoff TIME
 //   [--json] [--out FILE] [--record FILE]
-// advisory --replay FILE [--json] [--out FILE]
+// advisory --replay FILE [--cutoff TIME] [--json] [--out FILE]
 //
 // Gathers the models' forecasts until the cutoff, and prints draft guidance for the storm's track.
 import cli
@@ -15,7 +15,7 @@ import ./gather { gather }
 import ./geo { Position }
 import ./progress { UnblockedLog }
 import ./record { Record }
-import ./replay { replay }
+import ./replay { WhatIf, replay }
 import ./report
 import ./runs { Storm, WholeHour }
 
@@ -30,7 +30,7 @@ data Options {
   time: WholeHour?,   // when it was observed and the new runs start, such as 2027-09-14T12:00:00Z
   lat: F64?,          // its observed latitude, negative in the south
   lon: F64?,          // its observed longitude, negative in the west
-  cutoff: Moment?,    // when to stop waiting, and issue the draft
+  cutoff: Moment?,    // when to stop waiting, and issue the draft. A replay may have an earlier one
   json: Bool,         // write the draft as JSON
   out: cli.File?,     // save the draft in this new file, in place of printing it
   record: cli.File?,  // also save what the draft was made from, in this new file
@@ -73,18 +73,19 @@ fn run(options: Options) {
 
 fn gather_and_issue(options: Options) -> Draft {
   // The draft is made from what was gathered for this storm, by the cutoff that was asked for.
-  claim before Draft.new(drafted, rules, received) {
+  claim before Draft.new(drafted, rules, received, is_cutoff_earlier) {
     any gather(_, asked, used_rules, deadline) returned gathered {
       identical(gathered, received)
         and asked == drafted
         and used_rules == rules
         and options.cutoff == deadline
+        and not is_cutoff_earlier
     }
   }
 
   // Only that draft is issued, and only once.
   claim before issue(wording, _) {
-    any Draft.new(_, _, _) returned made {
+    any Draft.new(_, _, _, _) returned made {
       wording == if options.json { export.text(made) } else { report.text(made) }
     }
   }
@@ -96,7 +97,7 @@ fn gather_and_issue(options: Options) -> Draft {
   // The record is of that draft, and isn't begun until the draft has gone out or failed to.
   claim before save_record(recorded, _) {
     (issue returned _ or issue failed _)
-      and any Draft.new(_, _, _) returned made { identical(made, recorded) }
+      and any Draft.new(_, _, _, _) returned made { identical(made, recorded) }
   }
 
   claim after issue(_, _) returned _ { save_record called }
@@ -147,7 +148,7 @@ fn missing(argument: Literal) -> Failure { :cannot_start("{argument} is needed (
 fn issue_again(file: Path, options: Options) -> Draft {
   // Only the replay's draft is issued, and only once.
   claim before issue(wording, _) {
-    any replay(_) returned made {
+    any replay(_, _) returned made {
       wording == if options.json { export.text(made) } else { report.text(made) }
     }
   }
@@ -167,7 +168,8 @@ fn issue_again(file: Path, options: Options) -> Draft {
   if out is some(target) { check_is_free(target) }
 
   saved = settings.json_file<Record>(file) catch e { fail Failure.cannot_start("{e}") }
-  issued = replay(saved) catch e { fail Failure.cannot_start("{file}: {e}") }
+  what_if = WhatIf { cutoff: options.cutoff }
+  issued = replay(saved, what_if) catch e { fail Failure.cannot_start("{file}: {e}") }
   issue(if options.json { export.text(issued) } else { report.text(issued) }, out)
   issued
 }
@@ -179,7 +181,6 @@ fn Options.only_for_gathering(self) -> Literal? {
   if @time is not none { return "--time" }
   if @lat is not none { return "--lat" }
   if @lon is not none { return "--lon" }
-  if @cutoff is not none { return "--cutoff" }
   if @record is not none { return "--record" }
   none
 }

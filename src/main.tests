@@ -1119,6 +1119,83 @@ test "without --replay, each of the usual arguments is still needed" {
   })
 }
 
+// ## What if
+
+test "an earlier cutoff has the copies and the reasons of that moment" {
+  with_feeds([], () => {
+    run = replayed(eventful_record(), "--cutoff 2027-09-14T14:20:00Z")
+    expect run.exit_code == 0 and run.stdout == """
+      WHAT-IF TRACK GUIDANCE for AL09 (times are UTC)
+      Observed at 20.00N 60.00W on 2027-09-14 12:00, which is hour 0.
+      Runs at the cutoff, 2027-09-14 14:20: 2 new, 1 standing in, 1 missing.
+
+      Hour  Spread  Group  Heading  Position       Scatter  Weight  Models
+        24  222 km  all    N        23.25N 60.00W    83 km    100%  A1 B* C
+        72  334 km  all    N        31.00N 60.00W   148 km    100%  A1 B*
+
+      Models (* marks an older run that stands in)
+      A1 (a family, weight 2): new run.
+      A2 (a family, weight 2): left out.
+        The run of 2027-09-14 12:00 got no answer from its feed by the cutoff.
+        The run of 2027-09-14 06:00 got no answer from its feed by the cutoff.
+      B* (b family, weight 1): the run of 2027-09-14 06:00 stands in.
+        It's moved 76 km to the observed position: 0.50° south, 0.50° east.
+        The run of 2027-09-14 12:00 couldn't be fetched: status 503.
+      C (c family, weight 1): new run.
+        It ends at hour 24.
+
+      """
+  })
+}
+
+test "a cutoff after the record's is refused" {
+  with_feeds([], () => {
+    late = each("15:00:01", "15:00:00.000001")
+    expect replay_refusal(eventful_record(), "--cutoff 2027-09-14T{late}Z").contains("cutoff")
+  })
+}
+
+// Only C joins A and B to D and E.
+fn fan_record() -> Text {
+  turns = [("A", -1.0), ("B", -1.0), ("C", 0.0), ("D", 1.0), ("E", 1.0)]
+  families = turns.map(((model, _)) => {
+    json.object()
+      .put("name", model.lower_ascii())
+      .put("weight", 1)
+      .texts("models", [model])
+      .finish()
+  })
+
+  replies = turns.map(((model, east)) => {
+    places = [(20.0, 0.0), (23.0, 1.0), (26.0, 2.0), (30.0, 3.0)]
+    points_reply(model, 0, "14:00:01", places.map(((north, days)) => (north, -60.0 + east * days)))
+  })
+
+  record_of(families.join(", "), `{"hours": [72]}`, replies)
+}
+
+test "the record's own cutoff isn't a what-if" {
+  with_feeds([], () => {
+    run = replayed(fan_record(), "--cutoff 2027-09-14T15:00:00Z")
+    expect run.exit_code == 0 and run.stdout == """
+      DRAFT TRACK GUIDANCE for AL09 (times are UTC)
+      Observed at 20.00N 60.00W on 2027-09-14 12:00, which is hour 0.
+      Runs at the cutoff, 2027-09-14 15:00: 5 new, 0 standing in, 0 missing.
+
+      Hour  Spread  Group  Heading  Position       Scatter  Weight  Models
+        72  578 km  all    N        30.00N 60.00W   231 km    100%  A B C D E
+
+      Models (* marks an older run that stands in)
+      A (a family, weight 1): new run.
+      B (b family, weight 1): new run.
+      C (c family, weight 1): new run.
+      D (d family, weight 1): new run.
+      E (e family, weight 1): new run.
+
+      """
+  })
+}
+
 // ## Replaying what was recorded
 
 // Runs the command with a record, which has to give the same draft and exit code.

@@ -10,23 +10,31 @@ import ./inbox { Inbox }
 import ./record { Record, RecordedReply }
 import ./runs { Run, Storm }
 
+// How a replay differs from what happened.
+pub data WhatIf { cutoff: Moment? = none }
+
 // A reply that the center could have asked for. `index` is its model's place in the inbox.
 data Answer { index: Size, age: Hour, arrived: Moment, content: Content }
 type Content = points(RawJson) | reason(Text)
 
-// Fails if no draft could have had this record.
-pub fn replay(saved: Record) -> Draft uses nothing {
+// Fails if no draft could have had this record, or it can't answer the what-if.
+pub fn replay(saved: Record, what_if: WhatIf) -> Draft uses nothing {
   position = Position.from_degrees(saved.observed.lat, saved.observed.lon)
     else fail error.other("observed must have a lat of -90 to 90, and a lon of -180 to 180")
   storm = Storm { id: saved.storm, time: saved.time, position }
   models = models_of(saved)
 
-  var received = Inbox(models, saved.cutoff, saved.rules.last_hour())
+  cutoff = what_if.cutoff else saved.cutoff
+  if cutoff > saved.cutoff {
+    fail error.other("--cutoff is after the record's cutoff, {saved.cutoff}")
+  }
+
+  var received = Inbox(models, cutoff, saved.rules.last_hour())
   for answer in answers_of(saved, models, storm) {
     deliver(edit received, answer, storm, saved.rules)
   }
 
-  Draft(storm, saved.rules, received)
+  Draft(storm, saved.rules, received, is_cutoff_earlier: cutoff < saved.cutoff)
 }
 
 fn models_of(saved: Record) -> List<Model> {

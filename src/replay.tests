@@ -59,8 +59,24 @@ fn record_of(events: [Event]) -> Record {
 
 test "a plain replay gives the same text, JSON and record" (events: Events) {
   issued = live_draft(events)
-  again = replay(record_of(events))
+  again = replay(record_of(events), WhatIf {})
   expect report.text(again) == report.text(issued)
   expect export.text(again) == export.text(issued)
   expect record.text(again) == record.text(issued)
+}
+
+test "an earlier cutoff gives the draft of that moment, marked" (events: Events, minute: Minute) {
+  // The replies come in time order here, as they do unless the clock is put back.
+  in_order = events.sorted_by(event => event.minute)
+  what_if = WhatIf { cutoff: at_minute(minute) }
+  if minute > 5 {
+    expect replay(record_of(in_order), what_if) fails _
+    return
+  }
+
+  again = replay(record_of(in_order), what_if)
+  then = live_draft(in_order.filter(event => event.minute <= minute), minute)
+  (title, ending) = if minute < 5 { ("WHAT-IF", `],"what_if":true}`) } else { ("DRAFT", "]\}") }
+  expect report.text(again) == "{title}{report.text(then).trim_prefix("DRAFT")}"
+  expect export.text(again) == export.text(then).trim_suffix("]\}\n") + "{ending}\n"
 }

@@ -24,7 +24,7 @@ fn title(draft: Draft) -> Text {
   })
 
   """
-    DRAFT TRACK GUIDANCE for {storm.id} (times are UTC)
+    {if draft.is_what_if() { "WHAT-IF" } else { "DRAFT" }} TRACK GUIDANCE for {storm.id} (times are UTC)
     Observed at {place(storm.position)} on {date_and_time(storm.time)}, which is hour 0.
     Runs at the cutoff, {date_and_time(draft.received.cutoff)}: {counts.join(", ")}.
 
