@@ -67,11 +67,25 @@ can't be read or breaks a rule of the center's file. So is one with a reply for 
 start that wouldn't be asked for, or with both or neither of `points` and `reason`.
 
 ### What if
-In a replay, `--cutoff TIME` gives the draft as things stood then, with the copies and reasons of that
-moment. A time after the record's cutoff is refused.
+These can be combined in a replay:
+- `--cutoff TIME` gives the draft as things stood then, with the copies and reasons of that moment. A
+  time after the record's cutoff is refused.
+- `--without MODEL` and `--without-family FAMILY` set models aside. Both may be repeated, and may
+  overlap. Each name has to be exactly as in the record.
 
-If the cutoff is earlier, the title begins with WHAT-IF in place of DRAFT, and the JSON ends with
-`"what_if":true`.
+A model that's set aside contributes nothing, not even a stand-in, and isn't counted as missing. Its
+family's weight goes to the family's other models, and the groups, spread and positions are worked out
+afresh. In JSON its `standing` is `set_aside`, with no `run` and an empty `passed_over`.
+
+If the cutoff is earlier or any model is set aside, the title begins with WHAT-IF in place of DRAFT, and
+the JSON ends with `"what_if":true`. Add `--record record.json` to the demo's command, and then:
+
+    tmp/main --replay record.json --without BOREAS --without-family drift
+
+    WHAT-IF TRACK GUIDANCE for AL09 (times are UTC)
+    ...: 4 new, 0 standing in, 1 missing, 2 set aside.
+    ...
+    BOREAS (boreas family, weight 3): set aside.
 
 ## How models are grouped
 At each hour, models start in one group if a chain of agreeing models joins them. A group stays whole

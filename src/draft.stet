@@ -29,11 +29,13 @@ pub fn Draft.new(
     identical(outlook, Outlook(received, rules.hours[i], storm.position, rules))
   }
 
-  // No model's position is from a run that came after the cutoff, or is for another hour.
+  // No model's position is from a run that came after the cutoff, or is for another hour, and
+  // a model that's set aside has none.
   claim every outlook in result.outlooks {
     every member in outlook.groups.flat_map(group => group.members) {
       any entry in received.entries {
         entry.model == member.model
+          and not entry.is_set_aside
           and entry.arrival is some(held)
           and held.time <= received.cutoff
           and held.run.at(outlook.hour) == member.position
@@ -45,20 +47,25 @@ pub fn Draft.new(
   Draft { storm, rules, received, outlooks, is_cutoff_earlier }
 }
 
-pub fn Draft.is_what_if(self) -> Bool { @is_cutoff_earlier }
+pub fn Draft.is_what_if(self) -> Bool {
+  @is_cutoff_earlier or @received.entries.any(entry => entry.is_set_aside)
+}
 
 // A run that would have been preferred. With no setback, its feed hadn't answered by the cutoff.
 pub data PassedOver { age: Hour, setback: Setback? }
 
-// Lists the runs that are newer than the one in use, or all of them if the model has none.
+// Lists the runs that are newer than the one in use, or all of them if the model has none. A
+// model that's set aside has no list.
 pub fn Draft.passed_over(self, entry: Entry) -> List<PassedOver> {
   // A model's new run is never left out without a word.
-  claim result.any(run => run.age == 0) != (entry.arrival is some(held) and held.run.age == 0)
+  claim result.any(run => run.age == 0)
+    != (entry.is_set_aside or (entry.arrival is some(held) and held.run.age == 0))
 
   // Nor is any other run that was asked for and is newer, and each has its own reason.
   claim every age: Hour {
     result.any(run => run.age == age)
       == ((age == 0 or @rules.stand_in_ages.has(age))
+        and not entry.is_set_aside
         and not (entry.arrival is some(held) and held.run.age <= age))
   }
 
@@ -77,14 +84,16 @@ pub table Standing | label: Str {
   new_run          | "new"
   stand_in         | "standing in"
   missing          | "missing"
+  set_aside        | "set aside"
 }
 
 pub fn standing(entry: Entry) -> Standing {
   // An older run is never passed off as a new one.
   claim (result is :stand_in) == (entry.arrival is some(held) and held.run.age > 0)
-  claim (result is :missing) == (entry.arrival is none)
+  claim (result is :missing) == (entry.arrival is none and not entry.is_set_aside)
+  claim (result is :set_aside) == (entry.arrival is none and entry.is_set_aside)
 
-  held = entry.arrival else return :missing
+  held = entry.arrival else return if entry.is_set_aside { :set_aside } else { :missing }
   if held.run.age == 0 { :new_run } else { :stand_in }
 }
 

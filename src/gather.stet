@@ -22,10 +22,11 @@ data Errand { index: Size, feed: read Feed, storm: read Storm, age: Hour }
 pub fn gather(feeds: [Feed], storm: Storm, rules: Rules, cutoff: Moment) -> Inbox {
   // The runs go in one inbox, which has this cutoff, and only by way of `deliver`.
   claim never uses Inbox.receive except [deliver]
-  claim before Inbox.new(models, deadline, last_hour) {
+  claim before Inbox.new(models, deadline, last_hour, set_aside) {
     deadline == cutoff
       and last_hour == rules.last_hour()
       and models == feeds.map(feed => feed.model)
+      and set_aside.is_empty()
   }
 
   claim any Inbox.snapshot(_) returned held { identical(held, result) }

@@ -1,6 +1,6 @@
 // What has come from each model by the cutoff. The draft is made from this alone.
 import printf
-import ./center { Hour, Model }
+import ./center { Hour, Model, Name }
 import ./forecast { Fault }
 import ./runs { Run }
 import ./track { Track }
@@ -25,10 +25,17 @@ pub Setback is Shown {
 pub data Arrival { run: Run, time: Moment }
 
 // `setbacks` has the latest one for each age of run, to explain why a newer run isn't used.
-pub data Entry { model: Model, arrival: Arrival? = none, setbacks: Map<Hour, Setback> = Map() }
+pub data Entry {
+  model: Model,
+  is_set_aside: Bool = false,
+  arrival: Arrival? = none,
+  setbacks: Map<Hour, Setback> = Map(),
+}
 
-// Whether a run of this age would be newer than the one that's held.
+// Whether a run of this age would be newer than the one that's held. None is wanted of a model
+// that's set aside.
 pub fn Entry.prefers(self, age: Hour) -> Bool {
+  if @is_set_aside { return false }
   if @arrival is some(held) { age < held.run.age } else { true }
 }
 
@@ -55,9 +62,19 @@ pub type Inbox {
     if entry.arrival is some(held) { held.time <= @cutoff }
   }
 
+  // It holds nothing from a model that's set aside.
+  claim every entry in @entries {
+    if entry.is_set_aside { entry.arrival is none and entry.setbacks.is_empty() }
+  }
+
   claim every reply in @replies { reply.index < @entries.size and reply.time <= @cutoff }
 
-pub fn Inbox.new(models: [Model], cutoff: Moment, last_hour: Hour) -> Inbox {
+pub fn Inbox.new(
+  models: [Model],
+  cutoff: Moment,
+  last_hour: Hour,
+  set_aside: [Name] = [],
+) -> Inbox {
   require every i in 0..models.size {
     every j in 0..i { models[i].name != models[j].name }
   }
@@ -65,14 +82,16 @@ pub fn Inbox.new(models: [Model], cutoff: Moment, last_hour: Hour) -> Inbox {
   claim result.cutoff == cutoff and result.last_hour == last_hour
   claim result.entries.map(entry => entry.model) == models
   claim every entry in result.entries { entry.arrival is none }
+  claim every entry in result.entries { entry.is_set_aside == set_aside.has(entry.model.name) }
   claim result.replies.is_empty()
 
-  Inbox { cutoff, last_hour, entries: models.map(model => Entry { model }) }
+  entries = models.map(model => Entry { model, is_set_aside: set_aside.has(model.name) })
+  Inbox { cutoff, last_hour, entries }
 }
 
 // Whether it's still worth asking the model at this index for its run of this age.
 pub fn Inbox.wants(self, index: Size, age: Hour, now: Moment) -> Bool {
-  if now > @cutoff { return false }
+  if now > @cutoff or @entries[index].is_set_aside { return false }
   held = @entries[index].arrival else return true
   age < held.run.age or (age == held.run.age and held.run.last_hour() < @last_hour)
 }
@@ -90,9 +109,11 @@ pub fn Inbox.receive(edit self, index: Size, take run: Run, now: Moment) -> Bool
 
   claim if now > old @cutoff { identical(self, old self) }
 
-  // A run that's in time is kept, unless the model has delivered one that's at least as good.
+  // A run that's in time is kept, unless the model is set aside or has delivered one that's at
+  // least as good.
   claim result
     == (now <= @cutoff
+      and not (old @entries)[index].is_set_aside
       and not ((old @entries)[index].arrival is some(held)
         and not is_better(old run, held.run, @last_hour)))
   claim if result {
@@ -114,6 +135,7 @@ pub fn Inbox.receive(edit self, index: Size, take run: Run, now: Moment) -> Bool
   }
 
   claim @entries[index].model == (old @entries)[index].model
+  claim @entries[index].is_set_aside == (old @entries)[index].is_set_aside
   claim if not result { identical(self, old self) }
   claim @cutoff == old @cutoff and @last_hour == old @last_hour
   claim @entries.size == old @entries.size
@@ -138,10 +160,13 @@ pub fn Inbox.note(edit self, index: Size, age: Hour, take setback: Setback, now:
   require index < @entries.size
 
   claim if now > old @cutoff { identical(self, old self) }
+  claim if (old @entries)[index].is_set_aside { identical(self, old self) }
   claim @cutoff == old @cutoff and @last_hour == old @last_hour
   claim @entries.size == old @entries.size
   claim every i, entry in @entries {
-    entry.model == (old @entries)[i].model and entry.arrival == (old @entries)[i].arrival
+    entry.model == (old @entries)[i].model
+      and entry.arrival == (old @entries)[i].arrival
+      and entry.is_set_aside == (old @entries)[i].is_set_aside
   }
 
   // No reason changes without being listed.

@@ -1,6 +1,7 @@
 // advisory CENTER --storm ID --time TIME --lat DEGREES --lon DEGREES --cutoff TIME
 //   [--json] [--out FILE] [--record FILE]
-// advisory --replay FILE [--cutoff TIME] [--json] [--out FILE]
+// advisory --replay FILE [--cutoff TIME] [--without MODEL]... [--without-family FAMILY]...
+//   [--json] [--out FILE]
 //
 // Gathers the models' forecasts until the cutoff, and prints draft guidance for the storm's track.
 import cli
@@ -26,15 +27,17 @@ claim never uses files except [files.read, io.save_new]
 // --storm, --time, --lat, --lon and --cutoff, or else --replay.
 data Options {
   center: cli.File?,  // a JSON file of the families, their models and the rules
-  storm: Name?,       // the storm's id, such as AL09
-  time: WholeHour?,   // when it was observed and the new runs start, such as 2027-09-14T12:00:00Z
-  lat: F64?,          // its observed latitude, negative in the south
-  lon: F64?,          // its observed longitude, negative in the west
-  cutoff: Moment?,    // when to stop waiting, and issue the draft. A replay may have an earlier one
-  json: Bool,         // write the draft as JSON
-  out: cli.File?,     // save the draft in this new file, in place of printing it
+  storm: Name?,  // the storm's id, such as AL09
+  time: WholeHour?,  // when it was observed and the new runs start, such as 2027-09-14T12:00:00Z
+  lat: F64?,  // its observed latitude, negative in the south
+  lon: F64?,  // its observed longitude, negative in the west
+  cutoff: Moment?,  // when to stop waiting, and issue the draft. A replay may have an earlier one
+  json: Bool,  // write the draft as JSON
+  out: cli.File?,  // save the draft in this new file, in place of printing it
   record: cli.File?,  // also save what the draft was made from, in this new file
   replay: cli.File?,  // make the draft again from this record
+  without: List<Text>,  // in a replay, set this model aside
+  without_family: List<Text>,  // in a replay, set this family's models aside
 }
 
 Options is cli.Cli {
@@ -46,7 +49,9 @@ Options is cli.Cli {
   cutoff as "--cutoff TIME",
   out as "--out FILE",
   record as "--record FILE",
-  replay as "--replay FILE"
+  replay as "--replay FILE",
+  without as "--without MODEL",
+  without_family as "--without-family FAMILY"
 }
 
 // The ways that a run can fail. Each one holds the message for the user.
@@ -102,6 +107,11 @@ fn gather_and_issue(options: Options) -> Draft {
 
   claim after issue(_, _) returned _ { save_record called }
   claim after issue(_, _) failed _ { save_record called }
+
+  if not options.without.is_empty() { fail Failure.cannot_start("--without needs --replay") }
+  if not options.without_family.is_empty() {
+    fail Failure.cannot_start("--without-family needs --replay")
+  }
 
   id = options.storm else fail missing("--storm")
   time = options.time else fail missing("--time")
@@ -168,7 +178,12 @@ fn issue_again(file: Path, options: Options) -> Draft {
   if out is some(target) { check_is_free(target) }
 
   saved = settings.json_file<Record>(file) catch e { fail Failure.cannot_start("{e}") }
-  what_if = WhatIf { cutoff: options.cutoff }
+  what_if = WhatIf {
+    cutoff: options.cutoff,
+    without_models: options.without,
+    without_families: options.without_family,
+  }
+
   issued = replay(saved, what_if) catch e { fail Failure.cannot_start("{file}: {e}") }
   issue(if options.json { export.text(issued) } else { report.text(issued) }, out)
   issued

@@ -1196,6 +1196,95 @@ test "the record's own cutoff isn't a what-if" {
   })
 }
 
+test "the groups are worked out afresh without a model that joined them" {
+  with_feeds([], () => {
+    run = replayed(fan_record(), "--without C")
+    expect run.exit_code == 0 and run.stdout == """
+      WHAT-IF TRACK GUIDANCE for AL09 (times are UTC)
+      Observed at 20.00N 60.00W on 2027-09-14 12:00, which is hour 0.
+      Runs at the cutoff, 2027-09-14 15:00: 4 new, 0 standing in, 0 missing, 1 set aside.
+
+      Hour  Spread  Group   Heading  Position       Scatter  Weight  Models
+        72  578 km  1 of 2  NNW      30.00N 63.00W     0 km     50%  A B
+                    2 of 2  NNE      30.00N 57.00W     0 km     50%  D E
+
+      SPLIT at hour 72: the groups head different ways, and aren't averaged.
+
+      Models (* marks an older run that stands in)
+      A (a family, weight 1): new run.
+      B (b family, weight 1): new run.
+      C (c family, weight 1): set aside.
+      D (d family, weight 1): new run.
+      E (e family, weight 1): new run.
+
+      """
+  })
+}
+
+test "the weight of a model that's set aside goes to the rest of its family" {
+  with_feeds([], () => {
+    run = replayed(eventful_record(), "--without A2 --json")
+    expect run.exit_code == 0
+      and run.stdout
+        == `{"storm":"AL09","time":"2027-09-14T12:00:00.000Z","observed":{"lat":20.000,"lon":-60.000},"cutoff":"2027-09-14T15:00:00.000Z","hours":[{"hour":24,"spread_km":111,"is_split":false,"groups":[{"position":{"lat":23.500,"lon":-60.000},"scatter_km":56,"families":3,"members":[{"model":"A1","family":"a","weight":2.000000,"position":{"lat":24.000,"lon":-60.000}},{"model":"B","family":"b","weight":1.000000,"position":{"lat":23.000,"lon":-60.000}},{"model":"C","family":"c","weight":1.000000,"position":{"lat":23.000,"lon":-60.000}}]}]},{"hour":72,"spread_km":334,"is_split":false,"groups":[{"position":{"lat":31.000,"lon":-60.000},"scatter_km":111,"families":3,"members":[{"model":"A1","family":"a","weight":2.000000,"position":{"lat":32.000,"lon":-60.000}},{"model":"B","family":"b","weight":1.000000,"position":{"lat":29.000,"lon":-60.000}},{"model":"C","family":"c","weight":1.000000,"position":{"lat":31.000,"lon":-60.000}}]}]}],"models":[{"name":"A1","family":"a","standing":"new_run","run":{"start":"2027-09-14T12:00:00.000Z","arrived":"2027-09-14T14:00:01.000Z","last_hour":72},"passed_over":[]},{"name":"A2","family":"a","standing":"set_aside","passed_over":[]},{"name":"B","family":"b","standing":"stand_in","run":{"start":"2027-09-14T06:00:00.000Z","arrived":"2027-09-14T14:00:02.000Z","last_hour":72,"shift":{"north":-0.500,"east":0.500,"km":76}},"passed_over":[{"start":"2027-09-14T12:00:00.000Z","reason":"was refused: it has the storm 445 km from the observed position"}]},{"name":"C","family":"c","standing":"new_run","run":{"start":"2027-09-14T12:00:00.000Z","arrived":"2027-09-14T15:00:00.000Z","last_hour":72},"passed_over":[]}],"what_if":true}`
+          + "\n"
+  })
+}
+
+test "what's set aside may overlap, and leave too few families" {
+  with_feeds([], () => {
+    run = replayed(eventful_record(), "--without-family a --without C --without A1")
+    expect run.exit_code == 1 and run.stdout == """
+      WHAT-IF TRACK GUIDANCE for AL09 (times are UTC)
+      Observed at 20.00N 60.00W on 2027-09-14 12:00, which is hour 0.
+      Runs at the cutoff, 2027-09-14 15:00: 0 new, 1 standing in, 0 missing, 3 set aside.
+
+      Hour  Spread  Group  Heading  Position        Scatter  Weight  Models
+        24       -  all    N        none: 1 family        -    100%  B*
+        72       -  all    N        none: 1 family        -    100%  B*
+
+      NO POSITION at hours 24, 72: it takes 2 independent families that agree.
+
+      Models (* marks an older run that stands in)
+      A1 (a family, weight 2): set aside.
+      A2 (a family, weight 2): set aside.
+      B* (b family, weight 1): the run of 2027-09-14 06:00 stands in.
+        It's moved 76 km to the observed position: 0.50° south, 0.50° east.
+        The run of 2027-09-14 12:00 was refused: it has the storm 445 km from the observed position.
+      C (c family, weight 1): set aside.
+
+      """
+  })
+}
+
+test "every model can be set aside, and none has a stand-in or a reason" {
+  with_feeds([], () => {
+    run = replayed(
+      eventful_record(),
+      "--without-family a --without-family c --without B --without B",
+    )
+    expect run.exit_code == 1 and run.stdout.contains("0 standing in, 0 missing, 4 set aside.\n")
+    expect run.stdout.contains("\nB (b family, weight 1): set aside.\nC (c family")
+  })
+}
+
+test "only a replay can set aside, and only by a name that's exactly in the record" {
+  with_feeds([], () => {
+    for name in ["a", "a1", "A", "B 2"] {
+      expect replay_refusal(eventful_record(), "--without '{name}'").contains(name)
+    }
+
+    for name in ["B", "d"] {
+      expect replay_refusal(eventful_record(), "--without-family {name}")
+        .contains("no family named {name}")
+    }
+
+    expect complaint("--lat", "--without bor --lat") == "advisory: --without needs --replay\n"
+    expect complaint("--lat", "--without-family atlas --lat")
+      == "advisory: --without-family needs --replay\n"
+  })
+}
+
 // ## Replaying what was recorded
 
 // Runs the command with a record, which has to give the same draft and exit code.

@@ -11,7 +11,11 @@ import ./record { Record, RecordedReply }
 import ./runs { Run, Storm }
 
 // How a replay differs from what happened.
-pub data WhatIf { cutoff: Moment? = none }
+pub data WhatIf {
+  cutoff: Moment? = none,
+  without_models: List<Text> = [],
+  without_families: List<Text> = [],
+}
 
 // A reply that the center could have asked for. `index` is its model's place in the inbox.
 data Answer { index: Size, age: Hour, arrived: Moment, content: Content }
@@ -29,12 +33,32 @@ pub fn replay(saved: Record, what_if: WhatIf) -> Draft uses nothing {
     fail error.other("--cutoff is after the record's cutoff, {saved.cutoff}")
   }
 
-  var received = Inbox(models, cutoff, saved.rules.last_hour())
+  var received = Inbox(models, cutoff, saved.rules.last_hour(), what_if.set_aside(models))
   for answer in answers_of(saved, models, storm) {
     deliver(edit received, answer, storm, saved.rules)
   }
 
   Draft(storm, saved.rules, received, is_cutoff_earlier: cutoff < saved.cutoff)
+}
+
+fn WhatIf.set_aside(self, models: [Model]) -> List<Name> {
+  for name in @without_models {
+    if not models.any(model => model.name == name) {
+      fail error.other("the record has no model named {name}")
+    }
+  }
+
+  for name in @without_families {
+    if not models.any(model => model.family.name == name) {
+      fail error.other("the record has no family named {name}")
+    }
+  }
+
+  models.filter(model => @sets_aside(model)).map(model => model.name)
+}
+
+fn WhatIf.sets_aside(self, model: Model) -> Bool {
+  @without_models.has(model.name) or @without_families.has(model.family.name)
 }
 
 fn models_of(saved: Record) -> List<Model> {

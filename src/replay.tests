@@ -80,3 +80,54 @@ test "an earlier cutoff gives the draft of that moment, marked" (events: Events,
   expect report.text(again) == "{title}{report.text(then).trim_prefix("DRAFT")}"
   expect export.text(again) == export.text(then).trim_suffix("]\}\n") + "{ending}\n"
 }
+
+// Which of the models are set aside by name, and whether all of family a is.
+data Doubts { models: [Bool; 4], family_a: Bool }
+
+fn Doubts.covers(self, sender: Int) -> Bool { @models[sender] or (@family_a and sender < 2) }
+
+fn Doubts.what_if(self) -> WhatIf {
+  var what_if = WhatIf {}
+  for sender, each in models() {
+    if @models[sender] { what_if.without_models.push(each.name) }
+  }
+
+  if @family_a { what_if.without_families.push("a") }
+  what_if
+}
+
+test "the guidance is as if those set aside had never answered" (events: Events, doubts: Doubts) {
+  again = json.parse(export.text(replay(record_of(events), doubts.what_if())))
+  silent =
+    json.parse(export.text(live_draft(events.filter(event => not doubts.covers(event.sender)))))
+  expect again.at("hours").json() == silent.at("hours").json()
+  expect again.at("what_if").opt_bool()
+    == if [0, 1, 2, 3].any(sender => doubts.covers(sender)) { true } else { none }
+
+  for sender in 0..4 {
+    account = again.at("models").item(sender).json()
+    if doubts.covers(sender) {
+      expect account.ends_with(`"standing":"set_aside","passed_over":[]}`)
+    } else {
+      expect account == silent.at("models").item(sender).json()
+    }
+  }
+}
+
+test "nothing that's late or set aside changes a what-if" (
+  events: Events,
+  doubts: Doubts,
+  minute: Minute,
+) {
+  cutoff = at_minute(min(minute, 5))
+  what_if = WhatIf { ..doubts.what_if(), cutoff }
+  whole = record_of(events)
+  var trimmed = copy whole
+  trimmed.replies.retain(reply => {
+    sender = models().find_where(each => each.name == reply.model) else panic("it's listed")
+    reply.arrived <= cutoff and not doubts.covers(sender)
+  })
+
+  expect report.text(replay(whole, what_if)) == report.text(replay(trimmed, what_if))
+  expect export.text(replay(whole, what_if)) == export.text(replay(trimmed, what_if))
+}

@@ -19,8 +19,9 @@ pub fn text(draft: Draft) -> Text {
 
 fn title(draft: Draft) -> Text {
   storm = draft.storm
-  counts = Standing.all.map(kind => {
-    "{draft.received.entries.count(entry => standing(entry) == kind)} {kind.label}"
+  counts = Standing.all.filter_map(kind => {
+    count = draft.received.entries.count(entry => standing(entry) == kind)
+    if kind is :set_aside and count == 0 { none } else { "{count} {kind.label}" }
   })
 
   """
@@ -105,6 +106,7 @@ fn account(entry: Entry, draft: Draft) -> Text {
   name = entry.model.name
   family = "({entry.model.family.name} family, weight {entry.model.family.weight})"
   var lines: List<Text> = match entry.arrival?.run {
+    none if entry.is_set_aside => ["{name} {family}: set aside."]
     none => ["{name} {family}: left out."]
     some(run) if run.age == 0 => ["{name} {family}: new run."]
     some(run) => [
