@@ -156,10 +156,13 @@ fn gather_and_issue(options: Options) -> Draft {
 fn missing(argument: Literal) -> Failure { :cannot_start("{argument} is needed (see --help)") }
 
 fn issue_again(file: Path, options: Options) -> Draft {
-  // Only the replay's draft is issued, and only once.
+  // Only the replay that was asked for is issued, and only once.
   claim before issue(wording, _) {
-    any replay(_, _) returned made {
-      wording == if options.json { export.text(made) } else { report.text(made) }
+    any replay(_, asked) returned made {
+      asked.cutoff == options.cutoff
+        and asked.without_models == options.without
+        and asked.without_families == options.without_family
+        and wording == if options.json { export.text(made) } else { report.text(made) }
     }
   }
 

@@ -23,6 +23,30 @@ type Content = points(RawJson) | reason(Text)
 
 // Fails if no draft could have had this record, or it can't answer the what-if.
 pub fn replay(saved: Record, what_if: WhatIf) -> Draft uses nothing {
+  // It has the record's rules, and the cutoff that was asked for, which is never a later one.
+  claim if succeeds {
+    result.rules == saved.rules
+      and result.received.cutoff == (what_if.cutoff else saved.cutoff)
+      and result.received.cutoff <= saved.cutoff
+  }
+
+  // Each model that's named, or whose family is, is set aside.
+  claim if succeeds {
+    every entry in result.received.entries {
+      entry.is_set_aside
+        == (what_if.without_models.has(entry.model.name)
+          or what_if.without_families.has(entry.model.family.name))
+    }
+  }
+
+  // A what-if is always marked, and a plain replay never is.
+  claim if succeeds {
+    result.is_what_if()
+      == (result.received.cutoff != saved.cutoff
+        or not what_if.without_models.is_empty()
+        or not what_if.without_families.is_empty())
+  }
+
   position = Position.from_degrees(saved.observed.lat, saved.observed.lon)
     else fail error.other("observed must have a lat of -90 to 90, and a lon of -180 to 180")
   storm = Storm { id: saved.storm, time: saved.time, position }
@@ -38,10 +62,20 @@ pub fn replay(saved: Record, what_if: WhatIf) -> Draft uses nothing {
     deliver(edit received, answer, storm, saved.rules)
   }
 
+  prove every i, model in models { received.entries[i].model == model }
   Draft(storm, saved.rules, received, is_cutoff_earlier: cutoff < saved.cutoff)
 }
 
 fn WhatIf.set_aside(self, models: [Model]) -> List<Name> {
+  // A name that matches nothing is refused, so naming anything sets some model aside.
+  claim if succeeds and not (@without_models.is_empty() and @without_families.is_empty()) {
+    any model in models { @sets_aside(model) }
+  }
+
+  claim if succeeds {
+    result == models.filter(model => @sets_aside(model)).map(model => model.name)
+  }
+
   for name in @without_models {
     if not models.any(model => model.name == name) {
       fail error.other("the record has no model named {name}")
@@ -102,6 +136,21 @@ fn refusal(reply: RecordedReply, cause: Literal) -> error.Error {
 }
 
 fn deliver(edit received: Inbox, answer: Answer, storm: Storm, rules: center.Rules) {
+  require answer.index < received.entries.size
+
+  // Whatever it holds, a reply that's late or from a model that's set aside changes nothing.
+  claim if answer.arrived > old received.cutoff
+      or (old received.entries)[answer.index].is_set_aside {
+    identical(received, old received)
+  }
+
+  claim received.cutoff == old received.cutoff
+    and received.entries.size == old received.entries.size
+  claim every i, entry in received.entries {
+    entry.model == (old received.entries)[i].model
+      and entry.is_set_aside == (old received.entries)[i].is_set_aside
+  }
+
   Answer { index, age, arrived, content } = answer
   match content {
     :reason(words) => _ = received.note(index, age, :recorded(words), arrived)
