@@ -18,17 +18,30 @@ PORT = int(os.environ["PORT"])
 
 
 def advisory(center, seconds, *more):
-    """Returns what the program prints, and how long after its cutoff it ended."""
+    """Returns what the program prints, and how long after its cutoff it ended.
+
+    A replay of its record has to give the same draft.
+    """
+    Path("record.json").unlink(missing_ok=True)
     Path("center.json").write_text(center)
     cutoff = time.time() + seconds
     run = subprocess.run(
         [os.environ["PROGRAM"], "center.json", "--storm", "AL09", "--time", "2027-09-14T12:00:00Z",
          "--lat", "24.5", "--lon", "-71.2",
-         "--cutoff", datetime.fromtimestamp(cutoff, timezone.utc).isoformat(), *more],
+         "--cutoff", datetime.fromtimestamp(cutoff, timezone.utc).isoformat(),
+         "--record", "record.json", *more],
         capture_output=True, text=True, timeout=seconds + 30,
     )
+    overrun = time.time() - cutoff
     assert run.returncode == 0, run.stderr
-    return run.stdout, time.time() - cutoff
+    issued = Path(more[more.index("--out") + 1]).read_text() if "--out" in more else run.stdout
+    assert replay(*[option for option in more if option == "--json"]) == issued
+    return run.stdout, overrun
+
+
+def replay(*more):
+    command = [os.environ["PROGRAM"], "--replay", "record.json", *more]
+    return subprocess.run(command, stdout=subprocess.PIPE, text=True, timeout=30, check=True).stdout
 
 
 def test_demo():
@@ -45,6 +58,9 @@ def test_demo():
         "got no answer from its feed by the cutoff",
     ]:
         assert expected in draft, f"no {expected!r} in\n{draft}"
+
+    what_if = replay("--without", "BOREAS", "--without-family", "drift")
+    assert what_if.startswith("WHAT-IF") and "0 standing in, 1 missing, 2 set aside." in what_if
 
 
 def test_many_models():

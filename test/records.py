@@ -1,0 +1,76 @@
+#!/usr/bin/env python3
+"""Tries the built program's records, $PROGRAM, with real pipes and links, and at a large size."""
+import json
+import os
+import subprocess
+import time
+from datetime import datetime, timezone
+from pathlib import Path
+
+PROGRAM = os.environ["PROGRAM"]
+
+
+def advisory(stdout, *more):
+    """Runs it for a second, with feeds that nothing is serving."""
+    feed = f"http://127.0.0.1:{os.environ['PORT']}"
+    families = [{"name": n, "weight": 1, "models": [{"name": n, "feed": feed}]} for n in "ab"]
+    Path("center.json").write_text(json.dumps({"families": families}))
+    cutoff = datetime.fromtimestamp(time.time() + 1, timezone.utc)
+    return subprocess.run(
+        [PROGRAM, "center.json", "--storm", "AL09", "--time", "2027-09-14T12:00:00Z",
+         "--lat", "24.5", "--lon", "-71.2", "--cutoff", cutoff.isoformat(), *more],
+        stdout=stdout, stderr=subprocess.PIPE, text=True, timeout=30,
+    )
+
+
+def replay(file, *more):
+    return subprocess.run([PROGRAM, "--replay", file, *more], capture_output=True, text=True, timeout=50)
+
+
+def test_a_draft_that_cannot_be_printed_is_still_recorded():
+    reader, closed_pipe = os.pipe()
+    os.close(reader)
+    for file, stdout in [("closed.json", closed_pipe), ("full.json", os.open("/dev/full", os.O_WRONLY))]:
+        run = advisory(stdout, "--record", file)
+        assert run.returncode == 3 and "couldn't be printed" in run.stderr, run
+        assert "0 new, 0 standing in, 2 missing" in replay(file).stdout
+
+
+def test_other_names_for_the_draft():
+    os.mkdir("folder")
+    os.symlink("folder", "link")
+    for name in ["link/draft.txt", "folder/../folder/draft.txt", os.path.abspath("folder/draft.txt")]:
+        run = advisory(subprocess.PIPE, "--out", "folder/draft.txt", "--record", name)
+        assert run.returncode == 2 and "same file" in run.stderr, run
+
+
+def test_a_name_that_cannot_be_saved_costs_no_draft():
+    for name in ["x" * 300, "center.json/record.json", "missing/record.json"]:
+        run = advisory(subprocess.PIPE, "--record", name)
+        assert run.returncode == 3 and run.stdout.startswith("DRAFT"), run
+
+
+def test_a_large_record():
+    """Each of 2,000 models publishes its run in 20 pieces, and its feed is down between them."""
+    start = "2027-09-14T12:00:00Z"
+    replies = []
+    for piece in range(1, 21):
+        for n in range(2000):
+            heading = {"model": f"m{n}", "start": start, "arrived": f"2027-09-14T14:{piece:02}:00Z"}
+            points = [{"hour": 6 * i, "lat": 20 + i / 2, "lon": -60 - i * (n % 9) / 100} for i in range(piece + 1)]
+            replies += [heading | {"reason": f"couldn't be fetched: status {500 + piece}"}, heading | {"points": points}]
+    families = [{"name": f"f{n}", "weight": 1, "models": [f"m{n + i}" for i in range(0, 2000, 10)]} for n in range(10)]
+    Path("large.json").write_text(json.dumps({
+        "storm": "AL09", "time": start, "observed": {"lat": 20, "lon": -60},
+        "cutoff": "2027-09-14T15:00:00Z", "families": families, "replies": replies,
+    }))
+
+    run = replay("large.json", "--cutoff", "2027-09-14T14:16:00Z", "--without-family", "f3")
+    assert run.returncode == 0 and "1800 new, 0 standing in, 0 missing, 200 set aside." in run.stdout, run.stderr
+    assert run.stdout.count("It ends at hour 96.") == 1800
+
+
+test_a_draft_that_cannot_be_printed_is_still_recorded()
+test_other_names_for_the_draft()
+test_a_name_that_cannot_be_saved_costs_no_draft()
+test_a_large_record()
