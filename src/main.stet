@@ -65,6 +65,12 @@ fn read_center() -> config.File {
 }
 
 fn run(options: Options) {
+  // One draft goes out at most, by one of the two ways, and each says which draft that is.
+  claim issue.calls.size <= 1
+  claim never uses issue except [gather_and_issue, issue_again]
+  claim never uses Stdout except [issue]
+  claim never uses io.save_new except [issue, save_record]
+
   issued = if options.replay is some(file) {
     issue_again(file.path(), options)
   } else {
@@ -96,8 +102,6 @@ fn gather_and_issue(options: Options) -> Draft {
   }
 
   claim issue.calls.size <= 1
-  claim never uses Stdout except [issue]
-  claim never uses io.save_new except [issue, save_record]
 
   // The record is of that draft, and isn't begun until the draft has gone out or failed to.
   claim before save_record(recorded, _) {
@@ -167,7 +171,6 @@ fn issue_again(file: Path, options: Options) -> Draft {
   }
 
   claim issue.calls.size <= 1
-  claim never uses Stdout except [issue]
   claim never uses io.save_new except [issue]
 
   // The log writes to standard error as if it were a connection.
