@@ -145,10 +145,10 @@ would have given them.
 
 ## What's proved, and what's tested
 Proved:
-- **One run for each model.** The inbox holds at most one copy of one run. One that comes in time
-  replaces it exactly when it's of a newer run, or of the same run and covers more of the hours up to
-  the last of `hours`. At each hour, each model whose run has a position counts exactly once, in one
-  group, at that position. Asking again for a short run is only tested.
+- **One run for each model.** The inbox holds at most one copy of one run. Unless the model is set
+  aside, one that comes in time replaces it exactly when it's of a newer run, or of the same run and
+  covers more of the hours up to the last of `hours`. At each hour, each model whose run has a position
+  counts exactly once, in one group, at that position. Asking again for a short run is only tested.
 - **Stand-ins.** An older run starts from exactly the observed position. At every later hour it's
   where that run has the storm at the same time, moved by the same degrees. A new run isn't moved.
   Between a track's points the storm moves steadily, and nothing is made up beyond its ends. The
@@ -178,6 +178,16 @@ Proved:
 - **The cutoff.** The inbox has the cutoff that was asked for, and each run is timed by a reading of
   the clock after its reply has come. A run or a failure that's timed after the cutoff leaves the inbox
   unchanged. A file is only ever written by a call that refuses a name that's taken.
+- **The record.** The inbox lists each copy that it keeps and each reason that it changes, in order, and
+  none from after the cutoff. Saving the record of the issued draft is always tried, and only after the
+  draft has gone out or failed to. Writing the record and reading it back are only tested, and so is that
+  a plain replay gives the issued draft byte for byte.
+- **What-ifs.** A replay's draft is made as any other is, so what's proved of a draft holds for it. It
+  has the cutoff that was asked for, never later than the record's, and sets aside exactly the models
+  that were named, or whose families were. A reply that's late, or from one of those, leaves the inbox
+  unchanged whatever it holds, and such a model is in no group. A replay counts as a what-if exactly when
+  its cutoff is earlier or something was named. Putting that mark in the text and the JSON is only
+  tested. So are the checks on a record, and that each reply goes to its own model and run.
 
 The proofs are about the values in the draft, and don't rule out a crash. They take distances,
 headings and whether two positions agree as the program works them out.
@@ -191,5 +201,6 @@ models have one name is checked at run time, before any feed is asked.
 
 With 200 models on a local server, scattered in every direction, the draft came 0.05 s after the
 cutoff, or 0.8 s with guidance for each of 120 hours. With 2,000 it came after 2.2 s, in under 100 MB.
+A record of 2,000 models and 19,000 replies was 11 MB, and took 0.05 s to save and 1 s to replay.
 Each model can hold a connection for each run that it's asked for, so the hard limit on open files has
 to allow that many, or feeds that hang can shut out the others.
