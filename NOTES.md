@@ -1,12 +1,17 @@
 # Notes
 
 ## Open questions about the spec
-None.
+- **What should two favored models of one family get?** The ticket gives each half of the family's
+  weight, and its other models the other half. That's more than the family has, and breaks rule 2. So at
+  an hour when several favored models of a family have a position, they divide one half equally, and
+  the others divide the other. If the favored are at least as many as the others, that would gain them
+  nothing or cost them weight, so the family is weighed as usual. Two that are alone still get half each.
+  The owner may prefer another division, or a refusal.
 
 ## Rules that must always hold
 1. Each model contributes at most one copy of one run: of its newest sound run, the first copy that
    reaches the last hour, or else the first of the longest that came in time.
-2. Related models together never count for more than their family's weight.
+2. Related models together never count for more than their family's weight, however many are favored.
 3. At least `min_families` independent families agree with every position that's given.
 4. A forecast that arrives after the cutoff never changes the issued draft, and nor does a longer copy.
 5. Waiting ends at the cutoff and the draft comes out, whatever the feeds do, and whether or not
@@ -23,11 +28,14 @@ None.
 12. The draft has an outlook for each hour that was asked for.
 13. A plain replay gives, byte for byte, the draft that was issued, in text or JSON, whatever the feeds
     did.
-14. A what-if is always marked, and keeps every rule that a draft keeps.
+14. A what-if is always marked, and keeps every rule that a draft keeps. Any replay with `--favor` is one.
 15. Nothing that came from a model that's set aside, or after a replay's cutoff, changes that replay's
     draft.
 16. The record is saved after the draft goes out, or fails to, and never delays or changes it. It never
     replaces a file, and has no feed's address.
+17. Favoring a model never changes which runs are used, or the share of a model in another family.
+18. A favored model never has a smaller share than it would if none were favored.
+19. The order of the options makes no difference to a replay's draft, and nor does favoring a model twice.
 
 ## Other rules
 - Since means are by the rounded shares, rounding can tip a mean to the next thousandth of a degree,
@@ -50,7 +58,9 @@ None.
 - An older run is moved by the same degrees of latitude and longitude at every hour.
 - Positions between a run's points are interpolated. A run that ends early drops out, and isn't
   extended or filled in from another run.
-- At each hour, a family's weight is divided equally among its models that have a position then.
+- At each hour, a family's weight is divided equally among its models that have a position then, unless
+  one of them is favored. That one gets half, and the others divide the other half. Alone, it gets it all.
+- If several names for `--favor` would be refused, the message has the one that sorts first.
 - Groups are worked out afresh for each hour and numbered by weight, so group 1 at one hour needn't
   be group 1 at the next. A lone model that goes its own way is a group, with no position.
 - A model within `split_km` of the observed position has no heading, so it agrees only with models
