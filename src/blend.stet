@@ -1,5 +1,5 @@
 // Balances related models, and combines their positions for one hour.
-import ./center { Family, Model }
+import ./center { Family, Model, Name }
 import ./geo { Longitude, Position, eastward, half_turn }
 
 // Shares are counted in millionths of a weight, so that their sums are exact.
@@ -12,51 +12,76 @@ pub data Guess { model: Model, position: Position }
 // A guess, and how much it counts for.
 pub data Member { model: Model, position: Position, share: Share }
 
-// Divides each family's weight equally among those of its models that have a guess.
-pub fn balance(guesses: [Guess]) -> List<Member> {
+// Divides each family's weight among those of its models that have a guess.
+pub fn balance(guesses: [Guess], favored: [Name] = []) -> List<Member> {
   claim result.map(member => Guess { model: member.model, position: member.position }) == guesses
 
-  claim are_shares_equal(result)
+  claim are_shares_due(result, favored)
 
-  // However many models a family has, together they never exceed its weight. They fall short of it
-  // only by rounding.
+  // However many models a family has, and however many are favored, together they never exceed its
+  // weight. They fall short of it only by rounding.
   claim every family: Family { is_weight_divided(result, family) }
 
+  favorites = guesses.filter(guess => favored.has(guess.model.name))
   members = guesses.map(guess => {
-    share = equal_share(guesses, guess.model.family)
+    family = guess.model.family
+    share = share_of(
+      family.weight,
+      favored.has(guess.model.name),
+      guesses.count(other => other.model.family == family),
+      favorites.count(other => other.model.family == family),
+    )
+
     Member { model: guess.model, position: guess.position, share }
   })
 
   prove every family: Family { is_weight_divided(members, family) } by {
-    equal_shares_add_up(guesses, members, family)
+    due_shares_add_up(members, favored, family)
   }
 
   members
 }
 
-fn equal_share(guesses: [Guess], family: Family) -> Share {
-  family.weight * share_unit / guesses.count(guess => guess.model.family == family)
+// A family's favored models divide one half of its weight, and its others divide the other. But if
+// they're half of its models or more, that would gain them nothing, so all have equal shares.
+fn share_of(weight: center.Weight, is_favored: Bool, size: Size, favored_size: Size) -> Share {
+  whole = weight * share_unit
+  if favored_size == 0 or 2 * favored_size >= size { return whole / size }
+  whole / (2 * if is_favored { favored_size } else { size - favored_size })
 }
 
 pub spec fn family_total(members: [Member], family: Family) -> Int {
   members.sum(member => if member.model.family == family { member.share } else { 0 })
 }
 
-// Each member has its family's weight, divided by how many of that family there are.
-pub spec fn are_shares_equal(members: [Member]) -> Bool {
+// Each member has its part of its family's weight, rounded down.
+pub spec fn are_shares_due(members: [Member], favored: [Name]) -> Bool {
   every member in members {
-    size = members.count(other => other.model.family == member.model.family)
-    size > 0 and member.share == member.model.family.weight * share_unit / size
+    parts = divisor(member, members, favored)
+    parts > 0 and member.share == member.model.family.weight * share_unit / parts
   }
 }
 
-// A member's share before it's rounded, times `scale`. `everyone` is all of the hour's members.
-pub spec fn exact_share(member: Member, everyone: [Member], scale: Int) -> Int {
-  member.model.family.weight * share_unit * scale / max(family_size(member, everyone), 1)
+// What its family's weight is divided by, for a member's share. `everyone` is all of the hour's
+// members.
+pub spec fn divisor(member: Member, everyone: [Member], favored: [Name]) -> Int {
+  favorites = favored_count(everyone, member.model.family, favored)
+  others = unfavored_count(everyone, member.model.family, favored)
+  if not (0 < favorites < others) { return favorites + others }
+  if favored.has(member.model.name) { 2 * favorites } else { 2 * others }
 }
 
-pub spec fn family_size(member: Member, everyone: [Member]) -> Int {
-  everyone.count(other => other.model.family == member.model.family)
+pub spec fn favored_count(members: [Member], family: Family, favored: [Name]) -> Int {
+  members.count(member => member.model.family == family and favored.has(member.model.name))
+}
+
+pub spec fn unfavored_count(members: [Member], family: Family, favored: [Name]) -> Int {
+  members.count(member => member.model.family == family and not favored.has(member.model.name))
+}
+
+// A member's share before it's rounded, times `scale`.
+pub spec fn exact_share(member: Member, everyone: [Member], favored: [Name], scale: Int) -> Int {
+  member.model.family.weight * share_unit * scale / max(divisor(member, everyone, favored), 1)
 }
 
 // Each share is rounded down by less than one unit.
@@ -67,48 +92,58 @@ pub spec fn is_weight_divided(members: [Member], family: Family) -> Bool {
 }
 
 // The exact share is no less than the rounded one, and at most one unit more.
-pub proof fn share_is_rounded_down(member: Member, everyone: [Member], scale: Int) {
-  require are_shares_equal(everyone), everyone.has(member), scale > 0
-  claim scale * member.share <= exact_share(member, everyone, scale) <= scale * (member.share + 1)
+pub proof fn share_is_rounded_down(
+  member: Member,
+  everyone: [Member],
+  favored: [Name],
+  scale: Int,
+) {
+  require are_shares_due(everyone, favored), everyone.has(member), scale > 0
+  claim scale * member.share
+    <= exact_share(member, everyone, favored, scale)
+    <= scale * (member.share + 1)
 
-  size = family_size(member, everyone)
+  parts = divisor(member, everyone, favored)
   weight = member.model.family.weight * share_unit
-  prove scale * member.share * size <= weight * scale < scale * (member.share + 1) * size
+  prove scale * member.share * parts <= weight * scale < scale * (member.share + 1) * parts
 }
 
-proof fn equal_shares_add_up(guesses: [Guess], members: [Member], family: Family) {
-  require members.size == guesses.size
-  require every i, member in members { member.model == guesses[i].model }
+proof fn due_shares_add_up(members: [Member], favored: [Name], family: Family) {
+  require are_shares_due(members, favored)
+  claim is_weight_divided(members, family)
+
+  whole = family.weight * share_unit
+  favorites = favored_count(members, family, favored)
+  others = unfavored_count(members, family, favored)
+  if 0 < favorites < others {
+    total_of_two_shares(members, favored, family, whole / (2 * favorites), whole / (2 * others))
+  } else {
+    share = whole / max(favorites + others, 1)
+    total_of_two_shares(members, favored, family, share, share)
+  }
+}
+
+proof fn total_of_two_shares(
+  members: [Member],
+  favored: [Name],
+  family: Family,
+  favored_share: Int,
+  other_share: Int,
+) {
   require every member in members {
     if member.model.family == family {
-      member.share
-        == family.weight * share_unit / guesses.count(guess => guess.model.family == family)
+      member.share == if favored.has(member.model.name) { favored_share } else { other_share }
     }
   }
 
-  claim is_weight_divided(members, family)
-
-  size = guesses.count(guess => guess.model.family == family)
-  if size > 0 {
-    total_of_equal_shares(guesses, members, family, family.weight * share_unit / size)
-  }
-}
-
-proof fn total_of_equal_shares(guesses: [Guess], members: [Member], family: Family, share: Int) {
-  require members.size == guesses.size
-  require every i, member in members { member.model == guesses[i].model }
-  require every member in members {
-    if member.model.family == family { member.share == share }
-  }
-
-  claim members.count(member => member.model.family == family)
-    == guesses.count(guess => guess.model.family == family)
-  claim family_total(members, family)
-    == share * guesses.count(guess => guess.model.family == family)
+  spec favorites = favored_count(members, family, favored)
+  spec others = unfavored_count(members, family, favored)
+  claim members.count(member => member.model.family == family) == favorites + others
+  claim family_total(members, family) == favored_share * favorites + other_share * others
 
   last = members.size - 1
   if last >= 0 {
-    total_of_equal_shares(guesses[..last], members[..last], family, share)
+    total_of_two_shares(members[..last], favored, family, favored_share, other_share)
   }
 }
 

@@ -21,6 +21,32 @@ test "a family's weight is divided among its models" {
   expect family_count(members) == 2
 }
 
+// The shares of A0, A1 and so on, which are a family of weight 1.
+fn shares_in_family(size: Size, favored: [Name]) -> List<Share> {
+  guesses = List.filled_by(size, i => guess("A{i}", "atlas", 1, at(20.0, -60.0)))
+  balance(guesses, favored).map(member => member.share)
+}
+
+test "a favored model gets half of its family's weight, or all of it if it's alone" {
+  expect shares_in_family(4, ["A1"]) == [166_666, 500_000, 166_666, 166_666]
+  expect shares_in_family(3, ["A1", "A1"]) == [250_000, 500_000, 250_000]
+  expect shares_in_family(2, ["A1"]) == [500_000, 500_000]
+  expect shares_in_family(1, ["A0"]) == [1_000_000]
+}
+
+test "a favored model that has no guess changes no share" {
+  expect shares_in_family(3, ["A7"]) == [333_333, 333_333, 333_333]
+  expect shares_in_family(3, ["A7", "A0"]) == [500_000, 250_000, 250_000]
+}
+
+test "a family's favored models divide one half, unless that would gain them nothing" {
+  expect shares_in_family(5, ["A0", "A1"]) == [250_000, 250_000, 166_666, 166_666, 166_666]
+  expect shares_in_family(4, ["A0", "A1"]) == [250_000, 250_000, 250_000, 250_000]
+  expect shares_in_family(3, ["A0", "A1"]) == [333_333, 333_333, 333_333]
+  expect shares_in_family(2, ["A0", "A1"]) == [500_000, 500_000]
+  expect shares_in_family(3, ["A0", "A1", "A2"]) == [333_333, 333_333, 333_333]
+}
+
 test "copies of a model don't pull the position toward it" {
   copies = List.filled_by(each(1, 2, 7, 50), i => guess("A{i}", "atlas", 1, at(20.0, -60.0)))
   expect family_count(balance(copies)) == 1

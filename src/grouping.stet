@@ -2,7 +2,7 @@
 part proofs/grouping
 
 import ./blend { Member }
-import ./center { Rules }
+import ./center { Name, Rules }
 import ./geo { Position }
 
 // Two positions agree if they're close, or lie the same way from `start`, where the storm was seen.
@@ -44,18 +44,20 @@ spec fn surplus(group: [Member], middle: Position, start: Position, rules: Rules
 pub proof fn rounding_loses_no_backing(
   group: [Member],
   everyone: [Member],
+  favored: [Name],
   scale: Int,
   middle: Position,
   start: Position,
   rules: Rules,
 ) {
-  require blend.are_shares_equal(everyone), every member in group { everyone.has(member) }
-  require scale > 0, every member in everyone { scale % blend.family_size(member, everyone) == 0 }
+  require blend.are_shares_due(everyone, favored), every member in group { everyone.has(member) }
+  require scale > 0,
+    every member in everyone { scale % blend.divisor(member, everyone, favored) == 0 }
 
-  spec whole = group.sum(member => blend.exact_share(member, everyone, scale))
+  spec whole = group.sum(member => blend.exact_share(member, everyone, favored, scale))
   spec backing = group.sum(member => {
     if agree(member.position, middle, start, rules) {
-      blend.exact_share(member, everyone, scale)
+      blend.exact_share(member, everyone, favored, scale)
     } else {
       0
     }
@@ -64,12 +66,14 @@ pub proof fn rounding_loses_no_backing(
   claim if 5 * backing >= 4 * whole { backs(group, middle, start, rules) }
 
   prove every member in group {
-    scale * member.share <= blend.exact_share(member, everyone, scale) <= scale * (member.share + 1)
+    scale * member.share
+      <= blend.exact_share(member, everyone, favored, scale)
+      <= scale * (member.share + 1)
   } by {
-    blend.share_is_rounded_down(member, everyone, scale)
+    blend.share_is_rounded_down(member, everyone, favored, scale)
   }
 
-  surplus_covers_rounding(group, everyone, scale, middle, start, rules)
+  surplus_covers_rounding(group, everyone, favored, scale, middle, start, rules)
 }
 
 // Either there's one group, or they're two lots that had to be parted, and the same goes for each

@@ -39,7 +39,7 @@ pub fn Outlook.new(received: Inbox, hour: Hour, start: Position, rules: Rules) -
   // rounding, divided equally among those of its models that have a position.
   claim every family: Family { family_total(used, family) <= family.weight * share_unit }
   claim every family: Family { blend.is_weight_divided(used, family) }
-  claim blend.are_shares_equal(used)
+  claim blend.are_shares_due(used, [])
 
   // A group has a position exactly when enough families agree with its mean.
   claim every group in result.groups {

@@ -136,19 +136,22 @@ proof fn still_whole(
 proof fn surplus_covers_rounding(
   group: [Member],
   everyone: [Member],
+  favored: [Name],
   scale: Int,
   middle: Position,
   start: Position,
   rules: Rules,
 ) {
   require every member in group {
-    scale * member.share <= blend.exact_share(member, everyone, scale) <= scale * (member.share + 1)
+    scale * member.share
+      <= blend.exact_share(member, everyone, favored, scale)
+      <= scale * (member.share + 1)
   }
 
-  spec whole = group.sum(member => blend.exact_share(member, everyone, scale))
+  spec whole = group.sum(member => blend.exact_share(member, everyone, favored, scale))
   spec backing = group.sum(member => {
     if agree(member.position, middle, start, rules) {
-      blend.exact_share(member, everyone, scale)
+      blend.exact_share(member, everyone, favored, scale)
     } else {
       0
     }
@@ -158,6 +161,6 @@ proof fn surplus_covers_rounding(
 
   last = group.size - 1
   if last >= 0 {
-    surplus_covers_rounding(group[..last], everyone, scale, middle, start, rules)
+    surplus_covers_rounding(group[..last], everyone, favored, scale, middle, start, rules)
   }
 }
