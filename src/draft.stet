@@ -1,5 +1,5 @@
 // The draft guidance: an outlook for each hour, and an account of each model.
-import ./center { Hour, Rules }
+import ./center { Hour, Name, Rules }
 import ./inbox { Entry, Inbox, Setback }
 import ./outlook { Outlook }
 import ./runs { Storm }
@@ -11,6 +11,7 @@ pub type Draft {
   pub readonly received: Inbox,
   pub readonly outlooks: List<Outlook>,
   pub readonly is_cutoff_earlier: Bool,  // than that of the draft that was issued
+  pub readonly favored: List<Name>,
 }
 
 // It uses no clock and no network, so the same inbox always gives the same draft.
@@ -19,14 +20,15 @@ pub fn Draft.new(
   rules: Rules,
   received: Inbox,
   is_cutoff_earlier: Bool = false,
+  favored: [Name] = [],
 ) -> Draft uses nothing {
   claim result.storm == storm and result.rules == rules and identical(result.received, received)
-  claim result.is_cutoff_earlier == is_cutoff_earlier
+  claim result.is_cutoff_earlier == is_cutoff_earlier and result.favored == favored
 
   // There's an outlook for each hour that was asked for, in order, and each is from this inbox.
   claim result.outlooks.map(outlook => outlook.hour) == rules.hours
   claim every i, outlook in result.outlooks {
-    identical(outlook, Outlook(received, rules.hours[i], storm.position, rules))
+    identical(outlook, Outlook(received, rules.hours[i], storm.position, rules, favored))
   }
 
   // No model's position is from a run that came after the cutoff, or is for another hour, and
@@ -43,12 +45,14 @@ pub fn Draft.new(
     }
   }
 
-  outlooks = rules.hours.map(hour => Outlook(received, hour, storm.position, rules))
-  Draft { storm, rules, received, outlooks, is_cutoff_earlier }
+  outlooks = rules.hours.map(hour => Outlook(received, hour, storm.position, rules, favored))
+  Draft { storm, rules, received, outlooks, is_cutoff_earlier, favored }
 }
 
 pub fn Draft.is_what_if(self) -> Bool {
-  @is_cutoff_earlier or @received.entries.any(entry => entry.is_set_aside)
+  @is_cutoff_earlier
+    or not @favored.is_empty()
+    or @received.entries.any(entry => entry.is_set_aside)
 }
 
 // A run that would have been preferred. With no setback, its feed hadn't answered by the cutoff.

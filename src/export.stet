@@ -32,6 +32,7 @@ data ModelJson {
   standing: Standing,
   run: RunJson?,
   passed_over: List<PassedOverJson>,
+  favored: Bool?,
 }
 
 data RunJson { start: Moment, arrived: Moment, last_hour: Int, shift: ShiftJson? }
@@ -92,6 +93,7 @@ fn model_json(entry: Entry, draft: Draft) -> ModelJson {
     run: entry.arrival.map(held => run_json(held, draft)),
     passed_over: draft.passed_over(entry)
       .map(run => PassedOverJson { start: draft.storm.run_start(run.age), reason: run.reason() }),
+    favored: if draft.favored.has(entry.model.name) { true } else { none },
   }
 }
 

@@ -84,19 +84,20 @@ fn run(options: Options) {
 
 fn gather_and_issue(options: Options) -> Draft {
   // The draft is made from what was gathered for this storm, by the cutoff that was asked for.
-  claim before Draft.new(drafted, rules, received, is_cutoff_earlier) {
+  claim before Draft.new(drafted, rules, received, is_cutoff_earlier, favored) {
     any gather(_, asked, used_rules, deadline) returned gathered {
       identical(gathered, received)
         and asked == drafted
         and used_rules == rules
         and options.cutoff == deadline
         and not is_cutoff_earlier
+        and favored.is_empty()
     }
   }
 
   // Only that draft is issued, and only once.
   claim before issue(wording, _) {
-    any Draft.new(_, _, _, _) returned made {
+    any Draft.new(_, _, _, _, _) returned made {
       wording == if options.json { export.text(made) } else { report.text(made) }
     }
   }
@@ -106,7 +107,7 @@ fn gather_and_issue(options: Options) -> Draft {
   // The record is of that draft, and isn't begun until the draft has gone out or failed to.
   claim before save_record(recorded, _) {
     (issue returned _ or issue failed _)
-      and any Draft.new(_, _, _, _) returned made { identical(made, recorded) }
+      and any Draft.new(_, _, _, _, _) returned made { identical(made, recorded) }
   }
 
   claim after issue(_, _) returned _ { save_record called }

@@ -1,6 +1,6 @@
 // The guidance for one hour of the advisory.
 import ./blend { Guess, Member, family_total, share_unit }
-import ./center { Family, Hour, Rules }
+import ./center { Family, Hour, Name, Rules }
 import ./geo { Position, whole_km }
 import ./grouping
 import ./inbox { Entry, Inbox }
@@ -18,7 +18,13 @@ pub data Group {
   position: Position?,
 }
 
-pub fn Outlook.new(received: Inbox, hour: Hour, start: Position, rules: Rules) -> Outlook {
+pub fn Outlook.new(
+  received: Inbox,
+  hour: Hour,
+  start: Position,
+  rules: Rules,
+  favored: [Name] = [],
+) -> Outlook {
   spec used = result.groups.flat_map(group => group.members)
 
   claim result.hour == hour
@@ -36,10 +42,10 @@ pub fn Outlook.new(received: Inbox, hour: Hour, start: Position, rules: Rules) -
   claim used.size == received.entries.count(entry => guess_of(entry, hour) is not none)
 
   // A family that's in several groups doesn't get its weight in each. It gets it once, less only
-  // rounding, divided equally among those of its models that have a position.
+  // rounding, divided among those of its models that have a position.
   claim every family: Family { family_total(used, family) <= family.weight * share_unit }
   claim every family: Family { blend.is_weight_divided(used, family) }
-  claim blend.are_shares_due(used, [])
+  claim blend.are_shares_due(used, favored)
 
   // A group has a position exactly when enough families agree with its mean.
   claim every group in result.groups {
@@ -73,7 +79,7 @@ pub fn Outlook.new(received: Inbox, hour: Hour, start: Position, rules: Rules) -
   // The groups are those of `separate`, which only parts models for a reason. So those that all go
   // one way are never split.
   claim result.groups.map(group => group.members)
-    == grouping.separate(blend.balance(guesses_at(received, hour)), start, rules)
+    == grouping.separate(blend.balance(guesses_at(received, hour), favored), start, rules)
   claim if grouping.all_agree(used, start, rules) {
     result.groups.size <= 1 or grouping.lacks_backing(used, start, rules)
   }
@@ -82,14 +88,18 @@ pub fn Outlook.new(received: Inbox, hour: Hour, start: Position, rules: Rules) -
   claim grouping.are_all_distinct(result.groups.map(group => group.members), start, rules)
 
   // A chain that holds together is one group, whatever the other models do.
-  claim every chain in grouping.chains(blend.balance(guesses_at(received, hour)), start, rules) {
+  claim every chain in grouping.chains(
+    blend.balance(guesses_at(received, hour), favored),
+    start,
+    rules,
+  ) {
     if grouping.holds_together(chain, start, rules) {
       result.groups.any(group => group.members == chain)
     }
   }
 
   guesses = guesses_at(received, hour)
-  members = blend.balance(guesses)
+  members = blend.balance(guesses, favored)
   separated = grouping.separate(members, start, rules)
   groups = separated.map(group => Group(group, start, rules))
 

@@ -2,8 +2,8 @@ import ./center { Model }
 import ./runs { Run }
 import ./samples { at, inbox_of, model, steady_run, storm }
 
-fn outlook_at(hour: Hour, delivered: [(Model, Run)]) -> Outlook {
-  Outlook(inbox_of(delivered), hour, storm().position, Rules {})
+fn outlook_at(hour: Hour, delivered: [(Model, Run)], favored: [Name] = []) -> Outlook {
+  Outlook(inbox_of(delivered), hour, storm().position, Rules {}, favored)
 }
 
 test "models that agree give one position, with their spread" {
@@ -25,6 +25,18 @@ test "when a run ends, its relatives take over its share" {
   ]
   expect outlook_at(24, delivered).groups[0].position == at(23.0, -60.0)
   expect outlook_at(48, delivered).groups[0].position == at(25.0, -60.0)
+}
+
+test "a favored model only counts for more while it has a position" {
+  delivered = [
+    (model("A1", "atlas"), steady_run(12, 4.0, 0.0)),
+    (model("A2", "atlas"), steady_run(0, 2.0, 0.0)),
+    (model("A3", "atlas"), steady_run(0, 2.0, 0.0)),
+    (model("B", "boreas"), steady_run(0, 3.0, 0.0)),
+  ]
+  expect outlook_at(24, delivered, ["A1"]).groups[0].position == at(23.0, -60.0)
+  expect outlook_at(24, delivered).groups[0].position == at(22.833, -60.0)
+  expect outlook_at(48, delivered, ["A1"]) == outlook_at(48, delivered)
 }
 
 test "the position is withheld once too few families are left" {
@@ -87,6 +99,37 @@ test "four fifths of a group's weight agree with its position" (field: Field) {
       member => grouping.agree(member.position, middle, storm().position, Rules {})
     )
     expect 5 * exact_weight(backers, field) >= 4 * exact_weight(group.members, field)
+  }
+}
+
+fn members_by_name(outlook: Outlook) -> List<Member> {
+  outlook.groups.flat_map(group => group.members).sorted_by(member => member.model.name[..])
+}
+
+type ModelNumber = Int where 0 <= it <= 15
+
+test "favoring only moves weight within a family, and toward those favored" (
+  field: Field,
+  chosen: List<ModelNumber>,
+) {
+  favored: List<Name> = chosen.map(i => Name("M{i}"))
+  usual = members_by_name(outlook_at(24, runs_of(field)))
+  members = members_by_name(outlook_at(24, runs_of(field), favored))
+  expect members.size == usual.size
+
+  for i, member in members {
+    kin = members.filter(other => other.model.family == member.model.family)
+    whole = member.model.family.weight * share_unit
+    expect whole - kin.size < kin.sum(other => other.share) <= whole
+    expect member.model == usual[i].model and member.position == usual[i].position
+
+    is_favored = favored.has(member.model.name)
+    match kin.count(other => favored.has(other.model.name)) {
+      0 => expect member.share == usual[i].share
+      1 if kin.size == 1 => expect member.share == whole
+      1 => expect member.share == if is_favored { whole / 2 } else { whole / 2 / (kin.size - 1) }
+      else => expect member.share > 0 and (not is_favored or member.share >= usual[i].share)
+    }
   }
 }
 

@@ -15,6 +15,7 @@ pub data WhatIf {
   cutoff: Moment? = none,
   without_models: List<Text> = [],
   without_families: List<Text> = [],
+  favored: List<Text> = [],
 }
 
 // A reply that the center could have asked for. `index` is its model's place in the inbox.
@@ -39,12 +40,21 @@ pub fn replay(saved: Record, what_if: WhatIf) -> Draft uses nothing {
     }
   }
 
+  // Just the models that are named are favored, and none of them is set aside.
+  claim if succeeds {
+    every entry in result.received.entries {
+      result.favored.has(entry.model.name) == what_if.favored.has(entry.model.name)
+        and not (entry.is_set_aside and what_if.favored.has(entry.model.name))
+    }
+  }
+
   // A what-if is always marked, and a plain replay never is.
   claim if succeeds {
     result.is_what_if()
       == (result.received.cutoff != saved.cutoff
         or not what_if.without_models.is_empty()
-        or not what_if.without_families.is_empty())
+        or not what_if.without_families.is_empty()
+        or not what_if.favored.is_empty())
   }
 
   position = Position.from_degrees(saved.observed.lat, saved.observed.lon)
@@ -63,7 +73,8 @@ pub fn replay(saved: Record, what_if: WhatIf) -> Draft uses nothing {
   }
 
   prove every i, model in models { received.entries[i].model == model }
-  Draft(storm, saved.rules, received, is_cutoff_earlier: cutoff < saved.cutoff)
+  favored = what_if.favored_among(models)
+  Draft(storm, saved.rules, received, is_cutoff_earlier: cutoff < saved.cutoff, favored: favored)
 }
 
 fn WhatIf.set_aside(self, models: [Model]) -> List<Name> {
@@ -93,6 +104,19 @@ fn WhatIf.set_aside(self, models: [Model]) -> List<Name> {
 
 fn WhatIf.sets_aside(self, model: Model) -> Bool {
   @without_models.has(model.name) or @without_families.has(model.family.name)
+}
+
+fn WhatIf.favored_among(self, models: [Model]) -> List<Name> {
+  // They're sorted so that the order of the options doesn't decide which name is refused.
+  for name in @favored.sorted() {
+    named = models.first_where(model => model.name == name)
+      else fail error.other("the record has no model named {name}")
+    if @sets_aside(named) {
+      fail error.other("{name} is set aside, so it can't be favored")
+    }
+  }
+
+  models.map(model => model.name).filter(name => @favored.has(name))
 }
 
 fn models_of(saved: Record) -> List<Model> {

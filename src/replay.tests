@@ -131,3 +131,51 @@ test "nothing that's late or set aside changes a what-if" (
   expect report.text(replay(whole, what_if)) == report.text(replay(trimmed, what_if))
   expect export.text(replay(whole, what_if)) == export.text(replay(trimmed, what_if))
 }
+
+// Which of the models are favored. None of them is set aside.
+fn Doubts.favoring(self, trusted: [Bool; 4]) -> WhatIf {
+  var what_if = @what_if()
+  for sender, each in models() {
+    if trusted[sender] and not @covers(sender) { what_if.favored.push(each.name) }
+  }
+
+  what_if
+}
+
+test "favoring marks a replay and its models, and changes no model's account otherwise" (
+  events: Events,
+  doubts: Doubts,
+  trusted: [Bool; 4],
+  minute: Minute,
+) {
+  what_if = WhatIf { ..doubts.favoring(trusted), cutoff: at_minute(min(minute, 5)) }
+  usual = replay(record_of(events), WhatIf { ..what_if, favored: [] })
+  again = replay(record_of(events), what_if)
+  expect again.received == usual.received
+  expect again.is_what_if() == (usual.is_what_if() or not what_if.favored.is_empty())
+  expect report.text(again).count("\n  It's favored.\n") == what_if.favored.size
+
+  for sender, each in models() {
+    account = json.parse(export.text(usual)).at("models").item(sender).json()
+    ending = if what_if.favored.has(each.name) { `,"favored":true}` } else { "\}" }
+    expect json.parse(export.text(again)).at("models").item(sender).json()
+      == account.trim_suffix("\}") + ending
+  }
+}
+
+test "the order of the names makes no difference, and nor does a repeat" (
+  events: Events,
+  doubts: Doubts,
+  trusted: [Bool; 4],
+) {
+  what_if = doubts.favoring(trusted)
+  reordered = WhatIf {
+    ..what_if,
+    without_models: what_if.without_models.reversed(),
+    favored: what_if.favored.reversed() + what_if.favored,
+  }
+
+  saved = record_of(events)
+  expect report.text(replay(saved, reordered)) == report.text(replay(saved, what_if))
+  expect export.text(replay(saved, reordered)) == export.text(replay(saved, what_if))
+}

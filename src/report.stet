@@ -123,6 +123,8 @@ fn account(entry: Entry, draft: Draft) -> Text {
     lines.push("The run of {run_start(run.age, draft)} {run.reason()}.")
   }
 
+  if draft.favored.has(name) { lines.push("It's favored.") }
+
   lines.join("\n  ") + "\n"
 }
 
