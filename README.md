@@ -72,13 +72,23 @@ These can be combined in a replay:
   time after the record's cutoff is refused.
 - `--without MODEL` and `--without-family FAMILY` set models aside. Both may be repeated, and may
   overlap. Each name has to be exactly as in the record.
+- `--favor MODEL` gives a model half of its family's weight. It may be repeated. The name has to be exactly
+  as in the record, and the model mustn't be set aside.
 
 A model that's set aside contributes nothing, not even a stand-in, and isn't counted as missing. Its
 family's weight goes to the family's other models, and the groups, spread and positions are worked out
 afresh. In JSON its `standing` is `set_aside`, with no `run` and an empty `passed_over`.
 
-If the cutoff is earlier or any model is set aside, the title begins with WHAT-IF in place of DRAFT, and
-the JSON ends with `"what_if":true`. Add `--record record.json` to the demo's command, and then:
+A favored model gets its half at each hour when it has a position, and the family's other models that
+have one divide the other half. If there are none, it keeps the whole weight. At other hours its family is
+weighed as usual. A stand-in or a missing model can be favored too. Its account ends with "It's favored.",
+and its entry in the JSON's `models` with `"favored":true`.
+
+**A family never gets more than its weight,** so if several of its favored models have a position, they
+divide one half between them. If they're at least as many as its others, it's weighed as usual.
+
+If the cutoff is earlier or any model is set aside or favored, the title begins with WHAT-IF in place of
+DRAFT, and the JSON ends with `"what_if":true`. Add `--record record.json` to the demo's command, and then:
 
     tmp/main --replay record.json --without BOREAS --without-family drift
 
@@ -86,6 +96,15 @@ the JSON ends with `"what_if":true`. Add `--record record.json` to the demo's co
     ...: 4 new, 0 standing in, 1 missing, 2 set aside.
     ...
     BOREAS (boreas family, weight 3): set aside.
+
+Or, to trust ATLAS more than its two relatives:
+
+    tmp/main --replay record.json --favor ATLAS
+
+    WHAT-IF TRACK GUIDANCE for AL09 (times are UTC)
+    ...
+    ATLAS (atlas family, weight 3): new run.
+      It's favored.
 
 ## How models are grouped
 At each hour, models start in one group if a chain of agreeing models joins them. A group stays whole

@@ -1,7 +1,7 @@
 // advisory CENTER --storm ID --time TIME --lat DEGREES --lon DEGREES --cutoff TIME
 //   [--json] [--out FILE] [--record FILE]
 // advisory --replay FILE [--cutoff TIME] [--without MODEL]... [--without-family FAMILY]...
-//   [--json] [--out FILE]
+//   [--favor MODEL]... [--json] [--out FILE]
 //
 // Gathers the models' forecasts until the cutoff, and prints draft guidance for the storm's track.
 import cli
@@ -38,6 +38,7 @@ data Options {
   replay: cli.File?,  // make the draft again from this record
   without: List<Text>,  // in a replay, set this model aside
   without_family: List<Text>,  // in a replay, set this family's models aside
+  favor: List<Text>,  // in a replay, give this model half of its family's weight
 }
 
 Options is cli.Cli {
@@ -51,7 +52,8 @@ Options is cli.Cli {
   record as "--record FILE",
   replay as "--replay FILE",
   without as "--without MODEL",
-  without_family as "--without-family FAMILY"
+  without_family as "--without-family FAMILY",
+  favor as "--favor MODEL"
 }
 
 // The ways that a run can fail. Each one holds the message for the user.
@@ -118,6 +120,8 @@ fn gather_and_issue(options: Options) -> Draft {
     fail Failure.cannot_start("--without-family needs --replay")
   }
 
+  if not options.favor.is_empty() { fail Failure.cannot_start("--favor needs --replay") }
+
   id = options.storm else fail missing("--storm")
   time = options.time else fail missing("--time")
   lat = options.lat else fail missing("--lat")
@@ -167,6 +171,7 @@ fn issue_again(file: Path, options: Options) -> Draft {
       asked.cutoff == options.cutoff
         and asked.without_models == options.without
         and asked.without_families == options.without_family
+        and asked.favored == options.favor
         and wording == if options.json { export.text(made) } else { report.text(made) }
     }
   }
@@ -189,6 +194,7 @@ fn issue_again(file: Path, options: Options) -> Draft {
     cutoff: options.cutoff,
     without_models: options.without,
     without_families: options.without_family,
+    favored: options.favor,
   }
 
   issued = replay(saved, what_if) catch e { fail Failure.cannot_start("{file}: {e}") }

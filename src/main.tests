@@ -1285,6 +1285,228 @@ test "only a replay can set aside, and only by a name that's exactly in the reco
   })
 }
 
+// ## Favoring
+
+// A1 comes last. A4 ends at hour 24, and so does B1's stand-in.
+fn ensemble_record() -> Text {
+  families = `{"name": "a", "weight": 2, "models": ["A1", "A2", "A3", "A4"]}, {"name": "b", "weight": 1, "models": ["B1", "B2", "B3"]}, {"name": "c", "weight": 1, "models": ["C"]}`
+  replies: List<Text> = [
+    reason_reply("B1", "14:00:00", "wasn't published when last asked for"),
+    points_reply("B1", 6, "14:01:00", [(20.5, -60.5), (24.5, -59.7)]),
+    points_reply("A2", 0, "14:02:00", along(-60.0, [20.0, 23.0, 26.0, 29.0])),
+    points_reply("A3", 0, "14:03:00", [(20.0, -60.0), (23.0, -59.6), (26.0, -59.2), (29.0, -58.8)]),
+    points_reply("A4", 0, "14:04:00", [(20.0, -60.0), (23.0, -60.4)]),
+    points_reply("B2", 0, "14:05:00", along(-60.0, [20.0, 23.4, 26.8, 30.2])),
+    points_reply("B3", 0, "14:06:00", along(-60.0, [20.0, 23.8, 27.6, 31.4])),
+    points_reply("C", 0, "14:07:00", along(-60.0, [20.0, 23.4, 26.8, 30.2])),
+    points_reply("A1", 0, "14:40:00", [(20.0, -60.0), (24.2, -60.6), (28.4, -61.2), (32.6, -61.8)]),
+  ]
+  record_of(families, `{"hours": [24, 72], "stand_in_ages": [6]}`, replies)
+}
+
+test "a favored model pulls the position toward it" {
+  with_feeds([], () => {
+    run = replayed(ensemble_record(), "--favor A1")
+    expect run.exit_code == 0 and run.stdout == """
+      WHAT-IF TRACK GUIDANCE for AL09 (times are UTC)
+      Observed at 20.00N 60.00W on 2027-09-14 12:00, which is hour 0.
+      Runs at the cutoff, 2027-09-14 15:00: 7 new, 1 standing in, 0 missing.
+
+      Hour  Spread  Group  Heading  Position       Scatter  Weight  Models
+        24  168 km  all    N        23.58N 60.08W    58 km    100%  A1 A2 A3 A4 B1* B2 B3 C
+        72  492 km  all    N        30.65N 60.30W   150 km    100%  A1 A2 A3 B2 B3 C
+
+      Models (* marks an older run that stands in)
+      A1 (a family, weight 2): new run.
+        It's favored.
+      A2 (a family, weight 2): new run.
+      A3 (a family, weight 2): new run.
+      A4 (a family, weight 2): new run.
+        It ends at hour 24.
+      B1* (b family, weight 1): the run of 2027-09-14 06:00 stands in.
+        It's moved 76 km to the observed position: 0.50° south, 0.50° east.
+        It ends at hour 24.
+        The run of 2027-09-14 12:00 wasn't published when last asked for.
+      B2 (b family, weight 1): new run.
+      B3 (b family, weight 1): new run.
+      C (c family, weight 1): new run.
+
+      """
+  })
+}
+
+test "a favored stand-in has half of its family's weight until it ends" {
+  with_feeds([], () => {
+    run = replayed(ensemble_record(), "--favor A1 --favor B1 --json")
+    expect run.exit_code == 0
+      and run.stdout
+        == `{"storm":"AL09","time":"2027-09-14T12:00:00.000Z","observed":{"lat":20.000,"lon":-60.000},"cutoff":"2027-09-14T15:00:00.000Z","hours":[{"hour":24,"spread_km":168,"is_split":false,"groups":[{"position":{"lat":23.600,"lon":-60.050},"scatter_km":61,"families":3,"members":[{"model":"A1","family":"a","weight":1.000000,"position":{"lat":24.200,"lon":-60.600}},{"model":"A2","family":"a","weight":0.333333,"position":{"lat":23.000,"lon":-60.000}},{"model":"A3","family":"a","weight":0.333333,"position":{"lat":23.000,"lon":-59.600}},{"model":"A4","family":"a","weight":0.333333,"position":{"lat":23.000,"lon":-60.400}},{"model":"B1","family":"b","weight":0.500000,"position":{"lat":24.000,"lon":-59.200}},{"model":"B2","family":"b","weight":0.250000,"position":{"lat":23.400,"lon":-60.000}},{"model":"B3","family":"b","weight":0.250000,"position":{"lat":23.800,"lon":-60.000}},{"model":"C","family":"c","weight":1.000000,"position":{"lat":23.400,"lon":-60.000}}]}]},{"hour":72,"spread_km":492,"is_split":false,"groups":[{"position":{"lat":30.650,"lon":-60.300},"scatter_km":150,"families":3,"members":[{"model":"A1","family":"a","weight":1.000000,"position":{"lat":32.600,"lon":-61.800}},{"model":"A2","family":"a","weight":0.500000,"position":{"lat":29.000,"lon":-60.000}},{"model":"A3","family":"a","weight":0.500000,"position":{"lat":29.000,"lon":-58.800}},{"model":"B2","family":"b","weight":0.500000,"position":{"lat":30.200,"lon":-60.000}},{"model":"B3","family":"b","weight":0.500000,"position":{"lat":31.400,"lon":-60.000}},{"model":"C","family":"c","weight":1.000000,"position":{"lat":30.200,"lon":-60.000}}]}]}],"models":[{"name":"A1","family":"a","standing":"new_run","run":{"start":"2027-09-14T12:00:00.000Z","arrived":"2027-09-14T14:40:00.000Z","last_hour":72},"passed_over":[],"favored":true},{"name":"A2","family":"a","standing":"new_run","run":{"start":"2027-09-14T12:00:00.000Z","arrived":"2027-09-14T14:02:00.000Z","last_hour":72},"passed_over":[]},{"name":"A3","family":"a","standing":"new_run","run":{"start":"2027-09-14T12:00:00.000Z","arrived":"2027-09-14T14:03:00.000Z","last_hour":72},"passed_over":[]},{"name":"A4","family":"a","standing":"new_run","run":{"start":"2027-09-14T12:00:00.000Z","arrived":"2027-09-14T14:04:00.000Z","last_hour":24},"passed_over":[]},{"name":"B1","family":"b","standing":"stand_in","run":{"start":"2027-09-14T06:00:00.000Z","arrived":"2027-09-14T14:01:00.000Z","last_hour":24,"shift":{"north":-0.500,"east":0.500,"km":76}},"passed_over":[{"start":"2027-09-14T12:00:00.000Z","reason":"wasn't published when last asked for"}],"favored":true},{"name":"B2","family":"b","standing":"new_run","run":{"start":"2027-09-14T12:00:00.000Z","arrived":"2027-09-14T14:05:00.000Z","last_hour":72},"passed_over":[]},{"name":"B3","family":"b","standing":"new_run","run":{"start":"2027-09-14T12:00:00.000Z","arrived":"2027-09-14T14:06:00.000Z","last_hour":72},"passed_over":[]},{"name":"C","family":"c","standing":"new_run","run":{"start":"2027-09-14T12:00:00.000Z","arrived":"2027-09-14T14:07:00.000Z","last_hour":72},"passed_over":[]}],"what_if":true}`
+          + "\n"
+  })
+}
+
+test "favoring is marked even if no share changes, and a repeat counts once" {
+  with_feeds([], () => {
+    run = replayed(ensemble_record(), "--favor C --favor B1 --favor C --without B3")
+    expect run.exit_code == 0 and run.stdout == """
+      WHAT-IF TRACK GUIDANCE for AL09 (times are UTC)
+      Observed at 20.00N 60.00W on 2027-09-14 12:00, which is hour 0.
+      Runs at the cutoff, 2027-09-14 15:00: 6 new, 1 standing in, 0 missing, 1 set aside.
+
+      Hour  Spread  Group  Heading  Position       Scatter  Weight  Models
+        24  168 km  all    N        23.43N 59.98W    49 km    100%  A1 A2 A3 A4 B1* B2 C
+        72  492 km  all    N        30.20N 60.10W   110 km    100%  A1 A2 A3 B2 C
+
+      Models (* marks an older run that stands in)
+      A1 (a family, weight 2): new run.
+      A2 (a family, weight 2): new run.
+      A3 (a family, weight 2): new run.
+      A4 (a family, weight 2): new run.
+        It ends at hour 24.
+      B1* (b family, weight 1): the run of 2027-09-14 06:00 stands in.
+        It's moved 76 km to the observed position: 0.50° south, 0.50° east.
+        It ends at hour 24.
+        The run of 2027-09-14 12:00 wasn't published when last asked for.
+        It's favored.
+      B2 (b family, weight 1): new run.
+      B3 (b family, weight 1): set aside.
+      C (c family, weight 1): new run.
+        It's favored.
+
+      """
+  })
+}
+
+test "a model that's missing can be favored" {
+  with_feeds([], () => {
+    run = replayed(ensemble_record(), "--favor A1 --cutoff 2027-09-14T14:30:00Z")
+    expect run.exit_code == 0 and run.stdout == """
+      WHAT-IF TRACK GUIDANCE for AL09 (times are UTC)
+      Observed at 20.00N 60.00W on 2027-09-14 12:00, which is hour 0.
+      Runs at the cutoff, 2027-09-14 14:30: 6 new, 1 standing in, 1 missing.
+
+      Hour  Spread  Group  Heading  Position       Scatter  Weight  Models
+        24  165 km  all    N        23.28N 59.93W    41 km    100%  A2 A3 A4 B1* B2 B3 C
+        72  291 km  all    N        29.75N 59.70W    97 km    100%  A2 A3 B2 B3 C
+
+      Models (* marks an older run that stands in)
+      A1 (a family, weight 2): left out.
+        The run of 2027-09-14 12:00 got no answer from its feed by the cutoff.
+        The run of 2027-09-14 06:00 got no answer from its feed by the cutoff.
+        It's favored.
+      A2 (a family, weight 2): new run.
+      A3 (a family, weight 2): new run.
+      A4 (a family, weight 2): new run.
+        It ends at hour 24.
+      B1* (b family, weight 1): the run of 2027-09-14 06:00 stands in.
+        It's moved 76 km to the observed position: 0.50° south, 0.50° east.
+        It ends at hour 24.
+        The run of 2027-09-14 12:00 wasn't published when last asked for.
+      B2 (b family, weight 1): new run.
+      B3 (b family, weight 1): new run.
+      C (c family, weight 1): new run.
+
+      """
+  })
+}
+
+// A1 turns west, and only A2 joins it to the others.
+fn outlier_record() -> Text {
+  families = `{"name": "a", "weight": 3, "models": ["A1", "A2", "A3", "A4", "A5", "A6"]}, {"name": "b", "weight": 2, "models": ["B"]}, {"name": "c", "weight": 1, "models": ["C"]}`
+  turns = [
+    ("A1", -2.0),
+    ("A2", -1.0),
+    ("A3", 0.0),
+    ("A4", 0.0),
+    ("A5", 0.0),
+    ("A6", 0.0),
+    ("B", 0.2),
+    ("C", 0.0),
+  ]
+  replies = List.filled_by(turns.size, i => {
+    (model, east) = turns[i]
+    places = [0.0, 1.0, 2.0, 3.0].map(days => (20.0 + 3.0 * days, -60.0 + east * days))
+    points_reply(model, 0, "14:0{i + 1}:00", places)
+  })
+
+  record_of(families, `{"hours": [72]}`, replies)
+}
+
+test "a favored model can be heavy enough to split its group" {
+  with_feeds([], () => {
+    expect not replayed(outlier_record()).stdout.contains("SPLIT")
+
+    run = replayed(outlier_record(), "--favor A1")
+    expect run.exit_code == 0 and run.stdout == """
+      WHAT-IF TRACK GUIDANCE for AL09 (times are UTC)
+      Observed at 20.00N 60.00W on 2027-09-14 12:00, which is hour 0.
+      Runs at the cutoff, 2027-09-14 15:00: 8 new, 0 standing in, 0 missing.
+
+      Hour  Spread  Group   Heading  Position        Scatter  Weight  Models
+        72  642 km  1 of 2  N        29.00N 59.71W     29 km     70%  A3 A4 A5 A6 B C
+                    2 of 2  NNW      none: 1 family        -     30%  A1 A2
+
+      SPLIT at hour 72: the groups head different ways, and aren't averaged.
+
+      Models (* marks an older run that stands in)
+      A1 (a family, weight 3): new run.
+        It's favored.
+      A2 (a family, weight 3): new run.
+      A3 (a family, weight 3): new run.
+      A4 (a family, weight 3): new run.
+      A5 (a family, weight 3): new run.
+      A6 (a family, weight 3): new run.
+      B (b family, weight 2): new run.
+      C (c family, weight 1): new run.
+
+      """
+  })
+}
+
+// Returns each model's share at one of the record's hours, where the models are one group.
+fn shares_at(hour_index: Int, options: Str) -> Text {
+  whole = json.parse(replayed(ensemble_record(), "{options} --json").stdout)
+  members = whole.at("hours").item(hour_index).at("groups").item(0).at("members")
+  members.items().map(member => member.at("weight").json()).join(" ")
+}
+
+test "two favored models of one family don't give it more than its weight" {
+  options = each("--favor A1 --favor A2", "--favor A2 --favor A1")
+  with_feeds([], () => {
+    expect shares_at(1, options) == "0.666666 0.666666 0.666666 0.500000 0.500000 1.000000"
+    expect shares_at(1, "{options} --without A3") == "1.000000 1.000000 0.500000 0.500000 1.000000"
+
+    // A1 hasn't come, so A2 has the half to itself.
+    expect shares_at(0, "{options} --cutoff 2027-09-14T14:30:00Z")
+      == "1.000000 0.500000 0.500000 0.333333 0.333333 0.333333 1.000000"
+  })
+}
+
+test "a model that's set aside can't be favored" {
+  options = each(
+    "--favor A1 --without-family a",
+    "--without-family a --favor A1",
+    "--favor A1 --without A1",
+    "--without A1 --favor C --favor A1",
+  )
+  with_feeds([], () => {
+    expect replay_refusal(ensemble_record(), options)
+      == "advisory: \"record.json\": \"A1\" is set aside, so it can't be favored\n"
+  })
+}
+
+test "only a replay can favor, and only by a name that's exactly in the record" {
+  with_feeds([], () => {
+    for name in ["b2", "a", "A", "B 2"] {
+      expect replay_refusal(ensemble_record(), "--favor A1 --favor '{name}'").contains(name)
+    }
+
+    expect replay_refusal(ensemble_record(), "--favor X --favor Y")
+      == replay_refusal(ensemble_record(), "--favor Y --favor X")
+    expect complaint("--lat", "--favor bor --lat") == "advisory: --favor needs --replay\n"
+  })
+}
+
 // ## Replaying what was recorded
 
 // Runs the command with a record, which has to give the same draft and exit code.
