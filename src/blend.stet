@@ -35,6 +35,16 @@ pub fn balance(guesses: [Guess], favored: [Name] = []) -> List<Member> {
     Member { model: guess.model, position: guess.position, share }
   })
 
+  prove every family: Family {
+    favorites.count(other => other.model.family == family)
+        == favored_count(members, family, favored)
+      and guesses.count(other => other.model.family == family)
+        == favored_count(members, family, favored) + unfavored_count(members, family, favored)
+  } by {
+    same_counts(guesses, members, favored, family)
+  }
+
+  prove are_shares_due(members, favored)
   prove every family: Family { is_weight_divided(members, family) } by {
     due_shares_add_up(members, favored, family)
   }
@@ -91,6 +101,47 @@ pub spec fn is_weight_divided(members: [Member], family: Family) -> Bool {
   shortfall >= 0 and (size == 0 or shortfall < size)
 }
 
+// With one favored model, a family's weight is in two halves, unless that model is alone. With
+// none, its models have equal shares.
+pub proof fn one_favored_model_gets_half(member: Member, everyone: [Member], favored: [Name]) {
+  require are_shares_due(everyone, favored), everyone.has(member)
+
+  spec whole = member.model.family.weight * share_unit
+  spec favorites = favored_count(everyone, member.model.family, favored)
+  spec others = unfavored_count(everyone, member.model.family, favored)
+  claim if favorites == 0 { others > 0 and member.share == whole / others }
+  claim if favorites == 1 {
+    if favored.has(member.model.name) {
+      member.share == if others == 0 { whole } else { whole / 2 }
+    } else {
+      others > 0 and member.share == whole / 2 / others
+    }
+  }
+}
+
+// However many of its relatives are favored too, a model never loses by being favored.
+pub proof fn favoring_costs_a_model_nothing(guesses: [Guess], favored: [Name], i: Size) {
+  require i < guesses.size, favored.has(guesses[i].model.name)
+  claim balance(guesses, favored)[i].share >= balance(guesses, [])[i].share
+}
+
+// A model's share is the same, whichever models of other families are favored.
+pub proof fn favoring_leaves_other_families(
+  guesses: [Guess],
+  some_names: [Name],
+  other_names: [Name],
+  i: Size,
+) {
+  require i < guesses.size
+  require every guess in guesses {
+    if guess.model.family == guesses[i].model.family {
+      some_names.has(guess.model.name) == other_names.has(guess.model.name)
+    }
+  }
+
+  claim balance(guesses, some_names)[i].share == balance(guesses, other_names)[i].share
+}
+
 // The exact share is no less than the rounded one, and at most one unit more.
 pub proof fn share_is_rounded_down(
   member: Member,
@@ -106,6 +157,22 @@ pub proof fn share_is_rounded_down(
   parts = divisor(member, everyone, favored)
   weight = member.model.family.weight * share_unit
   prove scale * member.share * parts <= weight * scale < scale * (member.share + 1) * parts
+}
+
+proof fn same_counts(guesses: [Guess], members: [Member], favored: [Name], family: Family) {
+  require members.size == guesses.size
+  require every i, member in members { member.model == guesses[i].model }
+
+  spec favorites = guesses.filter(guess => favored.has(guess.model.name))
+  claim favorites.count(guess => guess.model.family == family)
+    == favored_count(members, family, favored)
+  claim guesses.count(guess => guess.model.family == family)
+    == favored_count(members, family, favored) + unfavored_count(members, family, favored)
+
+  last = members.size - 1
+  if last >= 0 {
+    same_counts(guesses[..last], members[..last], favored, family)
+  }
 }
 
 proof fn due_shares_add_up(members: [Member], favored: [Name], family: Family) {

@@ -67,14 +67,19 @@ pub fn replay(saved: Record, what_if: WhatIf) -> Draft uses nothing {
     fail error.other("--cutoff is after the record's cutoff, {saved.cutoff}")
   }
 
-  var received = Inbox(models, cutoff, saved.rules.last_hour(), what_if.set_aside(models))
-  for answer in answers_of(saved, models, storm) {
-    deliver(edit received, answer, storm, saved.rules)
-  }
-
+  received = inbox_of(saved, models, storm, cutoff, what_if.set_aside(models))
   prove every i, model in models { received.entries[i].model == model }
   favored = what_if.favored_among(models)
   Draft(storm, saved.rules, received, is_cutoff_earlier: cutoff < saved.cutoff, favored: favored)
+}
+
+// Favoring changes neither the runs that are used, nor the reasons for passing others over.
+pub fn favoring_changes_no_run(saved: Record, what_if: WhatIf) -> ProofOnly<Bool> {
+  claim if succeeds { result }
+
+  favoring = replay(saved, what_if)
+  usual = replay(saved, WhatIf { ..what_if, favored: [] })
+  proof_only(identical(favoring.received, usual.received))
 }
 
 fn WhatIf.set_aside(self, models: [Model]) -> List<Name> {
@@ -107,11 +112,23 @@ fn WhatIf.sets_aside(self, model: Model) -> Bool {
 }
 
 fn WhatIf.favored_among(self, models: [Model]) -> List<Name> {
+  // A name that matches nothing is refused, so naming anything favors some model.
+  claim if succeeds { result.is_empty() == @favored.is_empty() }
+  claim if succeeds {
+    every model in models { result.has(model.name) == @favored.has(model.name) }
+  }
+
+  claim if succeeds {
+    every model in models { not (@favored.has(model.name) and @sets_aside(model)) }
+  }
+
   // They're sorted so that the order of the options doesn't decide which name is refused.
   for name in @favored.sorted() {
-    named = models.first_where(model => model.name == name)
-      else fail error.other("the record has no model named {name}")
-    if @sets_aside(named) {
+    if not models.any(model => model.name == name) {
+      fail error.other("the record has no model named {name}")
+    }
+
+    if models.any(model => model.name == name and @sets_aside(model)) {
       fail error.other("{name} is set aside, so it can't be favored")
     }
   }
@@ -130,6 +147,32 @@ fn models_of(saved: Record) -> List<Model> {
     family = Family { name: listed.name, weight: listed.weight }
     listed.models.map(name => Model { name, family })
   })
+}
+
+// It isn't told which models are favored.
+fn inbox_of(
+  saved: Record,
+  models: [Model],
+  storm: Storm,
+  cutoff: Moment,
+  set_aside: [Name],
+) -> Inbox {
+  claim if succeeds {
+    result.cutoff == cutoff and result.entries.size == models.size
+  }
+
+  claim if succeeds {
+    every i, entry in result.entries {
+      entry.model == models[i] and entry.is_set_aside == set_aside.has(models[i].name)
+    }
+  }
+
+  var received = Inbox(models, cutoff, saved.rules.last_hour(), set_aside)
+  for answer in answers_of(saved, models, storm) {
+    deliver(edit received, answer, storm, saved.rules)
+  }
+
+  received
 }
 
 fn answers_of(saved: Record, models: [Model], storm: Storm) -> List<Answer> {
