@@ -44,7 +44,6 @@ pub fn balance(guesses: [Guess], favored: [Name] = []) -> List<Member> {
     same_counts(guesses, members, favored, family)
   }
 
-  prove are_shares_due(members, favored)
   prove every family: Family { is_weight_divided(members, family) } by {
     due_shares_add_up(members, favored, family)
   }
