@@ -69,6 +69,14 @@ def test_a_large_record():
     assert run.returncode == 0 and "1800 new, 0 standing in, 0 missing, 200 set aside." in run.stdout, run.stderr
     assert run.stdout.count("It ends at hour 96.") == 1800
 
+    # Of each family's 200 models, f0 has one favored, f1 has 99 and f2 has them all.
+    favored = [0] + list(range(1, 990, 10)) + list(range(2, 2000, 10))
+    run = replay("large.json", "--json", *[word for n in favored for word in ["--favor", f"m{n}"]])
+    assert run.returncode == 0 and run.stdout.count('"favored":true') == 300, run.stderr
+    for hour in json.loads(run.stdout)["hours"]:
+        shares = {member["model"]: member["weight"] for group in hour["groups"] for member in group["members"]}
+        assert [shares[f"m{n}"] for n in [0, 10, 1, 991, 2, 3]] == [0.5, 0.002512, 0.00505, 0.00495, 0.005, 0.005]
+
 
 test_a_draft_that_cannot_be_printed_is_still_recorded()
 test_other_names_for_the_draft()
