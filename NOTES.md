@@ -34,8 +34,7 @@
 16. The record is saved after the draft goes out, or fails to, and never delays or changes it. It never
     replaces a file, and has no feed's address.
 17. Favoring a model never changes which runs are used, or the share of a model in another family.
-18. A favored model never has a smaller share than it would if none were favored.
-19. The order of the options makes no difference to a replay's draft, and nor does favoring a model twice.
+18. The order of the options makes no difference to a replay's draft, and nor does favoring a model twice.
 
 ## Other rules
 - Since means are by the rounded shares, rounding can tip a mean to the next thousandth of a degree,
@@ -60,6 +59,7 @@
   extended or filled in from another run.
 - At each hour, a family's weight is divided equally among its models that have a position then, unless
   one of them is favored. That one gets half, and the others divide the other half. Alone, it gets it all.
+- A favored model never has a smaller share than it would if none were favored.
 - If several names for `--favor` would be refused, the message has the one that sorts first.
 - Groups are worked out afresh for each hour and numbered by weight, so group 1 at one hour needn't
   be group 1 at the next. A lone model that goes its own way is a group, with no position.

@@ -88,7 +88,8 @@ and its entry in the JSON's `models` with `"favored":true`.
 divide one half between them. If they're at least as many as its others, it's weighed as usual.
 
 If the cutoff is earlier or any model is set aside or favored, the title begins with WHAT-IF in place of
-DRAFT, and the JSON ends with `"what_if":true`. Add `--record record.json` to the demo's command, and then:
+DRAFT, and the JSON ends with `"what_if":true`. Add `--record record.json` to the demo's command, and
+then:
 
     tmp/main --replay record.json --without BOREAS --without-family drift
 
@@ -173,8 +174,9 @@ Proved:
   Between a track's points the storm moves steadily, and nothing is made up beyond its ends. The
   draft lists every newer run that it passed over.
 - **Family weight.** At each hour, a family that has a model with a position gets its weight once,
-  over all groups, divided equally among those models. Each share is rounded down to a millionth. No
-  family is listed twice, and each model has the weight of the family that it's listed under.
+  over all groups, however many are favored. It's divided equally among those models, unless one of them
+  is favored. Each share is rounded down to a millionth. No family is listed twice, and each model has
+  the weight of the family that it's listed under.
 - **Enough families.** A group has a position exactly when the required number of families each have
   a model in it that agrees with its mean, and one family alone never gives one.
 - **The position.** It's the mean of the group's own models by their shares, to the nearest thousandth
@@ -207,6 +209,11 @@ Proved:
   unchanged whatever it holds, and such a model is in no group. A replay counts as a what-if exactly when
   its cutoff is earlier or something was named. Putting that mark in the text and the JSON is only
   tested. So are the checks on a record, and that each reply goes to its own model and run.
+- **Favoring.** A replay favors exactly the models that were named, none of which is set aside, and their
+  families are divided as "What if" says. Favoring never changes which runs are used or the share of a
+  model in another family, and never leaves a favored model less than it would have if none were favored.
+  The marks on a favored model, which names are refused, and that the options' order makes no difference
+  are only tested.
 
 The proofs are about the values in the draft, and don't rule out a crash. They take distances,
 headings and whether two positions agree as the program works them out.
@@ -221,5 +228,6 @@ models have one name is checked at run time, before any feed is asked.
 With 200 models on a local server, scattered in every direction, the draft came 0.05 s after the
 cutoff, or 0.8 s with guidance for each of 120 hours. With 2,000 it came after 2.2 s, in under 100 MB.
 A record of 2,000 models and 19,000 replies was 11 MB, and took 0.05 s to save and 1 s to replay.
+Favoring all of 2,000 models made a replay about a fifth slower.
 Each model can hold a connection for each run that it's asked for, so the hard limit on open files has
 to allow that many, or feeds that hang can shut out the others.
