@@ -164,67 +164,76 @@ It only has to reach the first of `hours`. So later hours can lose a position th
 would have given them.
 
 ## What's proved, and what's tested
-Proved:
-- **One run for each model.** The inbox holds at most one copy of one run. Unless the model is set
-  aside, one that comes in time replaces it exactly when it's of a newer run, or of the same run and
-  covers more of the hours up to the last of `hours`. At each hour, each model whose run has a position
-  counts exactly once, in one group, at that position. Asking again for a short run is only tested.
+The *inbox* is where the program holds the runs that have come, and a draft is made from it alone. The
+proofs cover what the inbox keeps, and the values that are worked out from it, in a live run or a replay.
+Filling the inbox and wording the draft are mostly only tested, as the second list says.
+
+### Proved
+- **One run for each model.** The inbox holds at most one copy of one run for each model. A copy that
+  comes in time replaces it exactly when it's of a newer run, or is of the same run and covers more of
+  the time up to the last of `hours`. At each hour, each model whose run has a position counts exactly
+  once, in one group, at that position.
 - **Stand-ins.** An older run starts from exactly the observed position. At every later hour it's
   where that run has the storm at the same time, moved by the same degrees. A new run isn't moved.
   Between a track's points the storm moves steadily, and nothing is made up beyond its ends. The
   draft lists every newer run that it passed over.
-- **Family weight.** At each hour, a family that has a model with a position gets its weight once,
-  over all groups, however many are favored. It's divided equally among those models, unless one of them
-  is favored. Each share is rounded down to a millionth. No family is listed twice, and each model has
-  the weight of the family that it's listed under.
-- **Enough families.** A group has a position exactly when the required number of families each have
-  a model in it that agrees with its mean, and one family alone never gives one.
+- **Family weight.** At each hour, a family's weight is divided among those of its models that have a
+  position, and they never get more than that, whatever groups they're in. Their shares are equal unless
+  one is favored, and each is rounded down to a millionth.
+- **Enough families.** A group has a position exactly when `min_families` or more families each have a
+  model in it that agrees with its mean. One family alone never gives a position.
 - **The position.** It's the mean of the group's own models by their shares, to the nearest thousandth
   of a degree, and is never north, south, east or west of them all. That holds across the date line.
-  For a group that spans 180° of longitude or more, the longitude is only tested.
 - **Who's together.** A chain of agreeing models within a group joins all of it, so a model that agrees
-  with none of the others is never averaged in. Models with at least four fifths of a group's weight
-  agree with its position, allowing each of them a millionth for rounding. The program checks that for
-  every group and divides any that falls short, which is proved to come to an end.
-- **Who's apart.** A chain that meets the four-fifths test stays one group, and only what fails the
-  test is cut. Two groups are only left apart if some of their models don't agree, or together they
-  fail the test. Joining parts again never brings together two models that don't agree. Where a cut
-  goes and which part joins which are only tested. So is whether a part that spans 180° of longitude
-  or more has to be cut again or left apart.
-- **Rounding.** If the models that agree with a group's mean have four fifths of its weight by exact
-  shares, it meets the test. The mean itself is by the rounded shares, and NOTES.md has a case
-  where that matters.
-- **The draft.** It has one outlook for each hour that was asked for, in order, worked out from the
-  inbox with no clock or network. No other draft is handed on to be printed or saved.
-- **The cutoff.** The inbox has the cutoff that was asked for, and each run is timed by a reading of
-  the clock after its reply has come. A run or a failure that's timed after the cutoff leaves the inbox
-  unchanged. A file is only ever written by a call that refuses a name that's taken.
-- **The record.** The inbox lists each copy that it keeps and each reason that it changes, in order, and
-  none from after the cutoff. Saving the record of the issued draft is always tried, and only after the
-  draft has gone out or failed to. Writing the record and reading it back are only tested, and so is that
-  a plain replay gives the issued draft byte for byte.
-- **What-ifs.** A replay's draft is made as any other is, so what's proved of a draft holds for it. It
-  has the cutoff that was asked for, never later than the record's, and sets aside exactly the models
-  that were named, or whose families were. A reply that's late, or from one of those, leaves the inbox
-  unchanged whatever it holds, and such a model is in no group. A replay counts as a what-if exactly when
-  its cutoff is earlier or something was named. Putting that mark in the text and the JSON is only
-  tested. So are the checks on a record, and that each reply goes to its own model and run.
+  with none of the others is never averaged in. Every group meets the *four-fifths test*: models with at
+  least four fifths of its weight agree with its mean, allowing each a millionth for rounding. The
+  program divides any group that fails, and that always comes to an end.
+- **Who's apart.** A chain that meets the test stays one group, and only what fails it is cut. Two
+  groups are only left apart if some of their models don't agree, or together they fail the test.
+  Joining parts again never brings together two models that don't agree.
+- **Rounding.** If the models that agree with a group's mean have four fifths of its weight before their
+  shares are rounded, it meets the test. But rounding can move the mean itself, and NOTES.md has a case
+  where that causes a split.
+- **The draft.** It has guidance for each hour that was asked for, in order, worked out with no clock or
+  network. No other draft is handed on to be printed or saved.
+- **The cutoff.** The inbox has the cutoff that was asked for, and a run or a failure that's timed after
+  it changes nothing there. A feed's reply is timed by reading the clock after it has come.
+- **Files.** A file is only ever written by a call that refuses a name that's taken.
+- **The record.** The inbox lists each copy that it keeps and each change of reason, in order, and none
+  from after the cutoff. The step that saves the record always comes after the draft has gone out, or
+  failed to, and is given that draft.
+- **What-ifs.** A replay has the record's rules, and the cutoff that was asked for, which is never later
+  than the record's. It sets aside exactly the models that were named, or whose families were. Their
+  replies change nothing in the inbox, and they're in no group. A replay counts as a what-if exactly
+  when its cutoff is earlier, or a model is set aside or favored.
 - **Favoring.** A replay favors exactly the models that were named, none of which is set aside, and their
-  families are divided as "What if" says. Favoring never changes which runs are used or the share of a
-  model in another family, and never leaves a favored model less than it would have if none were favored.
-  The marks on a favored model, which names are refused, and that the options' order makes no difference
-  are only tested.
+  families are divided as "What if" says. Favoring never changes which runs are used, or the share of a
+  model in another family. A favored model never gets less than it would if none were favored.
 
-The proofs are about the values in the draft, and don't rule out a crash. They take distances,
-headings and whether two positions agree as the program works them out.
+The proofs don't rule out a crash.
 
-Only tested, with a simulated network and clock and against real feeds: those distances, headings
-and agreements, the spread and the scatter, issuing on time whatever the feeds do and while standard
-error is unread, reading the arguments and the feeds' files and checking their tracks, that each
-feed's runs go to its own model, the other checks on the center's file and that its order doesn't
-affect the groups, and putting the draft into text and JSON with its explanations. That no two
-models have one name is checked at run time, before any feed is asked.
+### Only tested
+These are tested with a simulated network and clock, and against real feeds.
+- **Distances and headings,** and so whether two positions agree. The proofs take those as the program
+  works them out. The spread and the scatter are only tested too.
+- **Gathering:** asking the feeds, asking again, reading and checking their tracks, and handing each to
+  the inbox as the right run of the right model. So is issuing on time, whatever the feeds do and while
+  standard error is unread.
+- **Reading the arguments and the center's file.** It's proved that the file lists no family twice, and
+  that each model gets the weight of the family that it's listed under. That no two models have one name
+  is checked on every run, before any feed is asked.
+- **Records:** saving one, checking it, and that a plain replay gives the issued draft byte for byte. So
+  is that a replay takes the right things from its record: the observed position, the models, their
+  families and weights, and every reply with its own model, run and time of arrival.
+- **Grouping:** where a cut goes, and which part joins which. For a group or a part that spans 180° of
+  longitude or more, so are its longitude and whether it has to be cut again or left apart.
+- **Order:** that the order of the center's file doesn't affect the groups, and that the order of a
+  replay's options makes no difference. The exception is an option such as `--cutoff` that's given
+  twice, where the last one counts.
+- **The text and the JSON,** including the reason for passing over a run, and the marks on a what-if and
+  on a favored model. So is which names a what-if refuses.
 
+### Speed and size
 With 200 models on a local server, scattered in every direction, the draft came 0.05 s after the
 cutoff, or 0.8 s with guidance for each of 120 hours. With 2,000 it came after 2.2 s, in under 100 MB.
 A record of 2,000 models and 19,000 replies was 11 MB, and took 0.05 s to save and 1 s to replay.
