@@ -49,3 +49,49 @@ otherwise, each model is its own family, and the rules are the defaults.
     `--cutoff A --cutoff B` and `--cutoff B --cutoff A` give different replays, though rule 18 in NOTES.md
     says that the options' order makes no difference. That's usual for a command, and the draft shows which
     cutoff it used, so it isn't counted as a bug. Either the rule could allow for it, or it could be refused.
+
+## 2027-01-09, a second look, where the review above didn't
+**No bug was found.**
+
+### What was tried
+All of it was on the built program.
+- 3,000 random sets of models, each replayed with its families shuffled, and mirrored into the opposite
+  hemispheres. The groups never changed. The text's positions, headings and names matched the JSON.
+- HTTPS feeds that work, up to 300 at once, and 150 separate servers. The TLS helper killed or stopped
+  during a run. Two minutes of asking every second, with no growth in memory or open files.
+- Ordinary servers' habits: chunks, HTTP/1.0, early hints, a byte order mark, extra fields, times with
+  offsets, a rate limit, and addresses with a query or a last slash. With 200 feeds of 12 MB each, the
+  draft was 0.3 s after the cutoff, though it took 3.5 GB and 22 new runs hadn't come.
+- Standard streams that are closed, full or sent to one file, `nohup`, a center's file from a pipe, and a
+  limit on file size. A folder for `--out` and `--record` that's made, replaced or relinked during the wait.
+- Empty `stand_in_ages`, the ways to write a time, and a model's name that begins with a dash.
+
+### For the owner to decide
+Each of these was seen, and could hurt a forecaster, but breaks no rule in README.md or NOTES.md. The
+numbers and the setting carry on from the list above.
+
+11. **One stray ensemble member counts as a second independent family.** Put A (weight 10) at 38N 70W, and
+    B (10) at 38N 50W. Of a family of 50 (weight 1), put one member with A and the rest with B. A's group
+    gets a position, though A has 500 parts in 501 of its weight. The larger an ensemble, the likelier it
+    is to lend a member to every group.
+12. **A new run that starts far from the storm is used without a word.** With `hours` of 12, A goes from
+    20N 60W to 21N 60W, and B from 20N 57.2W to 21N 57.2W. Both go due north, but the draft has SPLIT and NO
+    POSITION. B's account is just "new run", though it began 293 km from the observed position. The draft
+    only gives that distance for a stand-in.
+13. **Two models that agree can be said to head different ways.** With the storm at 40N 70W, put A at 41N
+    68W and B at 42N 50W, with equal weights. Their headings are 19.9° apart, so they agree, but their mean
+    in degrees is outside both headings. The draft has SPLIT and NO POSITION. From 30N 70W, so do 32N 69W
+    and 65N 9W, which are 5.5° apart and both shown as NNE. It's rare: once in the 3,000 random sets.
+14. **One request that stalls near the cutoff costs a run that's published.** No second request is made
+    until `timeout_seconds` is up. With 25 s to go, a feed left its first request unanswered and would have
+    answered any other. Its older run stood in, and the draft gave the cause.
+15. **Asking for late runs can use up a server's rate limit.** The requests go out in bursts, and
+    `Retry-After` is ignored. One server had 24 models and allowed 10 requests a second. The first 12 were
+    late, and the rest were published throughout. With `poll_seconds` of 2, none of those 12 new runs was had
+    in a minute. With the default, 11 and 12 were had in two tries of five minutes. The draft gives the 429.
+16. **Many models and many hours together make a late draft.** The work begins when waiting ends. Replays
+    took 3 s for 1,000 models at 60 hours, 14 s at 240 hours, and 28 s for 2,000 at 120. README.md times
+    many models and many hours, but not both.
+17. **A whole file can be refused over HTTPS that would be taken over HTTP,** if the server gives no length
+    and just drops the connection at the end. That's the safe choice, but the draft's reason says to "set
+    Request.allow_close_delimited", which a forecaster can't do.
