@@ -1627,3 +1627,41 @@ test "a mistake in the arguments is pointed out" {
       == "advisory: the cutoff, 2027-03-01T08:59:00.000Z, has passed\n"
   })
 }
+
+// ## Options that are given twice
+
+test "a replay with two cutoffs is refused, in either order" {
+  (first, second) = each(("14:10", "14:50"), ("14:50", "14:10"))
+  options = "--cutoff 2027-09-14T{first}:00Z --cutoff 2027-09-14T{second}:00Z"
+  with_feeds([], () => {
+    expect replay_refusal(eventful_record(), options).contains("--cutoff was given twice")
+  })
+}
+
+test "any option that takes one value is refused the second time, even with the same value" {
+  live = "{arguments} --out draft.txt --record new.json"
+  again = "--replay record.json --cutoff 2027-09-14T14:50:00Z --out draft.txt"
+  words = each(live, again).words().map(word => "{word}")
+  with_feeds(all_but_one(), () => {
+    write_file("record.json", eventful_record())
+    for i, option in words {
+      if not option.starts_with("--") { continue }
+      for joint in [" ", "="] {
+        run = run_command("{words.join(" ")} {option}{joint}{words[i + 1]}")
+        expect run.exit_code == 2 and run.stdout == ""
+        expect run.stderr.contains("{option} was given twice")
+      }
+    }
+
+    expect Peers.requests.is_empty() and read_file("draft.txt") is none
+  })
+}
+
+test "the other options may be repeated, in any order" {
+  options: List<Text> = ["--json", "--without A2", "--without-family c", "--favor A1"]
+  with_feeds([], () => {
+    once = replayed(ensemble_record(), options.join(" "))
+    expect once.exit_code == 0 and once.stdout.starts_with("\{")
+    expect replayed(ensemble_record(), (options.reversed() + options).join(" ")) == once
+  })
+}
