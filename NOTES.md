@@ -34,7 +34,7 @@
 16. The record is saved after the draft goes out, or fails to, and never delays or changes it. It never
     replaces a file, and has no feed's address.
 17. Favoring a model never changes which runs are used, or the share of a model in another family.
-18. The order of the options makes no difference to a replay's draft, and nor does favoring a model twice.
+18. The order of the options never changes a draft, and nor does favoring a model twice.
 
 ## Other rules
 - Since means are by the rounded shares, rounding can tip a mean to the next thousandth of a degree,

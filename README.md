@@ -30,6 +30,7 @@ mean distance of a group's models from its position, and *Heading* is from the o
 
 `--time` is when the storm was observed and the new runs start. `--json` writes the draft for a
 program, and `--out FILE` saves it in a file that mustn't exist yet. Progress goes to standard error.
+An option that takes one value is refused if it's given twice, live or in a replay.
 
 | Exit code | Meaning |
 |-|-|
@@ -227,9 +228,8 @@ These are tested with a simulated network and clock, and against real feeds.
   families and weights, and every reply with its own model, run and time of arrival.
 - **Grouping:** where a cut goes, and which part joins which. For a group or a part that spans 180° of
   longitude or more, so are its longitude and whether it has to be cut again or left apart.
-- **Order:** that the order of the center's file doesn't affect the groups, and that the order of a
-  replay's options makes no difference. The exception is an option such as `--cutoff` that's given
-  twice, where the last one counts.
+- **Order:** that the order of the center's file doesn't affect the groups, and that the order of the
+  options makes no difference.
 - **The text and the JSON,** including the reason for passing over a run, and the marks on a what-if and
   on a favored model. So is which names a what-if refuses.
 

@@ -272,7 +272,7 @@ fn report_failure(failure: Failure) -> u8 {
 }
 
 fn main() -> u8 {
-  options = cli.read<Options>("advisory") catch e { return cli.report(e) }
+  options = cli.read<Options>("advisory", reject_repeats: true) catch e { return cli.report(e) }
   with Log = UnblockedLog() {
     run(options) catch failure { return report_failure(failure) }
   }
