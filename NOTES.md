@@ -1,12 +1,7 @@
 # Notes
 
 ## Open questions about the spec
-- **What should two favored models of one family get?** The ticket gives each half of the family's
-  weight, and its other models the other half. That's more than the family has, and breaks rule 2. So at
-  an hour when several favored models of a family have a position, they divide one half equally, and
-  the others divide the other. If the favored are at least as many as the others, that would gain them
-  nothing or cost them weight, so the family is weighed as usual. Two that are alone still get half each.
-  The owner may prefer another division, or a refusal.
+None.
 
 ## Rules that must always hold
 1. Each model contributes at most one copy of one run: of its newest sound run, the first copy that
