@@ -1158,20 +1158,12 @@ test "a cutoff after the record's is refused" {
 // Only C joins A and B to D and E.
 fn fan_record() -> Text {
   turns = [("A", -1.0), ("B", -1.0), ("C", 0.0), ("D", 1.0), ("E", 1.0)]
-  families = turns.map(((model, _)) => {
-    json.object()
-      .put("name", model.lower_ascii())
-      .put("weight", 1)
-      .texts("models", [model])
-      .finish()
-  })
-
   replies = turns.map(((model, east)) => {
     places = [(20.0, 0.0), (23.0, 1.0), (26.0, 2.0), (30.0, 3.0)]
     points_reply(model, 0, "14:00:01", places.map(((north, days)) => (north, -60.0 + east * days)))
   })
 
-  record_of(families.join(", "), `{"hours": [72]}`, replies)
+  record_of(lone_families(turns.map(((model, _)) => model)), `{"hours": [72]}`, replies)
 }
 
 test "the record's own cutoff isn't a what-if" {
@@ -1504,6 +1496,108 @@ test "only a replay can favor, and only by a name that's exactly in the record" 
     expect replay_refusal(ensemble_record(), "--favor X --favor Y")
       == replay_refusal(ensemble_record(), "--favor Y --favor X")
     expect complaint("--lat", "--favor bor --lat") == "advisory: --favor needs --replay\n"
+  })
+}
+
+// ## New runs that start far from the storm
+
+// Each model is its own family, of weight 1.
+fn lone_families(models: [Str]) -> Text {
+  listing = models.map(model => {
+    json.object()
+      .put("name", model.lower_ascii())
+      .put("weight", 1)
+      .texts("models", [model])
+      .finish()
+  })
+
+  listing.join(", ")
+}
+
+// It has each point's hour from the run's own start, its latitude and its longitude.
+fn track_reply(model: Str, age: Int, arrived: Str, places: [(Int, F64, F64)]) -> Text {
+  points = places.map(((hour, north, east)) => {
+    json.object().put("hour", hour).put("lat", north).put("lon", east).finish()
+  })
+
+  reply_at(model, (12 - age).zero_pad(2), arrived).raw_list("points", points).finish()
+}
+
+test "the draft says that a new run starts far from the storm, and still doesn't move it" {
+  replies = [
+    track_reply("A", 0, "14:00:00", [(0, 20.0, -60.0), (12, 21.0, -60.0)]),
+    track_reply("B", 0, "14:10:00", [(0, 20.0, -57.2), (12, 21.0, -57.2)]),
+  ]
+  with_feeds([], () => {
+    run = replayed(record_of(lone_families(["A", "B"]), `{"hours": [12]}`, replies))
+    expect run.exit_code == 1 and run.stdout == """
+      DRAFT TRACK GUIDANCE for AL09 (times are UTC)
+      Observed at 20.00N 60.00W on 2027-09-14 12:00, which is hour 0.
+      Runs at the cutoff, 2027-09-14 15:00: 2 new, 0 standing in, 0 missing.
+
+      Hour  Spread  Group   Heading  Position        Scatter  Weight  Models
+        12  291 km  1 of 2  -        none: 1 family        -     50%  A
+                    2 of 2  ENE      none: 1 family        -     50%  B
+
+      SPLIT at hour 12: the groups head different ways, and aren't averaged.
+      NO POSITION at hour 12: it takes 2 independent families that agree.
+
+      Models (* marks an older run that stands in)
+      A (a family, weight 1): new run.
+      B (b family, weight 1): new run.
+        It starts 293 km from the observed position, and isn't moved.
+
+      """
+  })
+}
+
+// A starts 100 km from the storm, B 101 km, C's stand-in 167 km and D 222 km.
+fn far_starts_record() -> Text {
+  replies: List<Text> = [
+    points_reply("A", 0, "14:00:00", along(-60.0, [20.902, 24.0, 27.0])),
+    points_reply("B", 0, "14:05:00", along(-60.0, [19.094, 23.0])),
+    points_reply("C", 6, "14:06:00", along(-60.0, [21.5, 25.0, 28.0])),
+    points_reply("D", 0, "14:07:00", along(-60.0, [22.0, 24.6, 27.6])),
+    reason_reply("C", "14:50:00", "wasn't published when last asked for"),
+  ]
+  rules = `{"hours": [24, 48], "stand_in_ages": [6]}`
+  record_of(lone_families(["A", "B", "C", "D"]), rules, replies)
+}
+
+test "a start that's over 100 km away is the first note on a new run that's used" {
+  with_feeds([], () => {
+    run = replayed(far_starts_record(), "--favor B --without D")
+    expect run.exit_code == 0 and run.stdout == """
+      WHAT-IF TRACK GUIDANCE for AL09 (times are UTC)
+      Observed at 20.00N 60.00W on 2027-09-14 12:00, which is hour 0.
+      Runs at the cutoff, 2027-09-14 15:00: 2 new, 1 standing in, 0 missing, 1 set aside.
+
+      Hour  Spread  Group  Heading  Position       Scatter  Weight  Models
+        24  111 km  all    N        23.50N 60.00W    37 km    100%  A B C*
+        48   56 km  all    N        26.75N 60.00W    28 km    100%  A C*
+
+      Models (* marks an older run that stands in)
+      A (a family, weight 1): new run.
+      B (b family, weight 1): new run.
+        It starts 101 km from the observed position, and isn't moved.
+        It ends at hour 24.
+        It's favored.
+      C* (c family, weight 1): the run of 2027-09-14 06:00 stands in.
+        It's moved 167 km to the observed position: 1.50° south, 0.00° east.
+        The run of 2027-09-14 12:00 wasn't published when last asked for.
+      D (d family, weight 1): set aside.
+
+      """
+  })
+}
+
+test "in the JSON, such a run ends with its distance" {
+  with_feeds([], () => {
+    run = replayed(far_starts_record(), "--json")
+    expect run.exit_code == 0
+      and run.stdout
+        == `{"storm":"AL09","time":"2027-09-14T12:00:00.000Z","observed":{"lat":20.000,"lon":-60.000},"cutoff":"2027-09-14T15:00:00.000Z","hours":[{"hour":24,"spread_km":178,"is_split":false,"groups":[{"position":{"lat":23.775,"lon":-60.000},"scatter_km":58,"families":4,"members":[{"model":"A","family":"a","weight":1.000000,"position":{"lat":24.000,"lon":-60.000}},{"model":"B","family":"b","weight":1.000000,"position":{"lat":23.000,"lon":-60.000}},{"model":"C","family":"c","weight":1.000000,"position":{"lat":23.500,"lon":-60.000}},{"model":"D","family":"d","weight":1.000000,"position":{"lat":24.600,"lon":-60.000}}]}]},{"hour":48,"spread_km":122,"is_split":false,"groups":[{"position":{"lat":27.033,"lon":-60.000},"scatter_km":42,"families":3,"members":[{"model":"A","family":"a","weight":1.000000,"position":{"lat":27.000,"lon":-60.000}},{"model":"C","family":"c","weight":1.000000,"position":{"lat":26.500,"lon":-60.000}},{"model":"D","family":"d","weight":1.000000,"position":{"lat":27.600,"lon":-60.000}}]}]}],"models":[{"name":"A","family":"a","standing":"new_run","run":{"start":"2027-09-14T12:00:00.000Z","arrived":"2027-09-14T14:00:00.000Z","last_hour":48},"passed_over":[]},{"name":"B","family":"b","standing":"new_run","run":{"start":"2027-09-14T12:00:00.000Z","arrived":"2027-09-14T14:05:00.000Z","last_hour":24,"miss_km":101},"passed_over":[]},{"name":"C","family":"c","standing":"stand_in","run":{"start":"2027-09-14T06:00:00.000Z","arrived":"2027-09-14T14:06:00.000Z","last_hour":48,"shift":{"north":-1.500,"east":0.000,"km":167}},"passed_over":[{"start":"2027-09-14T12:00:00.000Z","reason":"wasn't published when last asked for"}]},{"name":"D","family":"d","standing":"new_run","run":{"start":"2027-09-14T12:00:00.000Z","arrived":"2027-09-14T14:07:00.000Z","last_hour":48,"miss_km":222},"passed_over":[]}]}`
+          + "\n"
   })
 }
 
