@@ -179,3 +179,34 @@ test "the order of the names makes no difference, and nor does a repeat" (
   expect report.text(replay(saved, reordered)) == report.text(replay(saved, what_if))
   expect export.text(replay(saved, reordered)) == export.text(replay(saved, what_if))
 }
+
+// Thousandths of a degree to the north. A run that's any farther off is refused.
+type Miss = Int where -2700 <= it <= 2700
+
+test "a run that's used, new or older, is never over 100 km off unless the draft says how far" (
+  miss: Miss,
+  sixes: Sixes,
+) {
+  age = 6 * sixes
+  start = Position { ..storm().position, latitude: 20_000 + miss }
+  path = track_of([(age, start), (age + 24, at(24.0, 179.0))])
+  var received = Inbox(models(), at_minute(5), 72)
+  _ = received.receive(0, Run(path, age, storm(), rules()), at_minute(0))
+
+  live = Draft(storm(), rules(), received)
+  issued = each(live, replay(json.decode_strict<Record>(record.text(live)), WhatIf {}))
+  written = report.text(issued)
+  run = json.parse(export.text(issued)).at("models").item(0).at("run").json()
+
+  // A degree of latitude is 111.194927 km.
+  km = (miss.abs() * 111_194_927 + 500_000_000) / 1_000_000_000
+  is_far_and_new = age == 0 and km > 100
+  expect written.contains("It starts") == is_far_and_new
+  expect run.contains("miss_km") == is_far_and_new
+  if is_far_and_new {
+    expect written.contains("new run.\n  It starts {km} km from the observed position, and isn't")
+    expect run.ends_with(",\"miss_km\":{km}\}")
+  } else if age > 0 {
+    expect written.contains("It's moved {km} km") and run.ends_with(",\"km\":{km}\}\}")
+  }
+}
