@@ -12,7 +12,7 @@ None.
 5. Waiting ends at the cutoff and the draft comes out, whatever the feeds do, and whether or not
    anyone reads standard error.
 6. An older run only stands in after it's moved to the observed position, and the draft says so, and
-   why.
+   why. It also says so if a new run starts over 100 km from there.
 7. Groups of models that head different ways are never averaged together. A chain of agreeing models
    joins all of a group, without going outside it.
 8. Models with at least four fifths of a group's weight agree with the position that's given for it.
@@ -82,4 +82,6 @@ None.
   isn't on the hour and an `observed` that's off the map. A null `points` or `reason` counts as absent.
 - Malformed `points` cost only that reply, as a feed's would. But a reply that gets a record refused
   does so even if it's late or its model is set aside.
+- A record that was saved before drafts had the note on a far start gains it in a replay. That's the one
+  exception to rule 13.
 - A character in a reason that isn't safe to print, such as a line break, is shown as U+FFFD.

@@ -28,6 +28,10 @@ Part of the draft:
 *Spread* is the distance between the two models that are farthest apart. *Scatter* is the weighted
 mean distance of a group's models from its position, and *Heading* is from the observed position.
 
+A new run isn't moved. If it has the storm over 100 km from the observed position at hour 0, in whole km,
+the first note in its account is like "It starts 293 km from the observed position, and isn't moved." In
+JSON, its `run` ends with `"miss_km":293`.
+
 `--time` is when the storm was observed and the new runs start. `--json` writes the draft for a
 program, and `--out FILE` saves it in a file that mustn't exist yet. Progress goes to standard error.
 An option that takes one value is refused if it's given twice, live or in a replay.
@@ -230,8 +234,8 @@ These are tested with a simulated network and clock, and against real feeds.
   longitude or more, so are its longitude and whether it has to be cut again or left apart.
 - **Order:** that the order of the center's file doesn't affect the groups, and that the order of the
   options makes no difference.
-- **The text and the JSON,** including the reason for passing over a run, and the marks on a what-if and
-  on a favored model. So is which names a what-if refuses.
+- **The text and the JSON,** including the reason for passing over a run, the note on a far start, and the
+  marks on a what-if and on a favored model. So is which names a what-if refuses.
 
 ### Speed and size
 With 200 models on a local server, scattered in every direction, the draft came 0.05 s after the

@@ -35,7 +35,7 @@ data ModelJson {
   favored: Bool?,
 }
 
-data RunJson { start: Moment, arrived: Moment, last_hour: Int, shift: ShiftJson? }
+data RunJson { start: Moment, arrived: Moment, last_hour: Int, shift: ShiftJson?, miss_km: Int? }
 data ShiftJson { north: Degrees, east: Degrees, km: Int }
 data PassedOverJson { start: Moment, reason: Text }
 
@@ -110,6 +110,7 @@ fn run_json(held: inbox.Arrival, draft: Draft) -> RunJson {
     arrived: held.time,
     last_hour: run.last_hour(),
     shift: if run.age == 0 { none } else { shift },
+    miss_km: if run.starts_far_off() { run.miss_km } else { none },
   }
 }
 

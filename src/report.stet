@@ -115,6 +115,10 @@ fn account(entry: Entry, draft: Draft) -> Text {
     ]
   }
 
+  if entry.arrival?.run is some(run) and run.starts_far_off() {
+    lines.push("It starts {run.miss_km} km from the observed position, and isn't moved.")
+  }
+
   if entry.arrival?.run is some(run) and draft.rules.hours.any(hour => run.at(hour) is none) {
     lines.push("It ends at hour {run.last_hour()}.")
   }

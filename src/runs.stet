@@ -4,6 +4,8 @@ import ./forecast { Fault }
 import ./geo { Offset, Position, whole_km }
 import ./track { Track }
 
+const far_start_km = 100
+
 pub type WholeHour = Moment where it.micros() % 1h.micros() == 0, "must be on the hour"
 
 // The storm was seen at `position` at `time`, which is the advisory's hour 0.
@@ -89,3 +91,6 @@ pub fn Run.last_hour(self) -> Int {
   last = @track.points.last() else panic("a run covers the advisory's time")
   last.hour - @age
 }
+
+// A new run isn't moved, so one that starts far from the storm can cause a split by that alone.
+pub fn Run.starts_far_off(self) -> Bool { @age == 0 and @miss_km > far_start_km }
