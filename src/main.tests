@@ -101,6 +101,15 @@ fn with_feeds(postings: [Posting], scene: fn()) {
   scenarios.run(main, autostart: false, files: [("center.json", center_file())], scene)
 }
 
+// Each model is its own family, of weight 1.
+fn write_center(models: [Text], rules: Str = "") {
+  families = models.map(model => {
+    json.object().put("name", model).put("weight", 1).raw_list("models", [listed(model)]).finish()
+  })
+
+  write_file("center.json", "\{\"rules\": \{{rules}}, \"families\": [{families.join(", ")}]}")
+}
+
 // ## Gathering
 
 test "the draft comes as soon as every new run is in" {
@@ -1598,6 +1607,148 @@ test "in the JSON, such a run ends with its distance" {
       and run.stdout
         == `{"storm":"AL09","time":"2027-09-14T12:00:00.000Z","observed":{"lat":20.000,"lon":-60.000},"cutoff":"2027-09-14T15:00:00.000Z","hours":[{"hour":24,"spread_km":178,"is_split":false,"groups":[{"position":{"lat":23.775,"lon":-60.000},"scatter_km":58,"families":4,"members":[{"model":"A","family":"a","weight":1.000000,"position":{"lat":24.000,"lon":-60.000}},{"model":"B","family":"b","weight":1.000000,"position":{"lat":23.000,"lon":-60.000}},{"model":"C","family":"c","weight":1.000000,"position":{"lat":23.500,"lon":-60.000}},{"model":"D","family":"d","weight":1.000000,"position":{"lat":24.600,"lon":-60.000}}]}]},{"hour":48,"spread_km":122,"is_split":false,"groups":[{"position":{"lat":27.033,"lon":-60.000},"scatter_km":42,"families":3,"members":[{"model":"A","family":"a","weight":1.000000,"position":{"lat":27.000,"lon":-60.000}},{"model":"C","family":"c","weight":1.000000,"position":{"lat":26.500,"lon":-60.000}},{"model":"D","family":"d","weight":1.000000,"position":{"lat":27.600,"lon":-60.000}}]}]}],"models":[{"name":"A","family":"a","standing":"new_run","run":{"start":"2027-09-14T12:00:00.000Z","arrived":"2027-09-14T14:00:00.000Z","last_hour":48},"passed_over":[]},{"name":"B","family":"b","standing":"new_run","run":{"start":"2027-09-14T12:00:00.000Z","arrived":"2027-09-14T14:05:00.000Z","last_hour":24,"miss_km":101},"passed_over":[]},{"name":"C","family":"c","standing":"stand_in","run":{"start":"2027-09-14T06:00:00.000Z","arrived":"2027-09-14T14:06:00.000Z","last_hour":48,"shift":{"north":-1.500,"east":0.000,"km":167}},"passed_over":[{"start":"2027-09-14T12:00:00.000Z","reason":"wasn't published when last asked for"}]},{"name":"D","family":"d","standing":"new_run","run":{"start":"2027-09-14T12:00:00.000Z","arrived":"2027-09-14T14:07:00.000Z","last_hour":48,"miss_km":222},"passed_over":[]}]}`
           + "\n"
+  })
+}
+
+// ## Faults after the last hour
+
+fn with_b_thinning_out() -> Text {
+  b = [
+    (0, 20.0, -60.0),
+    (24, 23.2, -59.6),
+    (48, 26.4, -59.2),
+    (72, 29.6, -58.8),
+    (96, 32.8, -58.4),
+    (120, 36.0, -58.0),
+    (168, 45.0, -55.0),
+  ]
+  replies = [
+    points_reply("A", 0, "14:00:00", along(-60.0, [20.0, 23.6, 27.2, 30.8, 34.4, 38.0])),
+    track_reply("B", 0, "14:10:00", b),
+  ]
+  record_of(lone_families(["A", "B"]), `{"hours": [24, 72, 120]}`, replies)
+}
+
+test "a gap after the last hour doesn't cost a run" {
+  with_feeds([], () => {
+    run = replayed(with_b_thinning_out())
+    expect run.exit_code == 0 and run.stdout == """
+      DRAFT TRACK GUIDANCE for AL09 (times are UTC)
+      Observed at 20.00N 60.00W on 2027-09-14 12:00, which is hour 0.
+      Runs at the cutoff, 2027-09-14 15:00: 2 new, 0 standing in, 0 missing.
+
+      Hour  Spread  Group  Heading  Position       Scatter  Weight  Models
+        24   60 km  all    N        23.40N 59.80W    30 km    100%  A B
+        72  176 km  all    N        30.20N 59.40W    88 km    100%  A B
+       120  285 km  all    N        37.00N 59.00W   142 km    100%  A B
+
+      Models (* marks an older run that stands in)
+      A (a family, weight 1): new run.
+      B (b family, weight 1): new run.
+
+      """
+  })
+}
+
+test "a run, new or older, ends at its last point before a jump, a place off the map or a gap" {
+  replies: List<Text> = [
+    track_reply("A", 0, "14:00:00", [
+      (0, 20.0, -60.0),
+      (24, 23.0, -60.0),
+      (48, 26.0, -60.0),
+      (72, 29.0, -60.0),
+      (84, 50.0, -40.0),
+      (96, 52.0, -38.0),
+    ]),
+    points_reply("B", 6, "14:05:00", [
+      (20.5, -60.0),
+      (23.5, -59.2),
+      (26.5, -58.4),
+      (-999.0, -999.0),
+    ]),
+    meridian_reply("C", 0, "14:10:00", [
+      (0, 20.0),
+      (24, 24.0),
+      (36, 26.0),
+      (60, 30.0),
+      (108, 36.0),
+    ]),
+    reason_reply("B", "14:50:00", "wasn't published when last asked for"),
+  ]
+  families = lone_families(["A", "B"]) + `, {"name": "c", "weight": 2, "models": ["C"]}`
+  with_feeds([], () => {
+    run = replayed(
+      record_of(families, `{"hours": [24, 48], "stand_in_ages": [6]}`, replies),
+      "--json",
+    )
+    expect run.exit_code == 0
+      and run.stdout
+        == `{"storm":"AL09","time":"2027-09-14T12:00:00.000Z","observed":{"lat":20.000,"lon":-60.000},"cutoff":"2027-09-14T15:00:00.000Z","hours":[{"hour":24,"spread_km":138,"is_split":false,"groups":[{"position":{"lat":23.500,"lon":-59.800},"scatter_km":65,"families":3,"members":[{"model":"A","family":"a","weight":1.000000,"position":{"lat":23.000,"lon":-60.000}},{"model":"B","family":"b","weight":1.000000,"position":{"lat":23.000,"lon":-59.200}},{"model":"C","family":"c","weight":2.000000,"position":{"lat":24.000,"lon":-60.000}}]}]},{"hour":48,"spread_km":273,"is_split":false,"groups":[{"position":{"lat":27.000,"lon":-59.600},"scatter_km":129,"families":3,"members":[{"model":"A","family":"a","weight":1.000000,"position":{"lat":26.000,"lon":-60.000}},{"model":"B","family":"b","weight":1.000000,"position":{"lat":26.000,"lon":-58.400}},{"model":"C","family":"c","weight":2.000000,"position":{"lat":28.000,"lon":-60.000}}]}]}],"models":[{"name":"A","family":"a","standing":"new_run","run":{"start":"2027-09-14T12:00:00.000Z","arrived":"2027-09-14T14:00:00.000Z","last_hour":72},"passed_over":[]},{"name":"B","family":"b","standing":"stand_in","run":{"start":"2027-09-14T06:00:00.000Z","arrived":"2027-09-14T14:05:00.000Z","last_hour":48,"shift":{"north":-0.500,"east":0.000,"km":56}},"passed_over":[{"start":"2027-09-14T12:00:00.000Z","reason":"wasn't published when last asked for"}]},{"name":"C","family":"c","standing":"new_run","run":{"start":"2027-09-14T12:00:00.000Z","arrived":"2027-09-14T14:10:00.000Z","last_hour":60},"passed_over":[]}]}`
+          + "\n"
+  })
+}
+
+// Its points are all at 60 W.
+fn meridian_reply(model: Str, age: Int, arrived: Str, places: [(Int, F64)]) -> Text {
+  track_reply(model, age, arrived, places.map(((hour, north)) => (hour, north, -60.0)))
+}
+
+test "a fault before the last hour still refuses a run, and so do hours that don't rise" {
+  replies = [
+    points_reply("A", 0, "14:00:00", along(-60.0, [20.0, 23.0, 26.0])),
+    track_reply("B", 0, "14:01:00", [
+      (0, 20.0, -60.0),
+      (24, 23.0, -59.0),
+      (48, 26.0, -58.4),
+      (96, 32.0, -56.0),
+    ]),
+    meridian_reply("C", 0, "14:02:00", [(0, 20.0), (24, 23.0), (42, 25.0), (72, 29.0)]),
+    meridian_reply("D", 6, "14:03:00", [(6, 20.0), (24, 22.0), (48, 25.0), (96, 31.0)]),
+    meridian_reply("E", 0, "14:04:00", [(0, 20.0), (24, 23.0), (48, 26.0), (72, 29.0), (72, 30.0)]),
+  ]
+  rules = `{"hours": [24, 48], "stand_in_ages": [6]}`
+  with_feeds([], () => {
+    run = replayed(record_of(lone_families(["A", "B", "C", "D", "E"]), rules, replies))
+    expect run.exit_code == 0 and run.stdout == """
+      DRAFT TRACK GUIDANCE for AL09 (times are UTC)
+      Observed at 20.00N 60.00W on 2027-09-14 12:00, which is hour 0.
+      Runs at the cutoff, 2027-09-14 15:00: 2 new, 0 standing in, 3 missing.
+
+      Hour  Spread  Group  Heading  Position       Scatter  Weight  Models
+        24  102 km  all    N        23.00N 59.50W    51 km    100%  A B
+        48  160 km  all    N        26.00N 59.20W    80 km    100%  A B
+
+      Models (* marks an older run that stands in)
+      A (a family, weight 1): new run.
+      B (b family, weight 1): new run.
+      C (c family, weight 1): left out.
+        The run of 2027-09-14 12:00 was refused: it has nothing between its hours 42 and 72.
+        The run of 2027-09-14 06:00 got no answer from its feed by the cutoff.
+      D (d family, weight 1): left out.
+        The run of 2027-09-14 12:00 got no answer from its feed by the cutoff.
+        The run of 2027-09-14 06:00 was refused: it has nothing between its hours 48 and 96.
+      E (e family, weight 1): left out.
+        The run of 2027-09-14 12:00 was refused: its hours are repeated or out of order.
+        The run of 2027-09-14 06:00 got no answer from its feed by the cutoff.
+
+      """
+  })
+}
+
+test "a run that's cut at a fault is final, and its record replays" {
+  places = [0, 24, 48, 72, 96, 120, 168].map(hour => (hour, 20.0 + F64(hour) / 8.0, -60.0))
+  with_feeds([northward("a", 0, 4, 120), run_posting("b", 0, places)], () => {
+    write_center(["a", "b"])
+    format = each("", "--json")
+    expect_replays(arguments, format)
+    expect Clock.now() - nine() < 1s
+
+    draft = run_command("--replay record.json {format}").stdout
+    if format == "" {
+      expect draft.contains("2 new")
+    } else {
+      expect json.parse(draft).at("models").item(1).at("run").at("last_hour").int() == 120
+    }
   })
 }
 
