@@ -210,3 +210,79 @@ test "a run that's used, new or older, is never over 100 km off unless the draft
     expect written.contains("It's moved {km} km") and run.ends_with(",\"km\":{km}\}\}")
   }
 }
+
+// ## Tracks with faults
+
+// How a track gets to its next point. A sound step is so many sixes of hours.
+type Step = sound(Stride) | gap | jump | off_the_map | same_hour
+type Stride = Int where 1 <= it <= 4
+type Steps = List<Step> where it.size <= 6
+
+// It goes north by a degree every six hours, and a jump takes it to the other side of the Earth.
+fn points_after(steps: [Step], age: Int) -> List<forecast.PublishedPoint> {
+  var points: List<forecast.PublishedPoint> = [
+    forecast.PublishedPoint { hour: age, lat: 20.0, lon: 179.0 },
+  ]
+  var hour = age
+  for step in steps {
+    hour += match step {
+      :sound(sixes) => 6 * sixes
+      :gap => 25
+      :jump | :off_the_map => 6
+      :same_hour => 0
+    }
+
+    lat = if step is :off_the_map { -999.0 } else { 20.0 + F64((hour - age) / 6) }
+    points.push(forecast.PublishedPoint { hour, lat, lon: if step is :jump { 0.0 } else { 179.0 } })
+  }
+
+  points
+}
+
+fn draft_with(points: [forecast.PublishedPoint], age: Hour) -> Draft {
+  var saved = record_of([])
+  saved.replies.push(RecordedReply {
+    model: "A1",
+    start: storm().run_start(age),
+    arrived: at_minute(0),
+    points: json.encode_raw(copy points),
+  })
+
+  replay(saved, WhatIf {})
+}
+
+test "a fault only costs a run if it's by the last hour, and nothing after a fault is used" (
+  sixes: Sixes,
+  lead: Stride,
+  drawn: Steps,
+) {
+  age = 6 * sixes
+  steps = List.filled(lead, Step.sound(each(3, 4))) + drawn
+  points = points_after(steps, age)
+  sound_steps = steps.find_where(step => step is not :sound(_)) else steps.size
+  reach = points[sound_steps].hour - age
+  issued = draft_with(points, age)
+  entry = issued.received.entries[0]
+
+  if steps.has(:same_hour) or (sound_steps < steps.size and reach < 72) {
+    reason = entry.setbacks.get(age)?.text() else panic("it has a reason")
+    expect entry.arrival is none
+      and reason.contains(
+        if reach < 72 and steps.has(:off_the_map) {
+          "isn't a place on the Earth"
+        } else if steps.has(:same_hour) {
+          "its hours are repeated"
+        } else if steps[sound_steps] is :gap {
+          "it has nothing between its hours {age + reach} and"
+        } else {
+          "km/h before its hour {age + reach + 6}"
+        }
+      )
+  } else if reach >= 24 {
+    expect entry.arrival?.run.last_hour() == reach
+    expect issued.received.wants(0, age, at_minute(1)) == (reach < 72)
+    expect export.text(issued) == export.text(draft_with(points[..=sound_steps], age))
+  } else {
+    expect entry.setbacks.get(age) == Setback.refused(:lacks_hour(age + 24))
+  }
+}
