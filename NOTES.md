@@ -30,6 +30,7 @@ None.
     replaces a file, and has no feed's address.
 17. Favoring a model never changes which runs are used, or the share of a model in another family.
 18. The order of the options never changes a draft, and nor does favoring a model twice.
+19. A point that's dropped after a fault never affects a position.
 
 ## Other rules
 - Since means are by the rounded shares, rounding can tip a mean to the next thousandth of a degree,
@@ -49,6 +50,9 @@ None.
   still on its way then may be called unpublished.
 - A run is refused if it names another model, storm or start, if its hours don't rise, if it doesn't
   cover both the observed time and the first forecast hour, or if moving it would pass a pole.
+- If a run's points are refused and have several faults, the reason is a point off the map, or else hours
+  that don't rise, or else the first gap or too fast a step. But a run that's sound up to the last of `hours`
+  is never refused for a fault that only cuts it short, so its reason is whatever else is wrong.
 - An older run is moved by the same degrees of latitude and longitude at every hour.
 - Positions between a run's points are interpolated. A run that ends early drops out, and isn't
   extended or filled in from another run.
@@ -77,7 +81,8 @@ None.
 - `--record` and `--out` have the same name if they lead to the same place, as `a` and `./a` do.
 - A reason is a repeat if it has the same words as that run's last one. A run that's held but short is
   still wanted, so a failure to get more of it is in the record, though it's in no draft.
-- A record has each point to a thousandth of a degree, and nothing else that was in the feed's file.
+- A record has each point to a thousandth of a degree, and nothing else that was in the feed's file. It
+  has no point that was dropped after a fault.
 - As in the center's file, an unknown or repeated field makes a record unreadable. So do a `time` that
   isn't on the hour and an `observed` that's off the map. A null `points` or `reason` counts as absent.
 - Malformed `points` cost only that reply, as a feed's would. But a reply that gets a record refused

@@ -158,6 +158,10 @@ count from the run's own start, and longitudes go from -180 to 180.
     {"model": "ATLAS", "storm": "AL09", "start": "2027-09-14T12:00:00Z",
      "points": [{"hour": 0, "lat": 24.5, "lon": -71.2}, {"hour": 12, "lat": 25.4, "lon": -73.0}]}
 
+A gap, too fast a step or a point off the map doesn't refuse a run if its points before the first such
+fault reach the last of `hours`, counted from `--time` for a stand-in too. The run then ends at the last
+of those points, and is final. Hours that don't rise refuse it wherever they are.
+
 A model may publish a run as it goes. While the run that's held for it, new or older, ends before the
 last of `hours`, it's asked for again at the usual pace. A sound copy that reaches further replaces
 the held one whole, and any other reply changes nothing in the draft. A copy that reaches the last
@@ -178,6 +182,10 @@ Filling the inbox and wording the draft are mostly only tested, as the second li
   comes in time replaces it exactly when it's of a newer run, or is of the same run and covers more of
   the time up to the last of `hours`. At each hour, each model whose run has a position counts exactly
   once, in one group, at that position.
+- **Faults in a track.** The track that's made from a file's points is exactly those before the first gap,
+  too fast a step or point off the map, so a point that's dropped is in no track. The points are refused
+  exactly when their hours don't rise, or such a fault comes before they reach the last hour that's wanted.
+  Working out that hour for a new or older run is only tested, and so are the words of the refusal.
 - **Stand-ins.** An older run starts from exactly the observed position. At every later hour it's
   where that run has the storm at the same time, moved by the same degrees. A new run isn't moved.
   Between a track's points the storm moves steadily, and nothing is made up beyond its ends. The
@@ -221,7 +229,7 @@ The proofs don't rule out a crash.
 These are tested with a simulated network and clock, and against real feeds.
 - **Distances and headings,** and so whether two positions agree. The proofs take those as the program
   works them out. The spread and the scatter are only tested too.
-- **Gathering:** asking the feeds, asking again, reading and checking their tracks, and handing each to
+- **Gathering:** asking the feeds, asking again, reading their files, and handing each track to
   the inbox as the right run of the right model. So is issuing on time, whatever the feeds do and while
   standard error is unread.
 - **Reading the arguments and the center's file.** It's proved that the file lists no family twice, and

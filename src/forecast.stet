@@ -45,26 +45,89 @@ fn excerpt(words: Str) -> Text {
 }
 
 // A feed may answer with an old file or another storm's, so the file has to say that it's the one
-// that was `wanted`.
-pub fn read(body: [u8], wanted: Label, rules: Rules) -> Track {
+// that was `wanted`. That run started `age` hours before the advisory's time.
+pub fn read(body: [u8], wanted: Label, age: Hour, rules: Rules) -> Track {
   file = json.decode<Published>(body) catch e { fail Fault.unreadable("{e}") }
   label = Label { model: file.model, storm: file.storm, start: file.start }
   if label != wanted { fail Fault.other_run(label) }
 
-  path = Track.of(file.points.map(point => point.on_map())) else fail Fault.out_of_order
-  for i in 1..path.points.size { check_step(path.points[i - 1], path.points[i], rules) }
-  path
+  sound_track(file.points, age + rules.last_hour(), rules)
 }
 
 // Reads points as if they were in that run's file, so that any fault is in the same words.
-pub fn read_points(points: RawJson, label: Label, rules: Rules) -> Track {
+pub fn read_points(points: RawJson, label: Label, age: Hour, rules: Rules) -> Track {
   body = json.object()
     .put("model", label.model)
     .put("storm", label.storm)
     .put("start", label.start)
     .put("points", points)
     .finish()
-  read(body, label, rules)
+  read(body, label, age, rules)
+}
+
+// Returns the points before the first fault. Fails if there's a fault and they don't reach the hour
+// `last_wanted`, or if the hours don't rise, wherever that is.
+fn sound_track(published: [PublishedPoint], last_wanted: Int, rules: Rules) -> Track {
+  // The track is the start of what was published, and has no fault in it.
+  claim if succeeds {
+    result.points.size <= published.size and every i, point in result.points {
+      point.hour == published[i].hour
+        and point.position == Position.from_degrees(published[i].lat, published[i].lon)
+        and is_sound_at(published, i, rules)
+    }
+  }
+
+  // It only ends early at a fault, and then it has every hour that's wanted.
+  claim if succeeds and result.points.size < published.size {
+    not is_sound_at(published, result.points.size, rules)
+      and result.points.any(point => point.hour >= last_wanted)
+  }
+
+  // So a fault costs the run exactly when no earlier point reaches that hour.
+  claim succeeds
+    == ((every i in 1..published.size { published[i - 1].hour < published[i].hour })
+      and every i in 0..published.size {
+        is_sound_at(published, i, rules) or (i > 0 and published[i - 1].hour >= last_wanted)
+      })
+
+  var points = List<Point>()
+  for next in published {
+    point = next.after(points.last(), rules) catch fault {
+      if points.last() is some(last) and last.hour >= last_wanted { break }
+
+      // Of several faults, a place off the map is reported first, and then the order of the hours.
+      for each in published { _ = each.on_map() }
+      check_order(published)
+      fail fault
+    }
+
+    points.push(point)
+  }
+
+  check_order(published)
+  Track.of(points) else fail Fault.out_of_order
+}
+
+// The point is on the map, and the step to it is neither a gap nor too fast.
+spec fn is_sound_at(published: [PublishedPoint], i: Int, rules: Rules) -> Bool {
+  point = published.get(i) else return false
+  to = Position.from_degrees(point.lat, point.lon) else return false
+  before = published.get(i - 1) else return true
+  from = Position.from_degrees(before.lat, before.lon) else return false
+  hours = point.hour - before.hour
+  0 < hours <= rules.max_gap_hours and whole_km(from.km_to(to) / F64(hours)) <= rules.max_speed_kmh
+}
+
+fn check_order(published: [PublishedPoint]) {
+  for i in 1..published.size {
+    if published[i - 1].hour >= published[i].hour { fail Fault.out_of_order }
+  }
+}
+
+fn PublishedPoint.after(self, previous: Point?, rules: Rules) -> Point {
+  point = @on_map()
+  if previous is some(from) { check_step(from, point, rules) }
+  point
 }
 
 fn PublishedPoint.on_map(self) -> Point {
@@ -74,6 +137,7 @@ fn PublishedPoint.on_map(self) -> Point {
 
 fn check_step(from: Point, to: Point, rules: Rules) {
   hours = to.hour - from.hour
+  if hours <= 0 { fail Fault.out_of_order }
   if hours > rules.max_gap_hours { fail Fault.gap(from.hour, to.hour) }
 
   kmh = whole_km(from.position.km_to(to.position) / F64(hours))

@@ -14,11 +14,11 @@ fn wanted() -> Label {
 }
 
 fn read_with(piece: Str, replacement: Str) -> Track {
-  read(good_file.replace(piece, replacement), wanted(), Rules {})
+  read(good_file.replace(piece, replacement), wanted(), 0, Rules {})
 }
 
 test "a good file is read, and fields that aren't needed are skipped" {
-  expect read(good_file, wanted(), Rules {}).points
+  expect read(good_file, wanted(), 0, Rules {}).points
     == [Point { hour: 0, position: at(20.0, -60.0) }, Point { hour: 12, position: at(21.0, -62.5) }]
 }
 
@@ -39,8 +39,8 @@ test "an unbelievable track is refused" {
 }
 
 test "a track may go as fast as the center's limit, and no faster" {
-  expect read(good_file, wanted(), Rules { max_speed_kmh: 24 }).points.size == 2
-  expect read(good_file, wanted(), Rules { max_speed_kmh: 23 }) fails :too_fast(12, 24)
+  expect read(good_file, wanted(), 0, Rules { max_speed_kmh: 24 }).points.size == 2
+  expect read(good_file, wanted(), 0, Rules { max_speed_kmh: 23 }) fails :too_fast(12, 24)
 }
 
 test "every step of a track is checked, and not just the first" {
@@ -71,13 +71,15 @@ test "each fault gives the forecaster its own reason" {
 }
 
 test "a file that's only partly written is refused" {
-  expect read(good_file.bytes[..each(0..good_file.size)], wanted(), Rules {}) fails :unreadable(_)
+  expect read(good_file.bytes[..each(0..good_file.size)], wanted(), 0, Rules {}) fails :unreadable(
+    _
+  )
 }
 
 test "a damaged file gives a track or a fault, and never a panic" (position: u16, byte: u8) {
   var body = copy good_file.bytes
   body[Int(position) % body.size] = byte
-  _ = read(body, wanted(), Rules {}) catch fault { expect not "{fault}".is_empty() }
+  _ = read(body, wanted(), 0, Rules {}) catch fault { expect not "{fault}".is_empty() }
 }
 
 test "a fault repeats only a little of what the feed sent" {

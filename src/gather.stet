@@ -94,7 +94,8 @@ fn run_in(reply: web.SendResult, errand: Errand, rules: Rules) -> Run {
   if response.status != 200 { fail Setback.feed_failed("status {response.status}") }
 
   label = Label { model: errand.feed.model.name, storm: errand.storm.id, start: errand.start() }
-  Run(forecast.read(response.body, label, rules), errand.age, errand.storm, rules) catch fault {
+  age = errand.age
+  Run(forecast.read(response.body, label, age, rules), age, errand.storm, rules) catch fault {
     fail Setback.refused(fault)
   }
 }

@@ -224,7 +224,7 @@ fn deliver(edit received: Inbox, answer: Answer, storm: Storm, rules: center.Rul
     :points(points) => {
       model = received.entries[index].model.name
       label = Label { model, storm: storm.id, start: storm.run_start(age) }
-      run = Run(forecast.read_points(points, label, rules), age, storm, rules) catch fault {
+      run = Run(forecast.read_points(points, label, age, rules), age, storm, rules) catch fault {
         _ = received.note(index, age, :refused(fault), arrived)
         return
       }
