@@ -22,23 +22,39 @@ data Posting {
   delay_ms: Int = 0,
 }
 
-shared type Feeds { postings: List<Posting> = [], requests: List<PeerRequest> = [] }
+// `waits` has how long each of the next requests for a model's file is kept waiting.
+shared type Feeds {
+  postings: List<Posting> = [],
+  requests: List<PeerRequest> = [],
+  waits: Map<(Text, Text), Deque<Duration>> = Map(),
+}
 
 Feeds is Peers {
   fn respond(edit self, request: PeerRequest) -> FakeResponse {
     @requests.push(request)
     ["GET", "AL09", file] = request.route else return FakeResponse { status: 400 }
+    wait = @waits.get_or_insert((request.peer, file), Deque()).pop_front() else 0s
     posting = @postings.last_where(each => {
       each.model == request.peer
         and file == file_name(each.age)
         and request.at >= nine() + each.from
-    }) else return FakeResponse { status: 404 }
+    }) else return FakeResponse { status: 404, delay_ms: wait.ms() }
 
-    FakeResponse { status: posting.status, body: posting.body, delay_ms: posting.delay_ms }
+    FakeResponse {
+      status: posting.status,
+      body: posting.body,
+      delay_ms: posting.delay_ms + wait.ms(),
+    }
   }
 }
 
 fn Feeds.post(edit self, take posting: Posting) { @postings.push(posting) }
+
+fn Feeds.keep_waiting(edit self, model: Str, age: Int, waits: [Duration]) {
+  for wait in waits {
+    @waits.get_or_insert((model, file_name(age)), Deque()).push_back(wait)
+  }
+}
 
 fn Feeds.times_asked(self, model: Str, age: Int) -> List<Moment> {
   @requests
@@ -765,6 +781,48 @@ test "the earliest and latest times that can be written don't crash it" {
       each("0000-01-01T00", "1969-12-31T23", "9999-12-31T23"),
     )
     expect run_command(odd).exit_code == 1
+  })
+}
+
+// ## Requests that stall
+
+// A request that waits this long is never answered.
+const stall = 1h
+
+fn with_cutoff_in(time_left: Duration) -> Text {
+  arguments.replace("2027-03-01T09:10:00Z", "{nine() + time_left}")
+}
+
+// The most of these requests that were ever open at once, if each had the wait that's at its place.
+fn most_open(times: [Moment], waits: [Duration]) -> Int {
+  ends = List.filled_by(times.size, i => times[i] + min(waits.get(i) else 0s, 29_900ms))
+  List.filled_by(times.size, i => 1 + ends[..i].count(end => end > times[i])).max() else 0
+}
+
+test "a run whose first request is never answered is asked for again in time" {
+  time_left = each(25s, 4s)
+  with_pieces([whole_copy(0), whole_copy(6), whole_copy(12)], () => {
+    Peers.keep_waiting("b", 0, [stall])
+    expect run_command(with_cutoff_in(time_left)).stdout.contains("2 new, 0 standing in, 0 missing")
+    expect Clock.now() - nine() < time_left
+  })
+}
+
+test "a slow answer still counts after its run has been asked for again" {
+  with_pieces([Posting { ..whole_copy(0), delay_ms: 20_000 }, whole_copy(6)], () => {
+    expect run_command(with_cutoff_in(25s)).stdout.contains("2 new")
+    expect Clock.now() - nine() < 21s
+  })
+}
+
+test "a feed that never answers has two requests open for a run, and no more" {
+  time_left = each(25s, 5m)
+  stalls = List.filled(100, stall)
+  with_pieces([whole_copy(0), whole_copy(6)], () => {
+    Peers.keep_waiting("b", 0, stalls)
+    expect run_command(with_cutoff_in(time_left)).stdout.contains("1 new, 1 standing in")
+    expect time_left <= Clock.now() - nine() < time_left + 1s
+    expect most_open(Peers.times_asked("b", 0), stalls) == 2
   })
 }
 
