@@ -826,6 +826,48 @@ test "a feed that never answers has two requests open for a run, and no more" {
   })
 }
 
+type Seconds = Int where 0 <= it <= 45
+type Turn = Int where 0 <= it <= 3
+
+test "whichever request stalls, a run that's published two seconds before the cutoff is had" (
+  is_new: Bool,
+  published: Seconds,
+  to_spare: Seconds,
+  answered_first: Turn,
+) {
+  age = if is_new { 0 } else { 6 }
+  with_pieces([Posting { ..whole_copy(age), from: 1s * published }], () => {
+    Peers.keep_waiting("b", age, List.filled(answered_first, 0s) + [stall])
+    draft = run_command(with_cutoff_in(1s * (published + to_spare + 2))).stdout
+    expect draft.contains(if is_new { "2 new" } else { "1 new, 1 standing in" })
+  })
+}
+
+type Waits = List<Seconds> where it.size <= 6
+
+test "however slow its answers, the first that's in time counts, and two requests are enough" (
+  drawn: Waits,
+  to_spare: Seconds,
+) {
+  // The odd fractions keep an answer from tying with a timeout or the cutoff.
+  waits = drawn.map(seconds => 1s * seconds + 10s + 330ms)
+  cutoff = nine() + 2s * (to_spare + 1)
+  with_pieces([whole_copy(0)], () => {
+    Peers.keep_waiting("b", 0, waits)
+    draft = run_command(with_cutoff_in(cutoff - nine())).stdout
+
+    times = Peers.times_asked("b", 0)
+    answers = List
+      .filled_by(times.size, i => (times[i], waits.get(i) else 0s))
+      .filter(((asked, wait)) => wait < 30s and asked + wait < cutoff)
+      .map(((asked, wait)) => asked + wait)
+    ready = answers.min() else cutoff
+    expect ready <= Clock.now() < ready + 100ms
+    expect draft.contains("2 new") == not answers.is_empty()
+    expect most_open(times, waits) <= 2
+  })
+}
+
 // ## Saving
 
 test "a saved draft isn't replaced when the late run comes and the command is run again" {
