@@ -31,6 +31,8 @@ None.
 17. Favoring a model never changes which runs are used, or the share of a model in another family.
 18. The order of the options never changes a draft, and nor does favoring a model twice.
 19. A point that's dropped after a fault never affects a position.
+20. At most two requests for one run are open at once, and none for a wanted run is given up before
+    `timeout_seconds` or the cutoff.
 
 ## Other rules
 - Since means are by the rounded shares, rounding can tip a mean to the next thousandth of a degree,
@@ -46,6 +48,8 @@ None.
 - Each model's tracks come from an HTTP feed of JSON files.
 - A run has arrived when its last byte has. The cutoff's own instant is in time.
 - A run that's refused is asked for again.
+- The pause before asking again counts from when a request for that run last began or ended, and is at
+  least 250 ms.
 - The reason for passing over a run is from its last request that ended by the cutoff. So a run that's
   still on its way then may be called unpublished.
 - A run is refused if it names another model, storm or start, if its hours don't rise, if it doesn't

@@ -149,7 +149,7 @@ that are so close that both agree with the mean between them. So read the spread
 | `max_miss_km` | 300 | A run is refused if it has the storm farther than this from where it was observed, |
 | `max_speed_kmh` | 150 | or moves faster than this, |
 | `max_gap_hours` | 24 | or has points farther apart than this |
-| `poll_seconds` | 15 | The pause before asking again, which shortens near the cutoff |
+| `poll_seconds` | 15 | The pause before asking again, which shortens to half of the time that's left |
 | `timeout_seconds` | 30 | How long one request may take |
 
 A model publishes each run at `FEED/STORM/YYYYMMDDHH.json`, and answers 404 until then. The hours
@@ -171,6 +171,11 @@ always short holds it to the cutoff.
 **A newer run beats an older one, however short it is,** since a track may end where the storm dies.
 It only has to reach the first of `hours`. So later hours can lose a position that the older run
 would have given them.
+
+### Feeds that stall
+If a request is still unanswered after the usual pause, its run is asked for again. The first request
+stays open, and its answer counts if it comes within `timeout_seconds` and by the cutoff. At most two
+requests for one run are open at once.
 
 ## What's proved, and what's tested
 The *inbox* is where the program holds the runs that have come, and a draft is made from it alone. The
@@ -247,8 +252,9 @@ These are tested with a simulated network and clock, and against real feeds.
 
 ### Speed and size
 With 200 models on a local server, scattered in every direction, the draft came 0.05 s after the
-cutoff, or 0.8 s with guidance for each of 120 hours. With 2,000 it came after 2.2 s, in under 100 MB.
+cutoff, or 0.8 s with guidance for each of 120 hours. With 2,000 it came after 2.2 s, in about 120 MB,
+or 190 MB if their feeds all hang.
 A record of 2,000 models and 19,000 replies was 11 MB, and took 0.05 s to save and 1 s to replay.
 Favoring all of 2,000 models made a replay about a fifth slower.
-Each model can hold a connection for each run that it's asked for, so the hard limit on open files has
-to allow that many, or feeds that hang can shut out the others.
+Each model can hold two connections for each run that it's asked for, which is six by default. The hard
+limit on open files has to allow that many, or feeds that hang can shut out the others.

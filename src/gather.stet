@@ -10,10 +10,14 @@ import ./forecast { Label }
 import ./inbox { Inbox, Setback }
 import ./report { date_and_time }
 import ./runs { Run, Storm }
+import ./schedule { Now, RunId, Schedule }
 
-const shortest_pause = 250ms
+// Each run has this many tasks, which take turns to ask for it. So one can ask while another's
+// request is unanswered.
+const max_open_requests = 2
 
 shared port Arrivals = Inbox { wants, receive, note, snapshot }
+shared port Turns = Schedule { take_turn, end_request }
 
 // One run of one model. `index` is the model's place in the inbox.
 data Errand { index: Size, feed: read Feed, storm: read Storm, age: Hour }
@@ -32,10 +36,16 @@ pub fn gather(feeds: [Feed], storm: Storm, rules: Rules, cutoff: Moment) -> Inbo
   claim any Inbox.snapshot(_) returned held { identical(held, result) }
 
   ages = rules.run_ages()
-  with Arrivals = Inbox(feeds.map(feed => feed.model), cutoff, rules.last_hour()) {
+  with Arrivals = Inbox(feeds.map(feed => feed.model), cutoff, rules.last_hour()),
+      Turns = Schedule(rules) {
     _ = tasks.within(cutoff - Clock.now(), () => tasks.each_index(feeds.size, index => {
-      tasks.each_index(ages.size, i => {
-        poll(Errand { index, feed: feeds[index], storm, age: ages[i] }, rules, cutoff)
+      tasks.each_index(ages.size * max_open_requests, i => {
+        age = ages[i % ages.size]
+        poll(Errand { index, feed: feeds[index], storm, age }, rules, cutoff)
+
+        // The model's other tasks have nothing left to get, and one that hangs mustn't hold up the
+        // draft.
+        if age == 0 { tasks.cancel_siblings() }
       })
     }))
 
@@ -51,28 +61,28 @@ fn poll(errand: Errand, rules: Rules, cutoff: Moment) {
     timeout: Duration.from_seconds(rules.timeout_seconds),
   }
 
+  run = RunId { index: errand.index, age: errand.age }
   while errand.is_wanted() {
+    if Turns.take_turn(run, now_before(cutoff)) is :wait(pause) {
+      if tasks.sleep(pause) is not :woke { return }
+      continue
+    }
+
     reply = client.send("/{errand.storm.id}/{stamp(errand.start())}.json", web.Request {})
 
     // Being cut off is no fault of the feed's.
     if reply is not :response(_) and tasks.is_canceled() { return }
 
-    // The model's other tasks are after older runs, and one that hangs mustn't hold up the draft.
-    if deliver(errand, reply, rules) and errand.age == 0 { tasks.cancel_siblings() }
-
-    // Nor must a pause after the last request.
-    if not errand.is_wanted() { return }
-    if tasks.sleep(pause(cutoff - Clock.now(), rules)) is not :woke { return }
+    deliver(errand, reply, rules)
+    Turns.end_request(run, now_before(cutoff))
   }
 }
 
-// The pauses shorten toward the cutoff, so that a run that's published just before it is seen.
-fn pause(time_left: Duration, rules: Rules) -> Duration {
-  min(Duration.from_seconds(rules.poll_seconds), max(time_left / 2, shortest_pause))
+fn now_before(cutoff: Moment) -> Now {
+  Now { clock: Clock.monotonic(), time_left: cutoff - Clock.now() }
 }
 
-// Returns whether the reply was a run that the inbox kept.
-fn deliver(errand: Errand, reply: web.SendResult, rules: Rules) -> Bool {
+fn deliver(errand: Errand, reply: web.SendResult, rules: Rules) {
   // The clock is read once the reply is here, so a slow run can't pass for one that came in time.
   claim before Arrivals.receive(index, _, now) { index == errand.index and Clock.now returned now }
   claim before Arrivals.note(index, _, _, now) { index == errand.index and Clock.now returned now }
@@ -80,12 +90,10 @@ fn deliver(errand: Errand, reply: web.SendResult, rules: Rules) -> Bool {
   arrived = Clock.now()
   run = run_in(reply, errand, rules) catch setback {
     if Arrivals.note(errand.index, errand.age, setback, arrived) { log(errand, "{setback}") }
-    return false
+    return
   }
 
-  is_kept = Arrivals.receive(errand.index, run, arrived)
-  if is_kept { log(errand, "has arrived") }
-  is_kept
+  if Arrivals.receive(errand.index, run, arrived) { log(errand, "has arrived") }
 }
 
 fn run_in(reply: web.SendResult, errand: Errand, rules: Rules) -> Run {
