@@ -27,17 +27,22 @@ shared type Feeds {
   postings: List<Posting> = [],
   requests: List<PeerRequest> = [],
   waits: Map<(Text, Text), Deque<Duration>> = Map(),
+  limit: RateLimit? = none,
+  answered: Deque<Moment> = Deque(),
 }
+
+// It's for all of the feeds together.
+data RateLimit { answers: Int, per: Duration = 1s }
 
 Feeds is Peers {
   fn respond(edit self, request: PeerRequest) -> FakeResponse {
     @requests.push(request)
-    ["GET", "AL09", file] = request.route else return FakeResponse { status: 400 }
-    wait = @waits.get_or_insert((request.peer, file), Deque()).pop_front() else 0s
+    if not @admits(request.at) { return FakeResponse { status: 429 } }
+
+    (model, file) = file_in(request) else return FakeResponse { status: 400 }
+    wait = @waits.get_or_insert((model, file), Deque()).pop_front() else 0s
     posting = @postings.last_where(each => {
-      each.model == request.peer
-        and file == file_name(each.age)
-        and request.at >= nine() + each.from
+      each.model == model and file == file_name(each.age) and request.at >= nine() + each.from
     }) else return FakeResponse { status: 404, delay_ms: wait.ms() }
 
     FakeResponse {
@@ -47,6 +52,28 @@ Feeds is Peers {
     }
   }
 }
+
+// Returns the model and the file's name. A model has a server of its own, or a folder on one.
+fn file_in(request: PeerRequest) -> (Text, Text)? {
+  match request.route {
+    ["GET", "AL09", file] => (request.peer, file)
+    ["GET", model, "AL09", file] => (model, file)
+    else => none
+  }
+}
+
+fn Feeds.admits(edit self, now: Moment) -> Bool {
+  limit = @limit else return true
+  while @answered.first() is some(oldest) and oldest <= now - limit.per {
+    _ = @answered.pop_front()
+  }
+
+  if @answered.size >= limit.answers { return false }
+  @answered.push_back(now)
+  true
+}
+
+fn Feeds.set_limit(edit self, limit: RateLimit) { @limit = limit }
 
 fn Feeds.post(edit self, take posting: Posting) { @postings.push(posting) }
 
@@ -58,7 +85,11 @@ fn Feeds.keep_waiting(edit self, model: Str, age: Int, waits: [Duration]) {
 
 fn Feeds.times_asked(self, model: Str, age: Int) -> List<Moment> {
   @requests
-    .filter(request => request.peer == model and request.route.last() == file_name(age))
+    .filter(
+      request => file_in(request) is some((asked, file))
+        and asked == model
+        and file == file_name(age)
+    )
     .map(request => request.at)
 }
 
@@ -117,10 +148,11 @@ fn with_feeds(postings: [Posting], scene: fn()) {
   scenarios.run(main, autostart: false, files: [("center.json", center_file())], scene)
 }
 
-// Each model is its own family, of weight 1.
+// Each model is its own family, of weight 1, and they all share a server.
 fn write_center(models: [Text], rules: Str = "") {
   families = models.map(model => {
-    json.object().put("name", model).put("weight", 1).raw_list("models", [listed(model)]).finish()
+    feed = json.object().put("name", model).put("feed", "{peer_address("shared")}/{model}").finish()
+    json.object().put("name", model).put("weight", 1).raw_list("models", [feed]).finish()
   })
 
   write_file("center.json", "\{\"rules\": \{{rules}}, \"families\": [{families.join(", ")}]}")
@@ -865,6 +897,34 @@ test "however slow its answers, the first that's in time counts, and two request
     expect ready <= Clock.now() < ready + 100ms
     expect draft.contains("2 new") == not answers.is_empty()
     expect most_open(times, waits) <= 2
+  })
+}
+
+// ## Servers with a rate limit
+
+// Returns the names of so many models. The new runs of the first `late` are never published.
+fn post_models(count: Int, late: Int = 0) -> List<Text> {
+  models = List.filled_by(count, i => "M{i}")
+  for i, model in models {
+    for age in [0, 6, 12] {
+      if age > 0 or i >= late { Peers.post(run_posting(model, age, daily_places(age))) }
+    }
+  }
+
+  models
+}
+
+fn daily_places(age: Int) -> List<(Int, F64, F64)> {
+  List.filled_by(6, day => (age + 24 * day, 20.0 + F64(day), -60.0))
+}
+
+test "late models don't shut out published ones on a server with a rate limit" {
+  rules = each("", `"poll_seconds": 2`)
+  models = post_models(24, late: 12)
+  Peers.set_limit(RateLimit { answers: 10 })
+  with_feeds([], () => {
+    write_center(each(models, models.reversed()), rules)
+    expect run_command(with_cutoff_in(1m)).stdout.contains("12 new, 12 standing in, 0 missing")
   })
 }
 
