@@ -928,6 +928,67 @@ test "late models don't shut out published ones on a server with a rate limit" {
   })
 }
 
+data Crowd { late: Late, published: Few, answers: Few, per_seconds: Few, poll_seconds: Poll }
+type Late = Int where 0 <= it <= 10
+type Few = Int where 1 <= it <= 4
+type Poll = Int where 1 <= it <= 15
+
+test "whatever the limit and however many are late, each model gets its newest run" (
+  crowd: Crowd,
+  are_late_first: Bool,
+) {
+  set_time_limit(120s)
+  models = post_models(crowd.late + crowd.published + 1, crowd.late)
+  per = 1s * crowd.per_seconds
+  Peers.set_limit(RateLimit { answers: crowd.answers, per })
+
+  // That's twice the time that the server needs to answer once for every run, and three pauses.
+  time_left = per * 2 * (3 * models.size).ceil_div(crowd.answers) + 3s * crowd.poll_seconds
+  with_feeds([], () => {
+    listing = if are_late_first { models } else { models.reversed() }
+    write_center(listing, "\"poll_seconds\": {crowd.poll_seconds}, \"hours\": [24]")
+    draft = run_command(with_cutoff_in(time_left)).stdout
+    expect draft.contains("{crowd.published + 1} new, {crowd.late} standing in, 0 missing")
+    expect not draft.contains("2027-02-28 18:00 stands in")
+    expect Clock.now() - nine() < time_left + 1s
+  })
+}
+
+test "a model that's always turned away costs only itself, and isn't asked much more for it" {
+  postings = [
+    Posting { ..whole_copy(0), model: "shut", status: 429 },
+    Posting { ..whole_copy(6), model: "shut", status: 429 },
+    northward("a", 0, 4, 120),
+    Posting { ..northward("b", 0, 4, 120), from: each(1m, 9m + 59s) },
+  ]
+  with_feeds(postings, () => {
+    write_center(["shut", "a", "b"])
+    draft = run_command(arguments).stdout
+    expect_at_cutoff()
+    expect draft.contains("2 new, 0 standing in, 1 missing") and draft.contains("status 429")
+    expect Peers.times_asked("shut", 0).size < 2 * Peers.times_asked("shut", 12).size
+  })
+}
+
+test "a server that turns runs away doesn't slow the asking of another" {
+  with_pieces([], () => {
+    set_peer("a", :status(429))
+    _ = run_command(arguments)
+
+    times = Peers.times_asked("b", 0)
+    for i in 1..38 { expect 15s <= times[i] - times[i - 1] < 15s + 100ms }
+  })
+}
+
+test "a replay is the same when runs were turned away" {
+  models = post_models(6, late: 3)
+  Peers.set_limit(RateLimit { answers: 2 })
+  with_feeds([], () => {
+    write_center(models)
+    expect_replays(with_cutoff_in(each(3s, 30s)), each("", "--json"))
+  })
+}
+
 // ## Saving
 
 test "a saved draft isn't replaced when the late run comes and the command is run again" {
