@@ -33,6 +33,8 @@ None.
 19. A point that's dropped after a fault never affects a position.
 20. At most two requests for one run are open at once, and none for a wanted run is given up before
     `timeout_seconds` or the cutoff.
+21. A run that's turned away doesn't keep losing to runs that are answered, and a server that turns nothing
+    away is asked at the usual pace.
 
 ## Other rules
 - Since means are by the rounded shares, rounding can tip a mean to the next thousandth of a degree,
@@ -50,6 +52,12 @@ None.
 - A run that's refused is asked for again.
 - The pause before asking again counts from when a request for that run last began or ended, and is at
   least 250 ms.
+- Only status 429 counts as being turned away. Feeds share a server if they have the same host and port.
+- The full backoff for a run that's turned away is `poll_seconds`, or 15 s if that's more. Its pauses grow
+  until they're between half of that and all of it.
+- Answered runs stop giving way once twice the full backoff has gone by in which no run on their server began
+  or stopped being turned away. So a feed that always gives 429 costs only its own model. Like any pause,
+  these shorten to half of the time that's left.
 - The reason for passing over a run is from its last request that ended by the cutoff. So a run that's
   still on its way then may be called unpublished.
 - A run is refused if it names another model, storm or start, if its hours don't rise, if it doesn't

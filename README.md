@@ -172,10 +172,14 @@ always short holds it to the cutoff.
 It only has to reach the first of `hours`. So later hours can lose a position that the older run
 would have given them.
 
-### Feeds that stall
+### Feeds that stall, or have a rate limit
 If a request is still unanswered after the usual pause, its run is asked for again. The first request
 stays open, and its answer counts if it comes within `timeout_seconds` and by the cutoff. At most two
 requests for one run are open at once.
+
+A run that's turned away with status 429 is asked for again within a second, and then after longer pauses,
+at scattered times. Meanwhile the runs that the same server has answered give way, so late models can't use
+up its limit. Other servers are asked as usual. `Retry-After` is ignored.
 
 ## What's proved, and what's tested
 The *inbox* is where the program holds the runs that have come, and a draft is made from it alone. The
@@ -234,9 +238,10 @@ The proofs don't rule out a crash.
 These are tested with a simulated network and clock, and against real feeds.
 - **Distances and headings,** and so whether two positions agree. The proofs take those as the program
   works them out. The spread and the scatter are only tested too.
-- **Gathering:** asking the feeds, asking again, reading their files, and handing each track to
-  the inbox as the right run of the right model. So is issuing on time, whatever the feeds do and while
-  standard error is unread.
+- **Gathering:** asking the feeds, asking again, reading their files, and handing each track to the inbox
+  as the right run of the right model. So are getting past a stalled request or a rate limit, having at
+  most two requests open for a run, and issuing on time, whatever the feeds do and while standard error is
+  unread.
 - **Reading the arguments and the center's file.** It's proved that the file lists no family twice, and
   that each model gets the weight of the family that it's listed under. That no two models have one name
   is checked on every run, before any feed is asked.
@@ -256,5 +261,7 @@ cutoff, or 0.8 s with guidance for each of 120 hours. With 2,000 it came after 2
 or 190 MB if their feeds all hang.
 A record of 2,000 models and 19,000 replies was 11 MB, and took 0.05 s to save and 1 s to replay.
 Favoring all of 2,000 models made a replay about a fifth slower.
+A server that answered ten requests a second gave the newest runs of 24 models, half of them late, in about
+10 s, and of 120 models in 35 s.
 Each model can hold two connections for each run that it's asked for, which is six by default. The hard
 limit on open files has to allow that many, or feeds that hang can shut out the others.

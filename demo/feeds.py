@@ -40,7 +40,7 @@ def run_file(model, age, turn, speed, last_hour):
 
 
 def serve(port, answer):
-    """Starts a server that replies with `answer(model, age)`, or with 404 if that's None."""
+    """Starts a server that replies with `answer(model, age)`, which is a run, a status, or None for 404."""
 
     class Handler(BaseHTTPRequestHandler):
         def do_GET(self):
@@ -49,7 +49,7 @@ def serve(port, answer):
             run = answer(model, age)
             body = json.dumps(run).encode()
             try:
-                self.send_response(404 if run is None else 200)
+                self.send_response(200 if isinstance(run, dict) else run or 404)
                 self.send_header("Content-Length", str(len(body)))
                 self.end_headers()
                 self.wfile.write(body)

@@ -61,7 +61,7 @@ fn poll(errand: Errand, rules: Rules, cutoff: Moment) {
     timeout: Duration.from_seconds(rules.timeout_seconds),
   }
 
-  run = RunId { index: errand.index, age: errand.age }
+  run = RunId { index: errand.index, age: errand.age, server: server_of(errand.feed) }
   while errand.is_wanted() {
     if Turns.take_turn(run, now_before(cutoff)) is :wait(pause) {
       if tasks.sleep(pause) is not :woke { return }
@@ -74,8 +74,13 @@ fn poll(errand: Errand, rules: Rules, cutoff: Moment) {
     if reply is not :response(_) and tasks.is_canceled() { return }
 
     deliver(errand, reply, rules)
-    Turns.end_request(run, now_before(cutoff))
+    Turns.end_request(run, reply.status(), now_before(cutoff))
   }
+}
+
+fn server_of(feed: Feed) -> Text {
+  address = feed.site.destination() else panic("a feed has an HTTP address")
+  "{address.host}:{address.port}".lower_ascii()
 }
 
 fn now_before(cutoff: Moment) -> Now {

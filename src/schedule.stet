@@ -1,16 +1,35 @@
 // Decides when each run is next asked for. It reads no clock, and is told the time.
+import random
 import ./center { Hour, Rules }
 
 const shortest_pause = 250ms
 
-// A run, by its model's place in the inbox and its age.
-pub data RunId { index: Size, age: Hour }
+// Rate limits often count by the second.
+const usual_limit_window = 1s
+
+// A server that's turning runs away is given this long a pause, even if `poll_seconds` is less.
+const shortest_full_backoff = 15s
+
+// `index` is its model's place in the inbox, and `server` is its feed's host and port.
+pub data RunId { index: Size, age: Hour, server: Text }
 
 // `time_left` is until the cutoff.
 pub data Now { clock: MonotonicTime, time_left: Duration }
 
-// A run that hasn't been asked for yet isn't in `due`.
-pub type Schedule { poll: Duration, due: Map<RunId, MonotonicTime> = Map() }
+// `runs` has those that have been asked for, and `backlogs` the servers that have turned any away.
+pub type Schedule {
+  poll: Duration,
+  runs: Map<RunId, Progress> = Map(),
+  backlogs: Map<Text, Backlog> = Map(),
+  jitter: random.Rng = random.new(0),
+}
+
+data Progress { due: MonotonicTime, state: State }
+type State = unanswered | answered | turned_away(since: MonotonicTime)
+
+// The runs that a server has turned away. Its answered runs give way until those have all been
+// tried again. But one may be turned away for good, so that lapses unless some run joins or leaves.
+data Backlog { retried: MonotonicTime, lapses: MonotonicTime }
 
 pub fn Schedule.new(rules: Rules) -> Schedule {
   Schedule { poll: Duration.from_seconds(rules.poll_seconds) }
@@ -21,14 +40,50 @@ pub type Turn = ask | wait(Duration)
 
 // The run is due again a pause after it's asked for, in case that request is never answered.
 pub fn Schedule.take_turn(edit self, run: RunId, now: Now) -> Turn {
-  if @due.get(run) is some(due) and due > now.clock { return :wait(due - now.clock) }
+  edit progress = @runs.get_or_insert(run, Progress { due: now.clock, state: :unanswered })
+  if progress.state is :answered and @backlogs.get(run.server) is some(backlog) {
+    progress.due = max(progress.due, min(backlog.retried, backlog.lapses))
+  }
 
-  @due[run] = now.clock + now.shortened(@poll)
+  if progress.due > now.clock { return :wait(progress.due - now.clock) }
+
+  progress.due = now.clock + now.shortened(@poll)
+  if progress.state is :answered { progress.state = :unanswered }
   :ask
 }
 
-pub fn Schedule.end_request(edit self, run: RunId, now: Now) {
-  @due[run] = now.clock + now.shortened(@poll)
+// `status` is none if the request ended without one.
+pub fn Schedule.end_request(edit self, run: RunId, status: u16?, now: Now) {
+  since = if @runs.get(run)?.state is some(:turned_away(first)) { first } else { none }
+  is_turned_away = status == 429
+  if is_turned_away != (since is not none) {
+    // That's time for the limit to clear, and then for each run in the backlog to have a try.
+    @backlog_of(run, now).lapses = now.clock + now.shortened(@full_backoff() * 2)
+  }
+
+  if is_turned_away {
+    @back_off(run, since else now.clock, now)
+  } else {
+    state: State = if status is none { :unanswered } else { :answered }
+    @runs[run] = Progress { due: now.clock + now.shortened(@poll), state }
+  }
+}
+
+// The pause is short at first, and grows. It's drawn, so that the same runs aren't always last.
+fn Schedule.back_off(edit self, run: RunId, since: MonotonicTime, now: Now) {
+  longest = now.shortened(min(now.clock - since + usual_limit_window, @full_backoff()))
+  shortest = max(longest / 2, shortest_pause)
+  due = now.clock + Duration.from_ms(@jitter.between(shortest.ms(), longest.ms()))
+  @runs[run] = Progress { due, state: :turned_away(since) }
+
+  edit backlog = @backlog_of(run, now)
+  backlog.retried = max(backlog.retried, due + usual_limit_window)
+}
+
+fn Schedule.full_backoff(self) -> Duration { max(@poll, shortest_full_backoff) }
+
+fn Schedule.backlog_of(edit self, run: RunId, now: Now) -> edit Backlog {
+  @backlogs.get_or_insert(run.server, Backlog { retried: now.clock, lapses: now.clock })
 }
 
 // Pauses shorten toward the cutoff, so that a run that's published just before it is seen.

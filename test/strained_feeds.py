@@ -4,6 +4,7 @@ import json
 import os
 import subprocess
 import sys
+import threading
 import time
 from collections import Counter
 from datetime import datetime, timezone
@@ -56,4 +57,22 @@ def test_requests_that_stall():
     assert [asked[model, 0] for model in models] == [2] * 100
 
 
+def test_a_rate_limit():
+    """The server answers ten requests a second, and the first 12 of its 24 models are late."""
+    answered, lock = [], threading.Lock()
+
+    def answer(model, age):
+        with lock:
+            if len(answered) >= 10 and time.monotonic() - answered[-10] < 1:
+                return 429
+            answered.append(time.monotonic())
+        return None if age == 0 and int(model[1:]) < 12 else feeds.run_file(model, age, 0, 17, 132)
+
+    feeds.serve(PORT + 1, answer)
+    draft, overrun = advisory(PORT + 1, [f"M{n}" for n in range(24)], 30, poll_seconds=2)
+    assert "12 new, 12 standing in, 0 missing" in draft, draft
+    assert -0.1 < overrun < 5, overrun
+
+
 test_requests_that_stall()
+test_a_rate_limit()
