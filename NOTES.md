@@ -12,7 +12,7 @@ None.
 5. Waiting ends at the cutoff and the draft comes out, whatever the feeds do, and whether or not
    anyone reads standard error.
 6. An older run only stands in after it's moved to the observed position, and the draft says so, and
-   why. It also says so if a new run starts over 100 km from there.
+   why. A new run isn't moved, and the draft says if it starts over 100 km from there.
 7. Groups of models that head different ways are never averaged together. A chain of agreeing models
    joins all of a group, without going outside it.
 8. Models with at least four fifths of a group's weight agree with the position that's given for it.
@@ -56,8 +56,8 @@ None.
 - The full backoff for a run that's turned away is `poll_seconds`, or 15 s if that's more. Its pauses grow
   until they're between half of that and all of it.
 - Answered runs stop giving way once twice the full backoff has gone by in which no run on their server began
-  or stopped being turned away. So a feed that always gives 429 costs only its own model. Like any pause,
-  these shorten to half of the time that's left.
+  or stopped being turned away. So a feed that always gives 429 can delay others on its server, but can't shut
+  them out. Like any pause, this wait and the backoff shorten to half of the time that's left.
 - The reason for passing over a run is from its last request that ended by the cutoff. So a run that's
   still on its way then may be called unpublished.
 - A run is refused if it names another model, storm or start, if its hours don't rise, if it doesn't

@@ -194,7 +194,8 @@ Filling the inbox and wording the draft are mostly only tested, as the second li
 - **Faults in a track.** The track that's made from a file's points is exactly those before the first gap,
   too fast a step or point off the map, so a point that's dropped is in no track. The points are refused
   exactly when their hours don't rise, or such a fault comes before they reach the last hour that's wanted.
-  Working out that hour for a new or older run is only tested, and so are the words of the refusal.
+  Working out that hour for a new or older run is only tested. So are reading a point's degrees, telling
+  whether they're on the map, and the words of the refusal.
 - **Stand-ins.** An older run starts from exactly the observed position. At every later hour it's
   where that run has the storm at the same time, moved by the same degrees. A new run isn't moved.
   Between a track's points the storm moves steadily, and nothing is made up beyond its ends. The

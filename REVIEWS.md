@@ -1,4 +1,5 @@
 # Reviews
+The owner has decided the cases below. Cases 5, 10, 12, 14 and 15 are fixed, and the others stay as they are.
 
 ## 2027-01-09, after `--favor` was added
 **No bug was found.**

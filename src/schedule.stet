@@ -7,7 +7,7 @@ const shortest_pause = 250ms
 // Rate limits often count by the second.
 const usual_limit_window = 1s
 
-// A server that's turning runs away is given this long a pause, even if `poll_seconds` is less.
+// A run that keeps being turned away backs off this far, even if `poll_seconds` is less.
 const shortest_full_backoff = 15s
 
 // `index` is its model's place in the inbox, and `server` is its feed's host and port.
@@ -27,8 +27,9 @@ pub type Schedule {
 data Progress { due: MonotonicTime, state: State }
 type State = unanswered | answered | turned_away(since: MonotonicTime)
 
-// The runs that a server has turned away. Its answered runs give way until those have all been
-// tried again. But one may be turned away for good, so that lapses unless some run joins or leaves.
+// The runs that a server has turned away, which will all have had their next try by `retried`. Its
+// answered runs give way until then. But one may be turned away for good, so they only do until
+// `lapses`, which is put off whenever a run joins the backlog or leaves it.
 data Backlog { retried: MonotonicTime, lapses: MonotonicTime }
 
 pub fn Schedule.new(rules: Rules) -> Schedule {
