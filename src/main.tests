@@ -130,32 +130,48 @@ fn run_posting(model: Str, age: Int, places: [(Int, F64, F64)]) -> Posting {
 
 const arguments = "center.json --storm AL09 --time 2027-03-01T06:00:00Z --lat 20 --lon -60 --cutoff 2027-03-01T09:10:00Z"
 
-fn center_file() -> Text {
-  """
-    \{"rules": \{"hours": [12, 24]}, "families": [
-      \{"name": "atlas", "weight": 1, "models": [{listed("atl")}, {listed("ate")}]},
-      \{"name": "boreas", "weight": 1, "models": [{listed("bor")}]}
-    ]}
-    """
+// A family, as a center's file or a record lists it.
+data Kin { name: Text, weight: Int = 1, models: List<Text> }
+
+// Each model is its own family, of weight 1.
+fn lone_families(models: [Text]) -> List<Kin> {
+  models.map(model => Kin { name: model.lower_ascii(), models: [model] })
 }
 
-fn listed(model: Str) -> Text {
-  json.object().put("name", model).put("feed", peer_address(model)).finish()
+// `model_json` writes one model. Some tests replace pieces of this text, so its spacing matters.
+fn Kin.text(self, model_json: fn(Str) -> Text) -> Text {
+  listed = @models.map(model => model_json(model)).join(", ")
+  "\{\"name\": \"{@name}\", \"weight\": {@weight}, \"models\": [{listed}]}"
 }
 
-fn with_feeds(postings: [Posting], scene: fn()) {
+// `rules` is what goes between the braces of the file's rules.
+data Center { families: List<Kin>, rules: Text = "", has_one_server: Bool = false }
+
+fn Center.file(self) -> Text {
+  listed = @families.map(family => family.text(model => {
+    feed = if @has_one_server { "{peer_address("shared")}/{model}" } else { peer_address(model) }
+    json.object().put("name", model).put("feed", feed).finish()
+  }))
+
+  "\{\"rules\": \{{@rules}}, \"families\": [\n{listed.join(",\n")}\n]}"
+}
+
+const usual_center = Center {
+  families: [
+    Kin { name: "atlas", models: ["atl", "ate"] },
+    Kin { name: "boreas", models: ["bor"] },
+  ],
+  rules: `"hours": [12, 24]`,
+}
+
+// Each model is its own family, and they all share a server.
+fn on_one_server(models: [Text], rules: Str = "") -> Center {
+  Center { families: lone_families(models), rules, has_one_server: true }
+}
+
+fn with_feeds(postings: [Posting], center: Center = usual_center, scene: fn()) {
   for posting in postings { Peers.post(posting) }
-  scenarios.run(main, autostart: false, files: [("center.json", center_file())], scene)
-}
-
-// Each model is its own family, of weight 1, and they all share a server.
-fn write_center(models: [Text], rules: Str = "") {
-  families = models.map(model => {
-    feed = json.object().put("name", model).put("feed", "{peer_address("shared")}/{model}").finish()
-    json.object().put("name", model).put("weight", 1).raw_list("models", [feed]).finish()
-  })
-
-  write_file("center.json", "\{\"rules\": \{{rules}}, \"families\": [{families.join(", ")}]}")
+  scenarios.run(main, autostart: false, files: [("center.json", center.file())], scene)
 }
 
 // ## Gathering
@@ -222,19 +238,9 @@ fn short_copy(age: Int) -> Posting { northward("b", age, 2, 24) }
 fn whole_copy(age: Int) -> Posting { northward("b", age, 3, 72) }
 
 // Guidance is for hours 24 and 72. The new run of a is whole from the start, and b has these.
-fn with_pieces(postings: [Posting], scene: fn()) {
-  with_feeds([northward("a", 0, 4, 72)] + postings, () => {
-    write_file(
-      "center.json",
-      """
-        \{"rules": \{"hours": [24, 72]}, "families": [
-          \{"name": "a", "weight": 1, "models": [{listed("a")}]},
-          \{"name": "b", "weight": 1, "models": [{listed("b")}]}
-        ]}
-        """,
-    )
-    scene()
-  })
+fn with_feed_of_b(postings: [Posting], more_rules: Str = "", scene: fn()) {
+  center = Center { families: lone_families(["a", "b"]), rules: "{more_rules}\"hours\": [24, 72]" }
+  with_feeds([northward("a", 0, 4, 72)] + postings, center, scene)
 }
 
 // The rows of the draft's table, with one space between words.
@@ -245,7 +251,7 @@ fn rows_of(draft: Str) -> List<Text> {
 fn expect_at_cutoff() { expect 10m <= Clock.now() - nine() < 10m + 1s }
 
 test "a short new run is asked for again, and the draft comes once it's whole" {
-  with_pieces([short_copy(0), Posting { ..whole_copy(0), from: 2m }], () => {
+  with_feed_of_b([short_copy(0), Posting { ..whole_copy(0), from: 2m }], () => {
     run = run_command(arguments)
     expect 2m <= Clock.now() - nine() < 2m + 16s
     expect rows_of(run.stdout) == [
@@ -262,7 +268,7 @@ test "a short new run beats a whole older one, and the rest of it is too late af
     Posting { ..whole_copy(0), from: 10m + 1ms },
     Posting { ..whole_copy(0), from: 9m + 50s, delay_ms: 11_000 },
   )
-  with_pieces([short_copy(0), late, whole_copy(6)], () => {
+  with_feed_of_b([short_copy(0), late, whole_copy(6)], () => {
     draft = run_command(arguments).stdout
     expect_at_cutoff()
     expect rows_of(draft)
@@ -281,7 +287,7 @@ test "only a sound copy that reaches further changes what the draft has of a run
     Posting { ..northward("b", 0, 3, 24), from: 4m },
     Posting { ..whole, from: 5m, status: 404 },
   ]
-  with_pieces(postings, () => {
+  with_feed_of_b(postings, () => {
     draft = run_command(arguments).stdout
     expect_at_cutoff()
     expect rows_of(draft)[0] == "24 222 km all N 23.00N 60.00W 111 km 100% a b"
@@ -290,7 +296,7 @@ test "only a sound copy that reaches further changes what the draft has of a run
 }
 
 test "a short older run is asked for again too" {
-  with_pieces([short_copy(6), Posting { ..whole_copy(6), from: 2m }], () => {
+  with_feed_of_b([short_copy(6), Posting { ..whole_copy(6), from: 2m }], () => {
     draft = run_command(arguments).stdout
     expect_at_cutoff()
     expect rows_of(draft) == [
@@ -302,7 +308,7 @@ test "a short older run is asked for again too" {
 }
 
 test "the JSON says when the copy in use arrived, and the last hour of the advisory that it reaches" {
-  with_pieces([short_copy(6), Posting { ..whole_copy(6), from: 2m }], () => {
+  with_feed_of_b([short_copy(6), Posting { ..whole_copy(6), from: 2m }], () => {
     written = json.parse(run_command("{arguments} --json").stdout)
     run = written.at("models").item(1).at("run")
     expect run.at("last_hour").int() == 72
@@ -317,9 +323,7 @@ test "a feed is left alone for poll_seconds between requests, until the cutoff i
   age = each(0, 6)
   postings: List<Posting> = each([short_copy(age)], [])
   (rule, pause) = each(("", 15s), (`"poll_seconds": 40, `, 40s))
-  with_pieces(postings, () => {
-    listing = read_file("center.json") else panic("it was written")
-    write_file("center.json", listing.replace(`"hours"`, rule + `"hours"`))
+  with_feed_of_b(postings, rule, () => {
     _ = run_command(arguments)
 
     times = Peers.times_asked("b", age)
@@ -333,7 +337,7 @@ test "a feed is left alone for poll_seconds between requests, until the cutoff i
 
 test "a run that's final isn't asked for again" {
   age = each(0, 6)
-  with_pieces([whole_copy(age)], () => {
+  with_feed_of_b([whole_copy(age)], () => {
     _ = run_command(arguments)
     expect Peers.times_asked("a", 0).size == 1 and Peers.times_asked("b", age).size == 1
   })
@@ -380,7 +384,7 @@ test "whatever a feed has from minute to minute, the draft uses the right copy" 
   pieces.dedup_by(piece => (piece.minute, piece.age))
   expected = expected_copy(pieces.filter(piece => piece.minute <= 3))
 
-  with_pieces(pieces.map(piece => piece.posting()), () => {
+  with_feed_of_b(pieces.map(piece => piece.posting()), () => {
     written = json.parse(run_command("{arguments.replace("T09:10:00", "T09:03:30")} --json").stdout)
     ready = if expected is some(used) and used.age == 0 and used.days >= 3 {
       1m * used.minute
@@ -408,14 +412,14 @@ test "whatever a feed has from minute to minute, the draft uses the right copy" 
 
 // A model, and where it has the storm at hour 72.
 data Bound { model: Text, north: F64, east: F64 }
-data Kin { name: Text, weight: Int, models: List<Bound> }
+data BoundFamily { name: Text, weight: Int, models: List<Bound> }
 
-fn lone(model: Str, weight: Int, north: F64, east: F64) -> Kin {
-  Kin { name: model, weight, models: [Bound { model, north, east }] }
+fn lone(model: Str, weight: Int, north: F64, east: F64) -> BoundFamily {
+  BoundFamily { name: model, weight, models: [Bound { model, north, east }] }
 }
 
 // Runs the tool for hour 72 alone, with each model's new run moving steadily to its place.
-fn run_at_72(families: [Kin], options: Str = "", min_families: Int = 2) -> CommandResult {
+fn run_at_72(families: [BoundFamily], options: Str = "", min_families: Int = 2) -> CommandResult {
   for bound in families.flat_map(family => family.models) {
     Peers.post(run_posting(bound.model, 0, [0, 24, 48, 72].map(hour => {
       part = F64(hour) / 72.0
@@ -423,39 +427,35 @@ fn run_at_72(families: [Kin], options: Str = "", min_families: Int = 2) -> Comma
     })))
   }
 
-  listing = families.map(family => {
-    json.object()
-      .put("name", family.name)
-      .put("weight", family.weight)
-      .raw_list("models", family.models.map(bound => listed(bound.model)))
-      .finish()
-  })
+  center = Center {
+    families: families.map(family => Kin {
+      name: family.name,
+      weight: family.weight,
+      models: family.models.map(bound => bound.model),
+    }),
+    rules: "\"hours\": [72], \"min_families\": {min_families}",
+  }
 
-  write_file(
-    "center.json",
-    """
-      \{"rules": \{"hours": [72], "min_families": {min_families}}, "families": [{listing.join(", ")}]}
-      """,
-  )
+  write_file("center.json", center.file())
   run_command(arguments + options)
 }
 
-fn draft_at_72(families: [Kin], options: Str = "") -> Text {
+fn draft_at_72(families: [BoundFamily], options: Str = "") -> Text {
   run = run_at_72(families, options)
   expect run.exit_code == 0
   run.stdout
 }
 
-fn rows_at_72(families: [Kin]) -> List<Text> { rows_of(draft_at_72(families)) }
+fn rows_at_72(families: [BoundFamily]) -> List<Text> { rows_of(draft_at_72(families)) }
 
 // Two models go west and two go north, and a light ensemble fills the space between them.
-fn bridged_branches(west_weight: Int, north_weight: Int) -> List<Kin> {
+fn bridged_branches(west_weight: Int, north_weight: Int) -> List<BoundFamily> {
   [
     lone("a", west_weight, 22.0, -72.0),
     lone("b", west_weight, 23.0, -72.0),
     lone("c", north_weight, 31.0, -60.0),
     lone("d", north_weight, 31.0, -59.0),
-    Kin {
+    BoundFamily {
       name: "ensemble",
       weight: 1,
       models: [
@@ -470,7 +470,8 @@ fn bridged_branches(west_weight: Int, north_weight: Int) -> List<Kin> {
 
 test "a light ensemble doesn't hide a split, in either order of the center's file" {
   forward = bridged_branches(10, 10)
-  backward = forward.reversed().map(family => Kin { ..family, models: family.models.reversed() })
+  backward =
+    forward.reversed().map(family => BoundFamily { ..family, models: family.models.reversed() })
   with_feeds([], () => {
     families = each(forward, backward)
     expect rows_at_72(families) == [
@@ -554,7 +555,7 @@ test "families that agree get their position, though the cuts went between them"
 }
 
 // Only e disagrees with the mean.
-fn with_straggler(weight: Int) -> List<Kin> {
+fn with_straggler(weight: Int) -> List<BoundFamily> {
   ["a", "b", "c"].map(model => lone(model, 10, 30.0, -60.0))
     + [lone("d", 10, 30.0, -56.0), lone("e", weight, 30.0, -52.0)]
 }
@@ -567,10 +568,10 @@ test "a group stays whole if exactly a fifth of its weight disagrees" {
 }
 
 // As `with_straggler`, but a has several models in one place, so their shares may be rounded.
-fn with_ensemble(size: Int, weight: Int, b_weight: Int) -> List<Kin> {
+fn with_ensemble(size: Int, weight: Int, b_weight: Int) -> List<BoundFamily> {
   models = List.filled_by(size, i => Bound { model: "a{i + 1}", north: 30.0, east: -60.0 })
   [
-    Kin { name: "a", weight, models },
+    BoundFamily { name: "a", weight, models },
     lone("b", b_weight, 30.0, -60.0),
     lone("c", weight, 30.0, -60.0),
     lone("d", weight, 30.0, -56.0),
@@ -599,7 +600,7 @@ test "no position is given that over a fifth disagrees with, even if rounding mo
   size = each(2, 3)
   models = List.filled_by(size, i => Bound { model: "a{i + 1}", north: 21.5, east: -60.0 })
   families = [
-    Kin { name: "a", weight: 1, models },
+    BoundFamily { name: "a", weight: 1, models },
     lone("b", 1, 20.1, -60.0),
     lone("c", 2, 18.603, -60.0),
   ]
@@ -636,7 +637,7 @@ test "models that differ only in speed stay one group" {
 // ## The families behind a position
 
 // How many families the JSON gives for each group.
-fn families_at_72(families: [Kin]) -> List<Text> {
+fn families_at_72(families: [BoundFamily]) -> List<Text> {
   json.parse(run_at_72(families, " --json").stdout)
     .at("hours")
     .item(0)
@@ -646,14 +647,14 @@ fn families_at_72(families: [Kin]) -> List<Text> {
 }
 
 // Only a3 joins b to the others, and b doesn't agree with their mean.
-fn with_bystander() -> List<Kin> {
+fn with_bystander() -> List<BoundFamily> {
   models = [("a1", -60.0), ("a2", -60.0), ("a3", -56.5)].map(((model, east)) => Bound {
     model,
     north: 30.0,
     east,
   })
 
-  [Kin { name: "a", weight: 10, models }, lone("b", 1, 30.0, -52.0)]
+  [BoundFamily { name: "a", weight: 10, models }, lone("b", 1, 30.0, -52.0)]
 }
 
 test "a family that's in the group but doesn't agree with its mean doesn't give it a position" {
@@ -833,7 +834,7 @@ fn most_open(times: [Moment], waits: [Duration]) -> Int {
 
 test "a run whose first request is never answered is asked for again in time" {
   time_left = each(25s, 4s)
-  with_pieces([whole_copy(0), whole_copy(6), whole_copy(12)], () => {
+  with_feed_of_b([whole_copy(0), whole_copy(6), whole_copy(12)], () => {
     Peers.keep_waiting("b", 0, [stall])
     expect run_command(with_cutoff_in(time_left)).stdout.contains("2 new, 0 standing in, 0 missing")
     expect Clock.now() - nine() < time_left
@@ -841,7 +842,7 @@ test "a run whose first request is never answered is asked for again in time" {
 }
 
 test "a slow answer still counts after its run has been asked for again" {
-  with_pieces([Posting { ..whole_copy(0), delay_ms: 20_000 }, whole_copy(6)], () => {
+  with_feed_of_b([Posting { ..whole_copy(0), delay_ms: 20_000 }, whole_copy(6)], () => {
     expect run_command(with_cutoff_in(25s)).stdout.contains("2 new")
     expect Clock.now() - nine() < 21s
   })
@@ -850,7 +851,7 @@ test "a slow answer still counts after its run has been asked for again" {
 test "a feed that never answers has two requests open for a run, and no more" {
   time_left = each(25s, 5m)
   stalls = List.filled(100, stall)
-  with_pieces([whole_copy(0), whole_copy(6)], () => {
+  with_feed_of_b([whole_copy(0), whole_copy(6)], () => {
     Peers.keep_waiting("b", 0, stalls)
     expect run_command(with_cutoff_in(time_left)).stdout.contains("1 new, 1 standing in")
     expect time_left <= Clock.now() - nine() < time_left + 1s
@@ -868,7 +869,7 @@ test "whichever request stalls, a run that's published two seconds before the cu
   answered_first: Turn,
 ) {
   age = if is_new { 0 } else { 6 }
-  with_pieces([Posting { ..whole_copy(age), from: 1s * published }], () => {
+  with_feed_of_b([Posting { ..whole_copy(age), from: 1s * published }], () => {
     Peers.keep_waiting("b", age, List.filled(answered_first, 0s) + [stall])
     draft = run_command(with_cutoff_in(1s * (published + to_spare + 2))).stdout
     expect draft.contains(if is_new { "2 new" } else { "1 new, 1 standing in" })
@@ -884,7 +885,7 @@ test "however slow its answers, the first that's in time counts, and two request
   // The odd fractions keep an answer from tying with a timeout or the cutoff.
   waits = drawn.map(seconds => 1s * seconds + 10s + 330ms)
   cutoff = nine() + 2s * (to_spare + 1)
-  with_pieces([whole_copy(0)], () => {
+  with_feed_of_b([whole_copy(0)], () => {
     Peers.keep_waiting("b", 0, waits)
     draft = run_command(with_cutoff_in(cutoff - nine())).stdout
 
@@ -922,8 +923,7 @@ test "late models don't shut out published ones on a server with a rate limit" {
   rules = each("", `"poll_seconds": 2`)
   models = post_models(24, late: 12)
   Peers.set_limit(RateLimit { answers: 10 })
-  with_feeds([], () => {
-    write_center(each(models, models.reversed()), rules)
+  with_feeds([], on_one_server(each(models, models.reversed()), rules), () => {
     expect run_command(with_cutoff_in(1m)).stdout.contains("12 new, 12 standing in, 0 missing")
   })
 }
@@ -944,9 +944,9 @@ test "whatever the limit and however many are late, each model gets its newest r
 
   // That's twice the time that the server needs to answer once for every run, and three pauses.
   time_left = per * 2 * (3 * models.size).ceil_div(crowd.answers) + 3s * crowd.poll_seconds
-  with_feeds([], () => {
-    listing = if are_late_first { models } else { models.reversed() }
-    write_center(listing, "\"poll_seconds\": {crowd.poll_seconds}, \"hours\": [24]")
+  listing = if are_late_first { models } else { models.reversed() }
+  rules = "\"poll_seconds\": {crowd.poll_seconds}, \"hours\": [24]"
+  with_feeds([], on_one_server(listing, rules), () => {
     draft = run_command(with_cutoff_in(time_left)).stdout
     expect draft.contains("{crowd.published + 1} new, {crowd.late} standing in, 0 missing")
     expect not draft.contains("2027-02-28 18:00 stands in")
@@ -961,8 +961,7 @@ test "a model that's always turned away costs only itself, and isn't asked much 
     northward("a", 0, 4, 120),
     Posting { ..northward("b", 0, 4, 120), from: each(1m, 9m + 59s) },
   ]
-  with_feeds(postings, () => {
-    write_center(["shut", "a", "b"])
+  with_feeds(postings, on_one_server(["shut", "a", "b"]), () => {
     draft = run_command(arguments).stdout
     expect_at_cutoff()
     expect draft.contains("2 new, 0 standing in, 1 missing") and draft.contains("status 429")
@@ -971,7 +970,7 @@ test "a model that's always turned away costs only itself, and isn't asked much 
 }
 
 test "a server that turns runs away doesn't slow the asking of another" {
-  with_pieces([], () => {
+  with_feed_of_b([], () => {
     set_peer("a", :status(429))
     _ = run_command(arguments)
 
@@ -983,8 +982,7 @@ test "a server that turns runs away doesn't slow the asking of another" {
 test "a replay is the same when runs were turned away" {
   models = post_models(6, late: 3)
   Peers.set_limit(RateLimit { answers: 2 })
-  with_feeds([], () => {
-    write_center(models)
+  with_feeds([], on_one_server(models), () => {
     expect_replays(with_cutoff_in(each(3s, 30s)), each("", "--json"))
   })
 }
@@ -1053,7 +1051,7 @@ test "a record lists what came of one model in order, without repeats or address
     Posting { ..short_copy(0), from: 2m },
     Posting { ..whole_copy(0), from: 3m },
   ]
-  with_pieces(postings, () => {
+  with_feed_of_b(postings, () => {
     expect run_command("{arguments} --record record.json").exit_code == 0
     expect not saved_record().contains("http") and not saved_record().contains("feed")
 
@@ -1100,7 +1098,7 @@ test "a record that would replace a file or the draft is refused at the start" {
     run = run_command("{arguments} {options}")
     expect run.exit_code == 2 and run.stdout == "" and run.stderr.contains(cause)
     expect Peers.requests.is_empty()
-    expect read_file("center.json") == center_file() and read_file("same.txt") is none
+    expect read_file("center.json") == usual_center.file() and read_file("same.txt") is none
   })
 }
 
@@ -1171,17 +1169,22 @@ fn points_reply(model: Str, age: Int, arrived: Str, places: [(F64, F64)]) -> Tex
 
 fn along(east: F64, norths: [F64]) -> List<(F64, F64)> { norths.map(north => (north, east)) }
 
-fn record_of(families: Str, rules: Str, replies: [Text]) -> Text {
+fn record_of(families: [Kin], rules: Str, replies: [Text]) -> Text {
+  listed = families.map(family => family.text(model => "\"{model}\"")).join(", ")
   """
     \{"storm": "AL09", "time": "2027-09-14T12:00:00Z", "observed": \{"lat": 20, "lon": -60},
-    "cutoff": "2027-09-14T15:00:00Z", "families": [{families}], "rules": {rules},
+    "cutoff": "2027-09-14T15:00:00Z", "families": [{listed}], "rules": {rules},
     "replies": [{replies.join(",\n")}]}
     """
 }
 
 // B's new run is unpublished, down, refused and then late. C's is short until the cutoff's instant.
 fn eventful_record(more: [Text] = []) -> Text {
-  families = `{"name": "a", "weight": 2, "models": ["A1", "A2"]}, {"name": "b", "weight": 1, "models": ["B"]}, {"name": "c", "weight": 1, "models": ["C"]}`
+  families = [
+    Kin { name: "a", weight: 2, models: ["A1", "A2"] },
+    Kin { name: "b", models: ["B"] },
+    Kin { name: "c", models: ["C"] },
+  ]
   replies: List<Text> = [
     points_reply("A1", 0, "14:00:01", along(-60.0, [20.0, 24.0, 28.0, 32.0])),
     reason_reply("B", "14:00:01", "wasn't published when last asked for"),
@@ -1511,7 +1514,11 @@ test "only a replay can set aside, and only by a name that's exactly in the reco
 
 // A1 comes last. A4 ends at hour 24, and so does B1's stand-in.
 fn ensemble_record() -> Text {
-  families = `{"name": "a", "weight": 2, "models": ["A1", "A2", "A3", "A4"]}, {"name": "b", "weight": 1, "models": ["B1", "B2", "B3"]}, {"name": "c", "weight": 1, "models": ["C"]}`
+  families = [
+    Kin { name: "a", weight: 2, models: ["A1", "A2", "A3", "A4"] },
+    Kin { name: "b", models: ["B1", "B2", "B3"] },
+    Kin { name: "c", models: ["C"] },
+  ]
   replies: List<Text> = [
     reason_reply("B1", "14:00:00", "wasn't published when last asked for"),
     points_reply("B1", 6, "14:01:00", [(20.5, -60.5), (24.5, -59.7)]),
@@ -1634,7 +1641,11 @@ test "a model that's missing can be favored" {
 
 // A1 turns west, and only A2 joins it to the others.
 fn outlier_record() -> Text {
-  families = `{"name": "a", "weight": 3, "models": ["A1", "A2", "A3", "A4", "A5", "A6"]}, {"name": "b", "weight": 2, "models": ["B"]}, {"name": "c", "weight": 1, "models": ["C"]}`
+  families = [
+    Kin { name: "a", weight: 3, models: ["A1", "A2", "A3", "A4", "A5", "A6"] },
+    Kin { name: "b", weight: 2, models: ["B"] },
+    Kin { name: "c", models: ["C"] },
+  ]
   turns = [
     ("A1", -2.0),
     ("A2", -1.0),
@@ -1730,19 +1741,6 @@ test "only a replay can favor, and only by a name that's exactly in the record" 
 }
 
 // ## New runs that start far from the storm
-
-// Each model is its own family, of weight 1.
-fn lone_families(models: [Str]) -> Text {
-  listing = models.map(model => {
-    json.object()
-      .put("name", model.lower_ascii())
-      .put("weight", 1)
-      .texts("models", [model])
-      .finish()
-  })
-
-  listing.join(", ")
-}
 
 // It has each point's hour from the run's own start, its latitude and its longitude.
 fn track_reply(model: Str, age: Int, arrived: Str, places: [(Int, F64, F64)]) -> Text {
@@ -1896,7 +1894,7 @@ test "a run, new or older, ends at its last point before a jump, a place off the
     ]),
     reason_reply("B", "14:50:00", "wasn't published when last asked for"),
   ]
-  families = lone_families(["A", "B"]) + `, {"name": "c", "weight": 2, "models": ["C"]}`
+  families = lone_families(["A", "B"]) + [Kin { name: "c", weight: 2, models: ["C"] }]
   with_feeds([], () => {
     run = replayed(
       record_of(families, `{"hours": [24, 48], "stand_in_ages": [6]}`, replies),
@@ -1958,19 +1956,22 @@ test "a fault before the last hour still refuses a run, and so do hours that don
 
 test "a run that's cut at a fault is final, and its record replays" {
   places = [0, 24, 48, 72, 96, 120, 168].map(hour => (hour, 20.0 + F64(hour) / 8.0, -60.0))
-  with_feeds([northward("a", 0, 4, 120), run_posting("b", 0, places)], () => {
-    write_center(["a", "b"])
-    format = each("", "--json")
-    expect_replays(arguments, format)
-    expect Clock.now() - nine() < 1s
+  with_feeds(
+    [northward("a", 0, 4, 120), run_posting("b", 0, places)],
+    on_one_server(["a", "b"]),
+    () => {
+      format = each("", "--json")
+      expect_replays(arguments, format)
+      expect Clock.now() - nine() < 1s
 
-    draft = run_command("--replay record.json {format}").stdout
-    if format == "" {
-      expect draft.contains("2 new")
-    } else {
-      expect json.parse(draft).at("models").item(1).at("run").at("last_hour").int() == 120
-    }
-  })
+      draft = run_command("--replay record.json {format}").stdout
+      if format == "" {
+        expect draft.contains("2 new")
+      } else {
+        expect json.parse(draft).at("models").item(1).at("run").at("last_hour").int() == 120
+      }
+    },
+  )
 }
 
 // ## Replaying what was recorded
@@ -1986,7 +1987,7 @@ test "whatever a feed has from minute to minute, a replay is the same" (
   drawn: Pieces,
   is_json: Bool,
 ) {
-  with_pieces(drawn.sorted_by(piece => piece.minute).map(piece => piece.posting()), () => {
+  with_feed_of_b(drawn.sorted_by(piece => piece.minute).map(piece => piece.posting()), () => {
     command = arguments.replace("T09:10:00", "T09:03:30.000500")
     expect_replays(command, if is_json { "--json" } else { "" })
   })
@@ -2043,7 +2044,7 @@ test "a replay is the same for the earliest and latest times that can be written
 
 // Returns what the tool says when one piece of its arguments or its center's file is replaced.
 fn complaint(piece: Str, replacement: Str) -> Text {
-  write_file("center.json", center_file().replace(piece, replacement))
+  write_file("center.json", usual_center.file().replace(piece, replacement))
   run = run_command(arguments.replace(piece, replacement))
   expect run.exit_code == 2 and run.stdout == ""
   run.stderr
@@ -2078,7 +2079,7 @@ test "the rules for agreeing have their limits" {
     expect complaint(`"hours"`, `"split_km": 0, "hours"`).contains("split_km")
 
     widest = `"split_km": 1, "split_degrees": 180, "hours"`
-    write_file("center.json", center_file().replace(`"hours"`, widest))
+    write_file("center.json", usual_center.file().replace(`"hours"`, widest))
     run = run_command(arguments.replace("T09:10", "T08:59"))
     expect run.exit_code == 2 and run.stdout == "" and run.stderr.contains("has passed")
   })
