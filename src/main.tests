@@ -111,17 +111,20 @@ fn westward(model: Str, age: Int, north: F64 = 20.0) -> Posting {
   run_posting(model, age, [0, 24, 48].map(hour => (hour, north, -60.0 - F64(hour - age) / 12.0)))
 }
 
-fn run_posting(model: Str, age: Int, places: [(Int, F64, F64)]) -> Posting {
-  points = places.map(((hour, north, east)) => {
-    `{"hour": ` + "{hour}, \"lat\": {north}, \"lon\": {east}\}"
+// Each place has its hour from the run's own start, its latitude and its longitude.
+fn points_json(places: [(Int, F64, F64)]) -> List<Text> {
+  places.map(((hour, north, east)) => {
+    json.object().put("hour", hour).put("lat", north).put("lon", east).finish()
   })
+}
 
+fn run_posting(model: Str, age: Int, places: [(Int, F64, F64)]) -> Posting {
   start = nine() - 3h - 1h * age
   body = json.object()
     .put("model", model)
     .put("storm", "AL09")
     .put("start", "{start}")
-    .raw_list("points", points)
+    .raw_list("points", points_json(places))
     .finish()
   Posting { model, age, body }
 }
@@ -129,6 +132,10 @@ fn run_posting(model: Str, age: Int, places: [(Int, F64, F64)]) -> Posting {
 // ## Running the tool
 
 const arguments = "center.json --storm AL09 --time 2027-03-01T06:00:00Z --lat 20 --lon -60 --cutoff 2027-03-01T09:10:00Z"
+
+fn arguments_due_in(time_left: Duration) -> Text {
+  arguments.replace("2027-03-01T09:10:00Z", "{nine() + time_left}")
+}
 
 // A family, as a center's file or a record lists it.
 data Kin { name: Text, weight: Int = 1, models: List<Text> }
@@ -169,10 +176,13 @@ fn on_one_server(models: [Text], rules: Str = "") -> Center {
   Center { families: lone_families(models), rules, has_one_server: true }
 }
 
+// A helper whose name begins with `with_` runs a scene, on a machine that has the tool.
 fn with_feeds(postings: [Posting], center: Center = usual_center, scene: fn()) {
   for posting in postings { Peers.post(posting) }
   scenarios.run(main, autostart: false, files: [("center.json", center.file())], scene)
 }
+
+fn with_no_feeds(scene: fn()) { with_feeds([], scene) }
 
 // ## Gathering
 
@@ -472,7 +482,7 @@ test "a light ensemble doesn't hide a split, in either order of the center's fil
   forward = bridged_branches(10, 10)
   backward =
     forward.reversed().map(family => BoundFamily { ..family, models: family.models.reversed() })
-  with_feeds([], () => {
+  with_no_feeds(() => {
     families = each(forward, backward)
     expect rows_at_72(families) == [
       "72 1633 km 1 of 2 WNW 22.61N 71.95W 67 km 50% a b e1 e2",
@@ -483,7 +493,7 @@ test "a light ensemble doesn't hide a split, in either order of the center's fil
 }
 
 test "the parts of a divided group are ordinary groups in the JSON" {
-  with_feeds([], () => {
+  with_no_feeds(() => {
     hour = copy json.parse(draft_at_72(bridged_branches(10, 10), " --json")).at("hours").item(0)
     expect hour.at("is_split").json() == "true"
 
@@ -496,7 +506,7 @@ test "the parts of a divided group are ordinary groups in the JSON" {
 }
 
 test "a light ensemble doesn't hide the lighter of two branches" {
-  with_feeds([], () => {
+  with_no_feeds(() => {
     expect rows_at_72(bridged_branches(35, 15)) == [
       "72 1633 km 1 of 2 WNW 22.53N 71.99W 59 km 70% a b e1 e2",
       "2 of 2 N 30.99N 59.58W 55 km 30% c d e3 e4",
@@ -512,7 +522,7 @@ test "a light model doesn't join those that stall to those that leave" {
     lone("d", 10, 31.0, -60.0),
     lone("e", 1, 22.5, -60.0),
   ]
-  with_feeds([], () => {
+  with_no_feeds(() => {
     expect rows_at_72(families) == [
       "72 1168 km 1 of 2 - 20.83N 60.00W 35 km 51% a b e",
       "2 of 2 N 30.50N 60.00W 56 km 49% c d",
@@ -529,7 +539,7 @@ test "a light model isn't averaged with one that it's only joined to across a cu
     lone("c", 10, 22.5, -58.5),
     lone("d", 1, 33.0, -51.0),
   ]
-  with_feeds([], () => {
+  with_no_feeds(() => {
     expect rows_at_72(families) == [
       "72 1419 km 1 of 3 NNE 22.75N 59.25W 82 km 65% b c",
       "2 of 3 N none: 1 family - 32% a",
@@ -546,7 +556,7 @@ test "families that agree get their position, though the cuts went between them"
     lone("c", 2, 26.0, -59.0),
     lone("d", 3, 24.0, -62.0),
   ]
-  with_feeds([], () => {
+  with_no_feeds(() => {
     expect rows_at_72(families) == [
       "72 1223 km 1 of 2 NNW 25.50N 63.00W 195 km 67% b d",
       "2 of 2 N 29.00N 60.00W 463 km 33% a c",
@@ -555,20 +565,20 @@ test "families that agree get their position, though the cuts went between them"
 }
 
 // Only e disagrees with the mean.
-fn with_straggler(weight: Int) -> List<BoundFamily> {
+fn straggler_families(weight: Int) -> List<BoundFamily> {
   ["a", "b", "c"].map(model => lone(model, 10, 30.0, -60.0))
     + [lone("d", 10, 30.0, -56.0), lone("e", weight, 30.0, -52.0)]
 }
 
 test "a group stays whole if exactly a fifth of its weight disagrees" {
-  with_feeds([], () => {
-    expect rows_at_72(with_straggler(10))
+  with_no_feeds(() => {
+    expect rows_at_72(straggler_families(10))
       == ["72 770 km all NNE 30.00N 57.60W 277 km 100% a b c d e"]
   })
 }
 
-// As `with_straggler`, but a has several models in one place, so their shares may be rounded.
-fn with_ensemble(size: Int, weight: Int, b_weight: Int) -> List<BoundFamily> {
+// As `straggler_families`, but a has several models in one place, so their shares may be rounded.
+fn ensemble_families(size: Int, weight: Int, b_weight: Int) -> List<BoundFamily> {
   models = List.filled_by(size, i => Bound { model: "a{i + 1}", north: 30.0, east: -60.0 })
   [
     BoundFamily { name: "a", weight, models },
@@ -580,16 +590,16 @@ fn with_ensemble(size: Int, weight: Int, b_weight: Int) -> List<BoundFamily> {
 }
 
 test "a group with exactly a fifth against it stays whole, however many models a family has" {
-  families = with_ensemble(each(2, 3, 7), 10, 10)
-  with_feeds([], () => {
+  families = ensemble_families(each(2, 3, 7), 10, 10)
+  with_no_feeds(() => {
     expect rows_at_72(families)[0].starts_with("72 770 km all NNE 30.00N 57.60W 277 km 100%")
     expect families_at_72(families) == ["4"]
   })
 }
 
 test "the slack for rounding doesn't cover a family that's lighter by one in a thousand" {
-  with_feeds([], () => {
-    expect draft_at_72(with_ensemble(3, 1000, 999)).contains("SPLIT at hour 72")
+  with_no_feeds(() => {
+    expect draft_at_72(ensemble_families(3, 1000, 999)).contains("SPLIT at hour 72")
   })
 }
 
@@ -604,14 +614,14 @@ test "no position is given that over a fifth disagrees with, even if rounding mo
     lone("b", 1, 20.1, -60.0),
     lone("c", 2, 18.603, -60.0),
   ]
-  with_feeds([], () => {
+  with_no_feeds(() => {
     expect draft_at_72(families).contains("SPLIT at hour 72") == (size == 3)
   })
 }
 
 test "a group is divided if just over a fifth of its weight disagrees" {
-  with_feeds([], () => {
-    expect rows_at_72(with_straggler(11)) == [
+  with_no_feeds(() => {
+    expect rows_at_72(straggler_families(11)) == [
       "72 770 km 1 of 2 N 30.00N 60.00W 0 km 59% a b c",
       "2 of 2 NNE 30.00N 53.91W 192 km 41% d e",
     ]
@@ -620,7 +630,7 @@ test "a group is divided if just over a fifth of its weight disagrees" {
 
 test "an even fan stays one group" {
   families = [lone("a", 1, 30.0, -63.0), lone("b", 1, 30.0, -60.0), lone("c", 1, 30.0, -57.0)]
-  with_feeds([], () => {
+  with_no_feeds(() => {
     expect rows_at_72(families) == ["72 578 km all N 30.00N 60.00W 193 km 100% a b c"]
   })
 }
@@ -629,7 +639,7 @@ test "models that differ only in speed stay one group" {
   families = [("a", 24.0), ("b", 25.0), ("c", 34.0), ("d", 35.0)].map(
     ((model, north)) => lone(model, 1, north, -60.0)
   )
-  with_feeds([], () => {
+  with_no_feeds(() => {
     expect rows_at_72(families) == ["72 1223 km all N 29.50N 60.00W 556 km 100% a b c d"]
   })
 }
@@ -647,7 +657,7 @@ fn families_at_72(families: [BoundFamily]) -> List<Text> {
 }
 
 // Only a3 joins b to the others, and b doesn't agree with their mean.
-fn with_bystander() -> List<BoundFamily> {
+fn bystander_families() -> List<BoundFamily> {
   models = [("a1", -60.0), ("a2", -60.0), ("a3", -56.5)].map(((model, east)) => Bound {
     model,
     north: 30.0,
@@ -658,18 +668,18 @@ fn with_bystander() -> List<BoundFamily> {
 }
 
 test "a family that's in the group but doesn't agree with its mean doesn't give it a position" {
-  with_feeds([], () => {
-    run = run_at_72(with_bystander())
+  with_no_feeds(() => {
+    run = run_at_72(bystander_families())
     expect rows_of(run.stdout) == ["72 770 km all N none: 1 family - 100% a1 a2 a3 b"]
     expect run.stdout.contains("NO POSITION at hour 72") and not run.stdout.contains("SPLIT")
     expect run.exit_code == 1
-    expect families_at_72(with_bystander()) == ["1"]
+    expect families_at_72(bystander_families()) == ["1"]
   })
 }
 
 test "two of a group's three families agree, which is enough unless the center asks for three" {
-  families = with_bystander() + [lone("c", 1, 30.0, -59.0)]
-  with_feeds([], () => {
+  families = bystander_families() + [lone("c", 1, 30.0, -59.0)]
+  with_no_feeds(() => {
     expect rows_at_72(families) == ["72 770 km all N 30.00N 58.28W 196 km 100% a1 a2 a3 b c"]
     expect families_at_72(families) == ["2"]
 
@@ -680,8 +690,8 @@ test "two of a group's three families agree, which is enough unless the center a
 }
 
 test "NO POSITION gives the center's own minimum" {
-  families = with_bystander() + [lone("c", 1, 30.0, -59.0)]
-  with_feeds([], () => {
+  families = bystander_families() + [lone("c", 1, 30.0, -59.0)]
+  with_no_feeds(() => {
     expect run_at_72(families, min_families: 3).stdout
       .contains("NO POSITION at hour 72: it takes 3 independent families that agree.")
   })
@@ -808,7 +818,7 @@ test "whatever the network does, the draft is on time and true to what the feeds
 }
 
 test "the earliest and latest times that can be written don't crash it" {
-  with_feeds([], () => {
+  with_no_feeds(() => {
     odd = arguments.replace(
       "2027-03-01T06",
       each("0000-01-01T00", "1969-12-31T23", "9999-12-31T23"),
@@ -822,10 +832,6 @@ test "the earliest and latest times that can be written don't crash it" {
 // A request that waits this long is never answered.
 const stall = 1h
 
-fn with_cutoff_in(time_left: Duration) -> Text {
-  arguments.replace("2027-03-01T09:10:00Z", "{nine() + time_left}")
-}
-
 // The most of these requests that were ever open at once, if each had the wait that's at its place.
 fn most_open(times: [Moment], waits: [Duration]) -> Int {
   ends = List.filled_by(times.size, i => times[i] + min(waits.get(i) else 0s, 29_900ms))
@@ -836,14 +842,15 @@ test "a run whose first request is never answered is asked for again in time" {
   time_left = each(25s, 4s)
   with_feed_of_b([whole_copy(0), whole_copy(6), whole_copy(12)], () => {
     Peers.keep_waiting("b", 0, [stall])
-    expect run_command(with_cutoff_in(time_left)).stdout.contains("2 new, 0 standing in, 0 missing")
+    expect run_command(arguments_due_in(time_left)).stdout
+      .contains("2 new, 0 standing in, 0 missing")
     expect Clock.now() - nine() < time_left
   })
 }
 
 test "a slow answer still counts after its run has been asked for again" {
   with_feed_of_b([Posting { ..whole_copy(0), delay_ms: 20_000 }, whole_copy(6)], () => {
-    expect run_command(with_cutoff_in(25s)).stdout.contains("2 new")
+    expect run_command(arguments_due_in(25s)).stdout.contains("2 new")
     expect Clock.now() - nine() < 21s
   })
 }
@@ -853,7 +860,7 @@ test "a feed that never answers has two requests open for a run, and no more" {
   stalls = List.filled(100, stall)
   with_feed_of_b([whole_copy(0), whole_copy(6)], () => {
     Peers.keep_waiting("b", 0, stalls)
-    expect run_command(with_cutoff_in(time_left)).stdout.contains("1 new, 1 standing in")
+    expect run_command(arguments_due_in(time_left)).stdout.contains("1 new, 1 standing in")
     expect time_left <= Clock.now() - nine() < time_left + 1s
     expect most_open(Peers.times_asked("b", 0), stalls) == 2
   })
@@ -871,7 +878,7 @@ test "whichever request stalls, a run that's published two seconds before the cu
   age = if is_new { 0 } else { 6 }
   with_feed_of_b([Posting { ..whole_copy(age), from: 1s * published }], () => {
     Peers.keep_waiting("b", age, List.filled(answered_first, 0s) + [stall])
-    draft = run_command(with_cutoff_in(1s * (published + to_spare + 2))).stdout
+    draft = run_command(arguments_due_in(1s * (published + to_spare + 2))).stdout
     expect draft.contains(if is_new { "2 new" } else { "1 new, 1 standing in" })
   })
 }
@@ -887,7 +894,7 @@ test "however slow its answers, the first that's in time counts, and two request
   cutoff = nine() + 2s * (to_spare + 1)
   with_feed_of_b([whole_copy(0)], () => {
     Peers.keep_waiting("b", 0, waits)
-    draft = run_command(with_cutoff_in(cutoff - nine())).stdout
+    draft = run_command(arguments_due_in(cutoff - nine())).stdout
 
     times = Peers.times_asked("b", 0)
     answers = List
@@ -924,7 +931,7 @@ test "late models don't shut out published ones on a server with a rate limit" {
   models = post_models(24, late: 12)
   Peers.set_limit(RateLimit { answers: 10 })
   with_feeds([], on_one_server(each(models, models.reversed()), rules), () => {
-    expect run_command(with_cutoff_in(1m)).stdout.contains("12 new, 12 standing in, 0 missing")
+    expect run_command(arguments_due_in(1m)).stdout.contains("12 new, 12 standing in, 0 missing")
   })
 }
 
@@ -947,7 +954,7 @@ test "whatever the limit and however many are late, each model gets its newest r
   listing = if are_late_first { models } else { models.reversed() }
   rules = "\"poll_seconds\": {crowd.poll_seconds}, \"hours\": [24]"
   with_feeds([], on_one_server(listing, rules), () => {
-    draft = run_command(with_cutoff_in(time_left)).stdout
+    draft = run_command(arguments_due_in(time_left)).stdout
     expect draft.contains("{crowd.published + 1} new, {crowd.late} standing in, 0 missing")
     expect not draft.contains("2027-02-28 18:00 stands in")
     expect Clock.now() - nine() < time_left + 1s
@@ -983,7 +990,7 @@ test "a replay is the same when runs were turned away" {
   models = post_models(6, late: 3)
   Peers.set_limit(RateLimit { answers: 2 })
   with_feeds([], on_one_server(models), () => {
-    expect_replays(with_cutoff_in(each(3s, 30s)), each("", "--json"))
+    expect_replays(arguments_due_in(each(3s, 30s)), each("", "--json"))
   })
 }
 
@@ -1031,7 +1038,7 @@ test "a draft whose folder is missing is printed" {
 }
 
 test "a file that's in the way is found at the start, however far off the cutoff is" {
-  with_feeds([], () => {
+  with_no_feeds(() => {
     write_file("drafts/draft.txt", "issued\n")
     run = run_command(
       "{arguments.replace("2027-03-01T09:10", "2099-01-01T00:00")} --out drafts/draft.txt"
@@ -1154,17 +1161,19 @@ fn reason_reply(model: Str, arrived: Str, reason: Str) -> Text {
   reply_at(model, "12", arrived).put("reason", reason).finish()
 }
 
-// It has a place for each day, from the advisory's hour 0.
-fn points_reply(model: Str, age: Int, arrived: Str, places: [(F64, F64)]) -> Text {
-  points = List.filled_by(places.size, day => {
-    json.object()
-      .put("hour", age + 24 * day)
-      .put("lat", places[day].0)
-      .put("lon", places[day].1)
-      .finish()
-  })
+fn track_reply(model: Str, age: Int, arrived: Str, places: [(Int, F64, F64)]) -> Text {
+  reply_at(model, (12 - age).zero_pad(2), arrived).raw_list("points", points_json(places)).finish()
+}
 
-  reply_at(model, (12 - age).zero_pad(2), arrived).raw_list("points", points).finish()
+// It has a place for each day, from the advisory's hour 0.
+fn daily_reply(model: Str, age: Int, arrived: Str, places: [(F64, F64)]) -> Text {
+  timed = List.filled_by(places.size, day => (age + 24 * day, places[day].0, places[day].1))
+  track_reply(model, age, arrived, timed)
+}
+
+// Its points are all at 60 W.
+fn meridian_reply(model: Str, age: Int, arrived: Str, places: [(Int, F64)]) -> Text {
+  track_reply(model, age, arrived, places.map(((hour, north)) => (hour, north, -60.0)))
 }
 
 fn along(east: F64, norths: [F64]) -> List<(F64, F64)> { norths.map(north => (north, east)) }
@@ -1186,15 +1195,15 @@ fn eventful_record(more: [Text] = []) -> Text {
     Kin { name: "c", models: ["C"] },
   ]
   replies: List<Text> = [
-    points_reply("A1", 0, "14:00:01", along(-60.0, [20.0, 24.0, 28.0, 32.0])),
+    daily_reply("A1", 0, "14:00:01", along(-60.0, [20.0, 24.0, 28.0, 32.0])),
     reason_reply("B", "14:00:01", "wasn't published when last asked for"),
-    points_reply("B", 6, "14:00:02", along(-60.5, [20.5, 23.5, 26.5, 29.5])),
-    points_reply("C", 0, "14:00:03", along(-60.0, [20.0, 22.0])),
+    daily_reply("B", 6, "14:00:02", along(-60.5, [20.5, 23.5, 26.5, 29.5])),
+    daily_reply("C", 0, "14:00:03", along(-60.0, [20.0, 22.0])),
     reason_reply("B", "14:20:00", "couldn't be fetched: status 503"),
-    points_reply("A2", 0, "14:20:01", [(20.0, -60.0), (24.0, -59.2), (28.0, -58.4), (32.0, -57.6)]),
-    points_reply("B", 0, "14:40:00", along(-60.0, [24.0, 27.0, 30.0, 33.0])),
-    points_reply("C", 0, "15:00:00", along(-60.0, [20.0, 23.0, 27.0, 31.0])),
-    points_reply("B", 0, "15:00:01", [(20.0, -60.0), (24.0, -61.0), (28.0, -62.0), (32.0, -63.0)]),
+    daily_reply("A2", 0, "14:20:01", [(20.0, -60.0), (24.0, -59.2), (28.0, -58.4), (32.0, -57.6)]),
+    daily_reply("B", 0, "14:40:00", along(-60.0, [24.0, 27.0, 30.0, 33.0])),
+    daily_reply("C", 0, "15:00:00", along(-60.0, [20.0, 23.0, 27.0, 31.0])),
+    daily_reply("B", 0, "15:00:01", [(20.0, -60.0), (24.0, -61.0), (28.0, -62.0), (32.0, -63.0)]),
   ]
   record_of(families, `{"hours": [24, 72], "stand_in_ages": [6]}`, replies + more)
 }
@@ -1211,7 +1220,7 @@ fn replay_refusal(saved: Str, options: Str = "") -> Text {
 }
 
 test "a replay takes the replies by the usual rules, at once, before or after their date" {
-  with_feeds([], () => {
+  with_no_feeds(() => {
     move_clock(each(0h, 24h * 400))
     began = Clock.monotonic()
     run = replayed(eventful_record())
@@ -1238,7 +1247,7 @@ test "a replay takes the replies by the usual rules, at once, before or after th
 }
 
 test "a replay's draft can be saved, but never over a file" {
-  with_feeds([], () => {
+  with_no_feeds(() => {
     printed = replayed(eventful_record(), "--json").stdout
     expect replayed(eventful_record(), "--json --out draft.json") == CommandResult { exit_code: 0 }
     expect replay_refusal(eventful_record(), "--out draft.json").contains("already exists")
@@ -1250,7 +1259,7 @@ test "a replay's draft can be saved, but never over a file" {
 }
 
 test "replies go by the list's order, and not by their times" {
-  with_feeds([], () => {
+  with_no_feeds(() => {
     earlier = reason_reply("B", "13:00:00", "was lost")
     expect replayed(eventful_record([earlier])).stdout.contains("12:00 was lost.\n")
   })
@@ -1279,7 +1288,7 @@ test "a record's points are refused in the same words as a feed's" {
 }
 
 test "a record can't write lines of its own into the draft" {
-  with_feeds([], () => {
+  with_no_feeds(() => {
     forged = reason_reply("B", "14:50:00", "x\nFORGED\u{1b}")
     expect replayed(eventful_record([forged])).stdout.contains("x\u{fffd}FORGED\u{fffd}.\n")
   })
@@ -1300,7 +1309,7 @@ test "a record that no draft could have had is refused, with the cause" {
     (`"time": "2027-09-14T12:00`, `"time": "2027-09-14T12:30`, "must be on the hour"),
     (`"lat": 20`, `"lat": 91`, "observed must have a lat"),
   )
-  with_feeds([], () => {
+  with_no_feeds(() => {
     expect replay_refusal(eventful_record().replace(piece, replacement)).contains(cause)
     expect run_command("--replay missing.json").exit_code == 2
   })
@@ -1312,13 +1321,13 @@ test "so is one with a reply that couldn't have come, even a late one" {
   (reply, cause) = each(
     (reason_reply("STRAY", arrived, unpublished), "STRAY"),
     (reason_reply("b", arrived, unpublished), "isn't listed"),
-    (points_reply("B", 12, arrived, []), "wouldn't be asked for"),
+    (daily_reply("B", 12, arrived, []), "wouldn't be asked for"),
     (reply_at("B", "13", arrived).put("reason", "x").finish(), "wouldn't be asked for"),
     (reply_at("B", "12", arrived).put("reason", "x").raw("points", "[]").finish(), "both"),
     (reply_at("B", "12", arrived).finish(), "neither"),
     (reply_at("B", "12", arrived).raw("points", "null").finish(), "neither"),
   )
-  with_feeds([], () => {
+  with_no_feeds(() => {
     expect replay_refusal(eventful_record([reply])).contains(cause)
   })
 }
@@ -1332,7 +1341,7 @@ test "what's only for gathering is refused beside --replay" {
     ("--lon -60", "--lon"),
     ("--record new.json", "--record"),
   )
-  with_feeds([], () => {
+  with_no_feeds(() => {
     expect replay_refusal(eventful_record(), options)
       == "advisory: {cause} can't be given with --replay\n"
   })
@@ -1347,7 +1356,7 @@ test "without --replay, each of the usual arguments is still needed" {
     ("--lon -60", "--lon"),
     ("--cutoff 2027-03-01T09:10:00Z", "--cutoff"),
   )
-  with_feeds([], () => {
+  with_no_feeds(() => {
     expect complaint(piece, "") == "advisory: {name} is needed (see --help)\n"
   })
 }
@@ -1355,7 +1364,7 @@ test "without --replay, each of the usual arguments is still needed" {
 // ## What if
 
 test "an earlier cutoff has the copies and the reasons of that moment" {
-  with_feeds([], () => {
+  with_no_feeds(() => {
     run = replayed(eventful_record(), "--cutoff 2027-09-14T14:20:00Z")
     expect run.exit_code == 0 and run.stdout == """
       WHAT-IF TRACK GUIDANCE for AL09 (times are UTC)
@@ -1382,7 +1391,7 @@ test "an earlier cutoff has the copies and the reasons of that moment" {
 }
 
 test "a cutoff after the record's is refused" {
-  with_feeds([], () => {
+  with_no_feeds(() => {
     late = each("15:00:01", "15:00:00.000001")
     expect replay_refusal(eventful_record(), "--cutoff 2027-09-14T{late}Z").contains("cutoff")
   })
@@ -1393,14 +1402,14 @@ fn fan_record() -> Text {
   turns = [("A", -1.0), ("B", -1.0), ("C", 0.0), ("D", 1.0), ("E", 1.0)]
   replies = turns.map(((model, east)) => {
     places = [(20.0, 0.0), (23.0, 1.0), (26.0, 2.0), (30.0, 3.0)]
-    points_reply(model, 0, "14:00:01", places.map(((north, days)) => (north, -60.0 + east * days)))
+    daily_reply(model, 0, "14:00:01", places.map(((north, days)) => (north, -60.0 + east * days)))
   })
 
   record_of(lone_families(turns.map(((model, _)) => model)), `{"hours": [72]}`, replies)
 }
 
 test "the record's own cutoff isn't a what-if" {
-  with_feeds([], () => {
+  with_no_feeds(() => {
     run = replayed(fan_record(), "--cutoff 2027-09-14T15:00:00Z")
     expect run.exit_code == 0 and run.stdout == """
       DRAFT TRACK GUIDANCE for AL09 (times are UTC)
@@ -1422,7 +1431,7 @@ test "the record's own cutoff isn't a what-if" {
 }
 
 test "the groups are worked out afresh without a model that joined them" {
-  with_feeds([], () => {
+  with_no_feeds(() => {
     run = replayed(fan_record(), "--without C")
     expect run.exit_code == 0 and run.stdout == """
       WHAT-IF TRACK GUIDANCE for AL09 (times are UTC)
@@ -1447,7 +1456,7 @@ test "the groups are worked out afresh without a model that joined them" {
 }
 
 test "the weight of a model that's set aside goes to the rest of its family" {
-  with_feeds([], () => {
+  with_no_feeds(() => {
     run = replayed(eventful_record(), "--without A2 --json")
     expect run.exit_code == 0
       and run.stdout
@@ -1457,7 +1466,7 @@ test "the weight of a model that's set aside goes to the rest of its family" {
 }
 
 test "what's set aside may overlap, and leave too few families" {
-  with_feeds([], () => {
+  with_no_feeds(() => {
     run = replayed(eventful_record(), "--without-family a --without C --without A1")
     expect run.exit_code == 1 and run.stdout == """
       WHAT-IF TRACK GUIDANCE for AL09 (times are UTC)
@@ -1483,7 +1492,7 @@ test "what's set aside may overlap, and leave too few families" {
 }
 
 test "every model can be set aside, and none has a stand-in or a reason" {
-  with_feeds([], () => {
+  with_no_feeds(() => {
     run = replayed(
       eventful_record(),
       "--without-family a --without-family c --without B --without B",
@@ -1494,7 +1503,7 @@ test "every model can be set aside, and none has a stand-in or a reason" {
 }
 
 test "only a replay can set aside, and only by a name that's exactly in the record" {
-  with_feeds([], () => {
+  with_no_feeds(() => {
     for name in ["a", "a1", "A", "B 2"] {
       expect replay_refusal(eventful_record(), "--without '{name}'").contains(name)
     }
@@ -1521,20 +1530,20 @@ fn ensemble_record() -> Text {
   ]
   replies: List<Text> = [
     reason_reply("B1", "14:00:00", "wasn't published when last asked for"),
-    points_reply("B1", 6, "14:01:00", [(20.5, -60.5), (24.5, -59.7)]),
-    points_reply("A2", 0, "14:02:00", along(-60.0, [20.0, 23.0, 26.0, 29.0])),
-    points_reply("A3", 0, "14:03:00", [(20.0, -60.0), (23.0, -59.6), (26.0, -59.2), (29.0, -58.8)]),
-    points_reply("A4", 0, "14:04:00", [(20.0, -60.0), (23.0, -60.4)]),
-    points_reply("B2", 0, "14:05:00", along(-60.0, [20.0, 23.4, 26.8, 30.2])),
-    points_reply("B3", 0, "14:06:00", along(-60.0, [20.0, 23.8, 27.6, 31.4])),
-    points_reply("C", 0, "14:07:00", along(-60.0, [20.0, 23.4, 26.8, 30.2])),
-    points_reply("A1", 0, "14:40:00", [(20.0, -60.0), (24.2, -60.6), (28.4, -61.2), (32.6, -61.8)]),
+    daily_reply("B1", 6, "14:01:00", [(20.5, -60.5), (24.5, -59.7)]),
+    daily_reply("A2", 0, "14:02:00", along(-60.0, [20.0, 23.0, 26.0, 29.0])),
+    daily_reply("A3", 0, "14:03:00", [(20.0, -60.0), (23.0, -59.6), (26.0, -59.2), (29.0, -58.8)]),
+    daily_reply("A4", 0, "14:04:00", [(20.0, -60.0), (23.0, -60.4)]),
+    daily_reply("B2", 0, "14:05:00", along(-60.0, [20.0, 23.4, 26.8, 30.2])),
+    daily_reply("B3", 0, "14:06:00", along(-60.0, [20.0, 23.8, 27.6, 31.4])),
+    daily_reply("C", 0, "14:07:00", along(-60.0, [20.0, 23.4, 26.8, 30.2])),
+    daily_reply("A1", 0, "14:40:00", [(20.0, -60.0), (24.2, -60.6), (28.4, -61.2), (32.6, -61.8)]),
   ]
   record_of(families, `{"hours": [24, 72], "stand_in_ages": [6]}`, replies)
 }
 
 test "a favored model pulls the position toward it" {
-  with_feeds([], () => {
+  with_no_feeds(() => {
     run = replayed(ensemble_record(), "--favor A1")
     expect run.exit_code == 0 and run.stdout == """
       WHAT-IF TRACK GUIDANCE for AL09 (times are UTC)
@@ -1565,7 +1574,7 @@ test "a favored model pulls the position toward it" {
 }
 
 test "a favored stand-in has half of its family's weight until it ends" {
-  with_feeds([], () => {
+  with_no_feeds(() => {
     run = replayed(ensemble_record(), "--favor A1 --favor B1 --json")
     expect run.exit_code == 0
       and run.stdout
@@ -1575,7 +1584,7 @@ test "a favored stand-in has half of its family's weight until it ends" {
 }
 
 test "favoring is marked even if no share changes, and a repeat counts once" {
-  with_feeds([], () => {
+  with_no_feeds(() => {
     run = replayed(ensemble_record(), "--favor C --favor B1 --favor C --without B3")
     expect run.exit_code == 0 and run.stdout == """
       WHAT-IF TRACK GUIDANCE for AL09 (times are UTC)
@@ -1607,7 +1616,7 @@ test "favoring is marked even if no share changes, and a repeat counts once" {
 }
 
 test "a model that's missing can be favored" {
-  with_feeds([], () => {
+  with_no_feeds(() => {
     run = replayed(ensemble_record(), "--favor A1 --cutoff 2027-09-14T14:30:00Z")
     expect run.exit_code == 0 and run.stdout == """
       WHAT-IF TRACK GUIDANCE for AL09 (times are UTC)
@@ -1659,14 +1668,14 @@ fn outlier_record() -> Text {
   replies = List.filled_by(turns.size, i => {
     (model, east) = turns[i]
     places = [0.0, 1.0, 2.0, 3.0].map(days => (20.0 + 3.0 * days, -60.0 + east * days))
-    points_reply(model, 0, "14:0{i + 1}:00", places)
+    daily_reply(model, 0, "14:0{i + 1}:00", places)
   })
 
   record_of(families, `{"hours": [72]}`, replies)
 }
 
 test "a favored model can be heavy enough to split its group" {
-  with_feeds([], () => {
+  with_no_feeds(() => {
     expect not replayed(outlier_record()).stdout.contains("SPLIT")
 
     run = replayed(outlier_record(), "--favor A1")
@@ -1705,7 +1714,7 @@ fn shares_at(hour_index: Int, options: Str) -> Text {
 
 test "two favored models of one family don't give it more than its weight" {
   options = each("--favor A1 --favor A2", "--favor A2 --favor A1")
-  with_feeds([], () => {
+  with_no_feeds(() => {
     expect shares_at(1, options) == "0.666666 0.666666 0.666666 0.500000 0.500000 1.000000"
     expect shares_at(1, "{options} --without A3") == "1.000000 1.000000 0.500000 0.500000 1.000000"
 
@@ -1722,14 +1731,14 @@ test "a model that's set aside can't be favored" {
     "--favor A1 --without A1",
     "--without A1 --favor C --favor A1",
   )
-  with_feeds([], () => {
+  with_no_feeds(() => {
     expect replay_refusal(ensemble_record(), options)
       == "advisory: \"record.json\": \"A1\" is set aside, so it can't be favored\n"
   })
 }
 
 test "only a replay can favor, and only by a name that's exactly in the record" {
-  with_feeds([], () => {
+  with_no_feeds(() => {
     for name in ["b2", "a", "A", "B 2"] {
       expect replay_refusal(ensemble_record(), "--favor A1 --favor '{name}'").contains(name)
     }
@@ -1742,21 +1751,12 @@ test "only a replay can favor, and only by a name that's exactly in the record" 
 
 // ## New runs that start far from the storm
 
-// It has each point's hour from the run's own start, its latitude and its longitude.
-fn track_reply(model: Str, age: Int, arrived: Str, places: [(Int, F64, F64)]) -> Text {
-  points = places.map(((hour, north, east)) => {
-    json.object().put("hour", hour).put("lat", north).put("lon", east).finish()
-  })
-
-  reply_at(model, (12 - age).zero_pad(2), arrived).raw_list("points", points).finish()
-}
-
 test "the draft says that a new run starts far from the storm, and still doesn't move it" {
   replies = [
     track_reply("A", 0, "14:00:00", [(0, 20.0, -60.0), (12, 21.0, -60.0)]),
     track_reply("B", 0, "14:10:00", [(0, 20.0, -57.2), (12, 21.0, -57.2)]),
   ]
-  with_feeds([], () => {
+  with_no_feeds(() => {
     run = replayed(record_of(lone_families(["A", "B"]), `{"hours": [12]}`, replies))
     expect run.exit_code == 1 and run.stdout == """
       DRAFT TRACK GUIDANCE for AL09 (times are UTC)
@@ -1782,10 +1782,10 @@ test "the draft says that a new run starts far from the storm, and still doesn't
 // A starts 100 km from the storm, B 101 km, C's stand-in 167 km and D 222 km.
 fn far_starts_record() -> Text {
   replies: List<Text> = [
-    points_reply("A", 0, "14:00:00", along(-60.0, [20.902, 24.0, 27.0])),
-    points_reply("B", 0, "14:05:00", along(-60.0, [19.094, 23.0])),
-    points_reply("C", 6, "14:06:00", along(-60.0, [21.5, 25.0, 28.0])),
-    points_reply("D", 0, "14:07:00", along(-60.0, [22.0, 24.6, 27.6])),
+    daily_reply("A", 0, "14:00:00", along(-60.0, [20.902, 24.0, 27.0])),
+    daily_reply("B", 0, "14:05:00", along(-60.0, [19.094, 23.0])),
+    daily_reply("C", 6, "14:06:00", along(-60.0, [21.5, 25.0, 28.0])),
+    daily_reply("D", 0, "14:07:00", along(-60.0, [22.0, 24.6, 27.6])),
     reason_reply("C", "14:50:00", "wasn't published when last asked for"),
   ]
   rules = `{"hours": [24, 48], "stand_in_ages": [6]}`
@@ -1793,7 +1793,7 @@ fn far_starts_record() -> Text {
 }
 
 test "a start that's over 100 km away is the first note on a new run that's used" {
-  with_feeds([], () => {
+  with_no_feeds(() => {
     run = replayed(far_starts_record(), "--favor B --without D")
     expect run.exit_code == 0 and run.stdout == """
       WHAT-IF TRACK GUIDANCE for AL09 (times are UTC)
@@ -1820,7 +1820,7 @@ test "a start that's over 100 km away is the first note on a new run that's used
 }
 
 test "in the JSON, such a run ends with its distance" {
-  with_feeds([], () => {
+  with_no_feeds(() => {
     run = replayed(far_starts_record(), "--json")
     expect run.exit_code == 0
       and run.stdout
@@ -1831,7 +1831,7 @@ test "in the JSON, such a run ends with its distance" {
 
 // ## Faults after the last hour
 
-fn with_b_thinning_out() -> Text {
+fn thinning_record() -> Text {
   b = [
     (0, 20.0, -60.0),
     (24, 23.2, -59.6),
@@ -1842,15 +1842,15 @@ fn with_b_thinning_out() -> Text {
     (168, 45.0, -55.0),
   ]
   replies = [
-    points_reply("A", 0, "14:00:00", along(-60.0, [20.0, 23.6, 27.2, 30.8, 34.4, 38.0])),
+    daily_reply("A", 0, "14:00:00", along(-60.0, [20.0, 23.6, 27.2, 30.8, 34.4, 38.0])),
     track_reply("B", 0, "14:10:00", b),
   ]
   record_of(lone_families(["A", "B"]), `{"hours": [24, 72, 120]}`, replies)
 }
 
 test "a gap after the last hour doesn't cost a run" {
-  with_feeds([], () => {
-    run = replayed(with_b_thinning_out())
+  with_no_feeds(() => {
+    run = replayed(thinning_record())
     expect run.exit_code == 0 and run.stdout == """
       DRAFT TRACK GUIDANCE for AL09 (times are UTC)
       Observed at 20.00N 60.00W on 2027-09-14 12:00, which is hour 0.
@@ -1879,7 +1879,7 @@ test "a run, new or older, ends at its last point before a jump, a place off the
       (84, 50.0, -40.0),
       (96, 52.0, -38.0),
     ]),
-    points_reply("B", 6, "14:05:00", [
+    daily_reply("B", 6, "14:05:00", [
       (20.5, -60.0),
       (23.5, -59.2),
       (26.5, -58.4),
@@ -1895,7 +1895,7 @@ test "a run, new or older, ends at its last point before a jump, a place off the
     reason_reply("B", "14:50:00", "wasn't published when last asked for"),
   ]
   families = lone_families(["A", "B"]) + [Kin { name: "c", weight: 2, models: ["C"] }]
-  with_feeds([], () => {
+  with_no_feeds(() => {
     run = replayed(
       record_of(families, `{"hours": [24, 48], "stand_in_ages": [6]}`, replies),
       "--json",
@@ -1907,14 +1907,9 @@ test "a run, new or older, ends at its last point before a jump, a place off the
   })
 }
 
-// Its points are all at 60 W.
-fn meridian_reply(model: Str, age: Int, arrived: Str, places: [(Int, F64)]) -> Text {
-  track_reply(model, age, arrived, places.map(((hour, north)) => (hour, north, -60.0)))
-}
-
 test "a fault before the last hour still refuses a run, and so do hours that don't rise" {
   replies = [
-    points_reply("A", 0, "14:00:00", along(-60.0, [20.0, 23.0, 26.0])),
+    daily_reply("A", 0, "14:00:00", along(-60.0, [20.0, 23.0, 26.0])),
     track_reply("B", 0, "14:01:00", [
       (0, 20.0, -60.0),
       (24, 23.0, -59.0),
@@ -1926,7 +1921,7 @@ test "a fault before the last hour still refuses a run, and so do hours that don
     meridian_reply("E", 0, "14:04:00", [(0, 20.0), (24, 23.0), (48, 26.0), (72, 29.0), (72, 30.0)]),
   ]
   rules = `{"hours": [24, 48], "stand_in_ages": [6]}`
-  with_feeds([], () => {
+  with_no_feeds(() => {
     run = replayed(record_of(lone_families(["A", "B", "C", "D", "E"]), rules, replies))
     expect run.exit_code == 0 and run.stdout == """
       DRAFT TRACK GUIDANCE for AL09 (times are UTC)
@@ -2034,7 +2029,7 @@ test "a replay is the same if the clock jumped while the replies came" {
 }
 
 test "a replay is the same for the earliest and latest times that can be written" {
-  with_feeds([], () => {
+  with_no_feeds(() => {
     odd = arguments.replace("2027-03-01T06", each("0000-01-01T00", "9999-12-31T23"))
     expect_replays(odd.replace("T09:10", "T09:01"), "--json")
   })
@@ -2051,14 +2046,14 @@ fn complaint(piece: Str, replacement: Str) -> Text {
 }
 
 test "a center's file can't make a model or a family count twice" {
-  with_feeds([], () => {
+  with_no_feeds(() => {
     expect complaint(`"bor"`, `"ATL"`) == "advisory: the model ATL is listed twice\n"
     expect complaint("boreas", "atlas") == "advisory: the family atlas is listed twice\n"
   })
 }
 
 test "a mistake in the center's file is pointed out" {
-  with_feeds([], () => {
+  with_no_feeds(() => {
     expect complaint(`"bor"`, `"b r"`).contains("must be letters, digits, - or _")
     expect complaint(`"weight": 1`, `"weight": 0`).contains(":2: weight must be 1 to 1000")
     expect complaint(peer_address("bor"), "b").contains("the feed of bor isn't an HTTP address")
@@ -2073,7 +2068,7 @@ test "a mistake in the center's file is pointed out" {
 }
 
 test "the rules for agreeing have their limits" {
-  with_feeds([], () => {
+  with_no_feeds(() => {
     expect complaint(`"hours"`, `"split_degrees": ` + each("181", "-1") + `, "hours"`)
       .contains("split_degrees")
     expect complaint(`"hours"`, `"split_km": 0, "hours"`).contains("split_km")
@@ -2086,7 +2081,7 @@ test "the rules for agreeing have their limits" {
 }
 
 test "a mistake in the arguments is pointed out" {
-  with_feeds([], () => {
+  with_no_feeds(() => {
     expect complaint("--lat 20", "--lat 91").contains("--lat must be -90 to 90")
     expect complaint("T06:00", "T06:30").contains("must be on the hour")
     expect complaint("AL09", "../x").contains("must be letters, digits, - or _")
@@ -2100,7 +2095,7 @@ test "a mistake in the arguments is pointed out" {
 test "a replay with two cutoffs is refused, in either order" {
   (first, second) = each(("14:10", "14:50"), ("14:50", "14:10"))
   options = "--cutoff 2027-09-14T{first}:00Z --cutoff 2027-09-14T{second}:00Z"
-  with_feeds([], () => {
+  with_no_feeds(() => {
     expect replay_refusal(eventful_record(), options).contains("--cutoff was given twice")
   })
 }
@@ -2126,7 +2121,7 @@ test "any option that takes one value is refused the second time, even with the 
 
 test "the other options may be repeated, in any order" {
   options: List<Text> = ["--json", "--without A2", "--without-family c", "--favor A1"]
-  with_feeds([], () => {
+  with_no_feeds(() => {
     once = replayed(ensemble_record(), options.join(" "))
     expect once.exit_code == 0 and once.stdout.starts_with("\{")
     expect replayed(ensemble_record(), (options.reversed() + options).join(" ")) == once

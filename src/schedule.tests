@@ -6,7 +6,7 @@ fn after(elapsed: Duration) -> Now {
 fn new_run(index: Size) -> RunId { RunId { index, age: 0, server: "shared:80" } }
 
 // With a pause of a second, it has asked for the runs 0 and 1. Only run 0 was answered.
-fn with_one_turned_away() -> Schedule {
+fn one_turned_away() -> Schedule {
   var schedule = Schedule(Rules { poll_seconds: 1 })
   for index, status in [404, 429] {
     expect schedule.take_turn(new_run(index), after(0s)) is :ask
@@ -18,7 +18,7 @@ fn with_one_turned_away() -> Schedule {
 
 // Run 1 is turned away until this time. Returns when run 0 is next asked for.
 fn next_asked(turned_away_until: Duration) -> Duration {
-  var schedule = with_one_turned_away(), elapsed = 0s, is_had = false
+  var schedule = one_turned_away(), elapsed = 0s, is_had = false
   while schedule.take_turn(new_run(0), after(elapsed)) is not :ask {
     if not is_had and schedule.take_turn(new_run(1), after(elapsed)) is :ask {
       is_had = elapsed >= turned_away_until
@@ -40,7 +40,7 @@ test "an answered run gives way to one that's turned away, until just after that
 test "it stops giving way to one that's turned away for good" { expect next_asked(1h) == 30s }
 
 test "a run doesn't give way if its own request is unanswered, or ended with no status" {
-  var schedule = with_one_turned_away()
+  var schedule = one_turned_away()
   expect schedule.take_turn(new_run(2), after(0s)) is :ask
   if each(false, true) { schedule.end_request(new_run(2), none, after(0s)) }
 
