@@ -1219,6 +1219,28 @@ fn replay_refusal(saved: Str, options: Str = "") -> Text {
   run.stderr
 }
 
+const expected_drafts = embed "scenes/drafts/"
+
+// The draft has to be that file's, byte for byte, but for the file's line breaks and indents.
+fn expect_whole_json(run: CommandResult, file: Str) {
+  (_, laid_out) =
+    expected_drafts.first_where(((name, _)) => name == file) else panic("drafts/ has that file")
+  expected = laid_out.utf8_lossy().lines().map(line => line.trim_start()).join("")
+  expect run.exit_code == 0 and run.stdout == expected + "\n"
+}
+
+// Each model's share at one of the hours of a JSON draft, where the models are one group.
+fn shares_at(run: CommandResult, hour_index: Int) -> Text {
+  whole = json.parse(run.stdout)
+  members = whole.at("hours").item(hour_index).at("groups").item(0).at("members")
+  members.items().map(member => member.at("weight").json()).join(" ")
+}
+
+// One number from each model's `run` in a JSON draft.
+fn run_fields(run: CommandResult, name: Str) -> List<Int?> {
+  json.parse(run.stdout).at("models").items().map(model => model.at("run").at(name).opt_int())
+}
+
 test "a replay takes the replies by the usual rules, at once, before or after their date" {
   with_no_feeds(() => {
     move_clock(each(0h, 24h * 400))
@@ -1458,10 +1480,9 @@ test "the groups are worked out afresh without a model that joined them" {
 test "the weight of a model that's set aside goes to the rest of its family" {
   with_no_feeds(() => {
     run = replayed(eventful_record(), "--without A2 --json")
-    expect run.exit_code == 0
-      and run.stdout
-        == `{"storm":"AL09","time":"2027-09-14T12:00:00.000Z","observed":{"lat":20.000,"lon":-60.000},"cutoff":"2027-09-14T15:00:00.000Z","hours":[{"hour":24,"spread_km":111,"is_split":false,"groups":[{"position":{"lat":23.500,"lon":-60.000},"scatter_km":56,"families":3,"members":[{"model":"A1","family":"a","weight":2.000000,"position":{"lat":24.000,"lon":-60.000}},{"model":"B","family":"b","weight":1.000000,"position":{"lat":23.000,"lon":-60.000}},{"model":"C","family":"c","weight":1.000000,"position":{"lat":23.000,"lon":-60.000}}]}]},{"hour":72,"spread_km":334,"is_split":false,"groups":[{"position":{"lat":31.000,"lon":-60.000},"scatter_km":111,"families":3,"members":[{"model":"A1","family":"a","weight":2.000000,"position":{"lat":32.000,"lon":-60.000}},{"model":"B","family":"b","weight":1.000000,"position":{"lat":29.000,"lon":-60.000}},{"model":"C","family":"c","weight":1.000000,"position":{"lat":31.000,"lon":-60.000}}]}]}],"models":[{"name":"A1","family":"a","standing":"new_run","run":{"start":"2027-09-14T12:00:00.000Z","arrived":"2027-09-14T14:00:01.000Z","last_hour":72},"passed_over":[]},{"name":"A2","family":"a","standing":"set_aside","passed_over":[]},{"name":"B","family":"b","standing":"stand_in","run":{"start":"2027-09-14T06:00:00.000Z","arrived":"2027-09-14T14:00:02.000Z","last_hour":72,"shift":{"north":-0.500,"east":0.500,"km":76}},"passed_over":[{"start":"2027-09-14T12:00:00.000Z","reason":"was refused: it has the storm 445 km from the observed position"}]},{"name":"C","family":"c","standing":"new_run","run":{"start":"2027-09-14T12:00:00.000Z","arrived":"2027-09-14T15:00:00.000Z","last_hour":72},"passed_over":[]}],"what_if":true}`
-          + "\n"
+    expect shares_at(run, 0) == "2.000000 1.000000 1.000000"
+    expect json.parse(run.stdout).at("models").item(1).at("standing").text() == "set_aside"
+    expect_whole_json(run, "without_a2.json")
   })
 }
 
@@ -1576,10 +1597,12 @@ test "a favored model pulls the position toward it" {
 test "a favored stand-in has half of its family's weight until it ends" {
   with_no_feeds(() => {
     run = replayed(ensemble_record(), "--favor A1 --favor B1 --json")
-    expect run.exit_code == 0
-      and run.stdout
-        == `{"storm":"AL09","time":"2027-09-14T12:00:00.000Z","observed":{"lat":20.000,"lon":-60.000},"cutoff":"2027-09-14T15:00:00.000Z","hours":[{"hour":24,"spread_km":168,"is_split":false,"groups":[{"position":{"lat":23.600,"lon":-60.050},"scatter_km":61,"families":3,"members":[{"model":"A1","family":"a","weight":1.000000,"position":{"lat":24.200,"lon":-60.600}},{"model":"A2","family":"a","weight":0.333333,"position":{"lat":23.000,"lon":-60.000}},{"model":"A3","family":"a","weight":0.333333,"position":{"lat":23.000,"lon":-59.600}},{"model":"A4","family":"a","weight":0.333333,"position":{"lat":23.000,"lon":-60.400}},{"model":"B1","family":"b","weight":0.500000,"position":{"lat":24.000,"lon":-59.200}},{"model":"B2","family":"b","weight":0.250000,"position":{"lat":23.400,"lon":-60.000}},{"model":"B3","family":"b","weight":0.250000,"position":{"lat":23.800,"lon":-60.000}},{"model":"C","family":"c","weight":1.000000,"position":{"lat":23.400,"lon":-60.000}}]}]},{"hour":72,"spread_km":492,"is_split":false,"groups":[{"position":{"lat":30.650,"lon":-60.300},"scatter_km":150,"families":3,"members":[{"model":"A1","family":"a","weight":1.000000,"position":{"lat":32.600,"lon":-61.800}},{"model":"A2","family":"a","weight":0.500000,"position":{"lat":29.000,"lon":-60.000}},{"model":"A3","family":"a","weight":0.500000,"position":{"lat":29.000,"lon":-58.800}},{"model":"B2","family":"b","weight":0.500000,"position":{"lat":30.200,"lon":-60.000}},{"model":"B3","family":"b","weight":0.500000,"position":{"lat":31.400,"lon":-60.000}},{"model":"C","family":"c","weight":1.000000,"position":{"lat":30.200,"lon":-60.000}}]}]}],"models":[{"name":"A1","family":"a","standing":"new_run","run":{"start":"2027-09-14T12:00:00.000Z","arrived":"2027-09-14T14:40:00.000Z","last_hour":72},"passed_over":[],"favored":true},{"name":"A2","family":"a","standing":"new_run","run":{"start":"2027-09-14T12:00:00.000Z","arrived":"2027-09-14T14:02:00.000Z","last_hour":72},"passed_over":[]},{"name":"A3","family":"a","standing":"new_run","run":{"start":"2027-09-14T12:00:00.000Z","arrived":"2027-09-14T14:03:00.000Z","last_hour":72},"passed_over":[]},{"name":"A4","family":"a","standing":"new_run","run":{"start":"2027-09-14T12:00:00.000Z","arrived":"2027-09-14T14:04:00.000Z","last_hour":24},"passed_over":[]},{"name":"B1","family":"b","standing":"stand_in","run":{"start":"2027-09-14T06:00:00.000Z","arrived":"2027-09-14T14:01:00.000Z","last_hour":24,"shift":{"north":-0.500,"east":0.500,"km":76}},"passed_over":[{"start":"2027-09-14T12:00:00.000Z","reason":"wasn't published when last asked for"}],"favored":true},{"name":"B2","family":"b","standing":"new_run","run":{"start":"2027-09-14T12:00:00.000Z","arrived":"2027-09-14T14:05:00.000Z","last_hour":72},"passed_over":[]},{"name":"B3","family":"b","standing":"new_run","run":{"start":"2027-09-14T12:00:00.000Z","arrived":"2027-09-14T14:06:00.000Z","last_hour":72},"passed_over":[]},{"name":"C","family":"c","standing":"new_run","run":{"start":"2027-09-14T12:00:00.000Z","arrived":"2027-09-14T14:07:00.000Z","last_hour":72},"passed_over":[]}],"what_if":true}`
-          + "\n"
+
+    // The models are A1 to A4, B1 to B3 and C. By hour 72, A4 and B1 have ended.
+    expect shares_at(run, 0)
+      == "1.000000 0.333333 0.333333 0.333333 0.500000 0.250000 0.250000 1.000000"
+    expect shares_at(run, 1) == "1.000000 0.500000 0.500000 0.500000 0.500000 1.000000"
+    expect_whole_json(run, "favoring_a1_and_b1.json")
   })
 }
 
@@ -1705,22 +1728,18 @@ test "a favored model can be heavy enough to split its group" {
   })
 }
 
-// Returns each model's share at one of the record's hours, where the models are one group.
-fn shares_at(hour_index: Int, options: Str) -> Text {
-  whole = json.parse(replayed(ensemble_record(), "{options} --json").stdout)
-  members = whole.at("hours").item(hour_index).at("groups").item(0).at("members")
-  members.items().map(member => member.at("weight").json()).join(" ")
-}
-
 test "two favored models of one family don't give it more than its weight" {
   options = each("--favor A1 --favor A2", "--favor A2 --favor A1")
   with_no_feeds(() => {
-    expect shares_at(1, options) == "0.666666 0.666666 0.666666 0.500000 0.500000 1.000000"
-    expect shares_at(1, "{options} --without A3") == "1.000000 1.000000 0.500000 0.500000 1.000000"
+    both = replayed(ensemble_record(), "{options} --json")
+    expect shares_at(both, 1) == "0.666666 0.666666 0.666666 0.500000 0.500000 1.000000"
+
+    alone = replayed(ensemble_record(), "{options} --without A3 --json")
+    expect shares_at(alone, 1) == "1.000000 1.000000 0.500000 0.500000 1.000000"
 
     // A1 hasn't come, so A2 has the half to itself.
-    expect shares_at(0, "{options} --cutoff 2027-09-14T14:30:00Z")
-      == "1.000000 0.500000 0.500000 0.333333 0.333333 0.333333 1.000000"
+    earlier = replayed(ensemble_record(), "{options} --cutoff 2027-09-14T14:30:00Z --json")
+    expect shares_at(earlier, 0) == "1.000000 0.500000 0.500000 0.333333 0.333333 0.333333 1.000000"
   })
 }
 
@@ -1822,10 +1841,8 @@ test "a start that's over 100 km away is the first note on a new run that's used
 test "in the JSON, such a run ends with its distance" {
   with_no_feeds(() => {
     run = replayed(far_starts_record(), "--json")
-    expect run.exit_code == 0
-      and run.stdout
-        == `{"storm":"AL09","time":"2027-09-14T12:00:00.000Z","observed":{"lat":20.000,"lon":-60.000},"cutoff":"2027-09-14T15:00:00.000Z","hours":[{"hour":24,"spread_km":178,"is_split":false,"groups":[{"position":{"lat":23.775,"lon":-60.000},"scatter_km":58,"families":4,"members":[{"model":"A","family":"a","weight":1.000000,"position":{"lat":24.000,"lon":-60.000}},{"model":"B","family":"b","weight":1.000000,"position":{"lat":23.000,"lon":-60.000}},{"model":"C","family":"c","weight":1.000000,"position":{"lat":23.500,"lon":-60.000}},{"model":"D","family":"d","weight":1.000000,"position":{"lat":24.600,"lon":-60.000}}]}]},{"hour":48,"spread_km":122,"is_split":false,"groups":[{"position":{"lat":27.033,"lon":-60.000},"scatter_km":42,"families":3,"members":[{"model":"A","family":"a","weight":1.000000,"position":{"lat":27.000,"lon":-60.000}},{"model":"C","family":"c","weight":1.000000,"position":{"lat":26.500,"lon":-60.000}},{"model":"D","family":"d","weight":1.000000,"position":{"lat":27.600,"lon":-60.000}}]}]}],"models":[{"name":"A","family":"a","standing":"new_run","run":{"start":"2027-09-14T12:00:00.000Z","arrived":"2027-09-14T14:00:00.000Z","last_hour":48},"passed_over":[]},{"name":"B","family":"b","standing":"new_run","run":{"start":"2027-09-14T12:00:00.000Z","arrived":"2027-09-14T14:05:00.000Z","last_hour":24,"miss_km":101},"passed_over":[]},{"name":"C","family":"c","standing":"stand_in","run":{"start":"2027-09-14T06:00:00.000Z","arrived":"2027-09-14T14:06:00.000Z","last_hour":48,"shift":{"north":-1.500,"east":0.000,"km":167}},"passed_over":[{"start":"2027-09-14T12:00:00.000Z","reason":"wasn't published when last asked for"}]},{"name":"D","family":"d","standing":"new_run","run":{"start":"2027-09-14T12:00:00.000Z","arrived":"2027-09-14T14:07:00.000Z","last_hour":48,"miss_km":222},"passed_over":[]}]}`
-          + "\n"
+    expect run_fields(run, "miss_km") == [none, 101, none, 222]
+    expect_whole_json(run, "far_starts.json")
   })
 }
 
@@ -1900,10 +1917,8 @@ test "a run, new or older, ends at its last point before a jump, a place off the
       record_of(families, `{"hours": [24, 48], "stand_in_ages": [6]}`, replies),
       "--json",
     )
-    expect run.exit_code == 0
-      and run.stdout
-        == `{"storm":"AL09","time":"2027-09-14T12:00:00.000Z","observed":{"lat":20.000,"lon":-60.000},"cutoff":"2027-09-14T15:00:00.000Z","hours":[{"hour":24,"spread_km":138,"is_split":false,"groups":[{"position":{"lat":23.500,"lon":-59.800},"scatter_km":65,"families":3,"members":[{"model":"A","family":"a","weight":1.000000,"position":{"lat":23.000,"lon":-60.000}},{"model":"B","family":"b","weight":1.000000,"position":{"lat":23.000,"lon":-59.200}},{"model":"C","family":"c","weight":2.000000,"position":{"lat":24.000,"lon":-60.000}}]}]},{"hour":48,"spread_km":273,"is_split":false,"groups":[{"position":{"lat":27.000,"lon":-59.600},"scatter_km":129,"families":3,"members":[{"model":"A","family":"a","weight":1.000000,"position":{"lat":26.000,"lon":-60.000}},{"model":"B","family":"b","weight":1.000000,"position":{"lat":26.000,"lon":-58.400}},{"model":"C","family":"c","weight":2.000000,"position":{"lat":28.000,"lon":-60.000}}]}]}],"models":[{"name":"A","family":"a","standing":"new_run","run":{"start":"2027-09-14T12:00:00.000Z","arrived":"2027-09-14T14:00:00.000Z","last_hour":72},"passed_over":[]},{"name":"B","family":"b","standing":"stand_in","run":{"start":"2027-09-14T06:00:00.000Z","arrived":"2027-09-14T14:05:00.000Z","last_hour":48,"shift":{"north":-0.500,"east":0.000,"km":56}},"passed_over":[{"start":"2027-09-14T12:00:00.000Z","reason":"wasn't published when last asked for"}]},{"name":"C","family":"c","standing":"new_run","run":{"start":"2027-09-14T12:00:00.000Z","arrived":"2027-09-14T14:10:00.000Z","last_hour":60},"passed_over":[]}]}`
-          + "\n"
+    expect run_fields(run, "last_hour") == [72, 48, 60]
+    expect_whole_json(run, "cut_at_faults.json")
   })
 }
 
