@@ -4,185 +4,31 @@ import json
 import tasks
 import time
 import server/scenarios {
-  CommandResult, FakeResponse, PeerRequest, Peers, move_clock, peer_address, read_file,
-  set_disk_fault, run_command, set_peer, write_file,
+  CommandResult, Peers, move_clock, peer_address, read_file, run_command, set_disk_fault, set_peer,
+  write_file,
+}
+import ./scenes/helpers/centers { Center, Kin, lone_families, on_one_server, usual_center }
+import ./scenes/helpers/fake_feeds { Feeds, Posting, RateLimit, nine }
+import ./scenes/helpers/postings {
+  Days, Minute, Piece, Pieces, Sixes, all_but_one, northward, post_models, run_posting, short_copy,
+  westward, whole_copy,
+}
+import ./scenes/helpers/records {
+  along, daily_reply, ensemble_record, eventful_record, expect_whole_json, meridian_reply,
+  reason_reply, record_of, replay_refusal, replayed, reply_at, track_reply,
+}
+import ./scenes/helpers/tool {
+  arguments, arguments_due_in, complaint, expect_at_cutoff, rows_of, with_feed_of_b, with_feeds,
+  with_no_feeds,
 }
 
 with scenarios
-
-// ## The fake feeds
-
-// A file that a feed has from some time on. A later one replaces it.
-data Posting {
-  model: Text,
-  age: Int,
-  from: Duration = 0s,
-  status: Int = 200,
-  body: Text,
-  delay_ms: Int = 0,
-}
-
-// `waits` has how long each of the next requests for a model's file is kept waiting.
-shared type Feeds {
-  postings: List<Posting> = [],
-  requests: List<PeerRequest> = [],
-  waits: Map<(Text, Text), Deque<Duration>> = Map(),
-  limit: RateLimit? = none,
-  answered: Deque<Moment> = Deque(),
-}
-
-// It's for all of the feeds together.
-data RateLimit { answers: Int, per: Duration = 1s }
-
-Feeds is Peers {
-  fn respond(edit self, request: PeerRequest) -> FakeResponse {
-    @requests.push(request)
-    if not @admits(request.at) { return FakeResponse { status: 429 } }
-
-    (model, file) = file_in(request) else return FakeResponse { status: 400 }
-    wait = @waits.get_or_insert((model, file), Deque()).pop_front() else 0s
-    posting = @postings.last_where(each => {
-      each.model == model and file == file_name(each.age) and request.at >= nine() + each.from
-    }) else return FakeResponse { status: 404, delay_ms: wait.ms() }
-
-    FakeResponse {
-      status: posting.status,
-      body: posting.body,
-      delay_ms: posting.delay_ms + wait.ms(),
-    }
-  }
-}
-
-// Returns the model and the file's name. A model has a server of its own, or a folder on one.
-fn file_in(request: PeerRequest) -> (Text, Text)? {
-  match request.route {
-    ["GET", "AL09", file] => (request.peer, file)
-    ["GET", model, "AL09", file] => (model, file)
-    else => none
-  }
-}
-
-fn Feeds.admits(edit self, now: Moment) -> Bool {
-  limit = @limit else return true
-  while @answered.first() is some(oldest) and oldest <= now - limit.per {
-    _ = @answered.pop_front()
-  }
-
-  if @answered.size >= limit.answers { return false }
-  @answered.push_back(now)
-  true
-}
-
-fn Feeds.set_limit(edit self, limit: RateLimit) { @limit = limit }
-
-fn Feeds.post(edit self, take posting: Posting) { @postings.push(posting) }
-
-fn Feeds.keep_waiting(edit self, model: Str, age: Int, waits: [Duration]) {
-  for wait in waits {
-    @waits.get_or_insert((model, file_name(age)), Deque()).push_back(wait)
-  }
-}
-
-fn Feeds.times_asked(self, model: Str, age: Int) -> List<Moment> {
-  @requests
-    .filter(
-      request => file_in(request) is some((asked, file))
-        and asked == model
-        and file == file_name(age)
-    )
-    .map(request => request.at)
-}
-
 with Peers = Feeds {}
 
-table file_name(age: Int) -> Str {
-  0    => "2027030106.json"
-  6    => "2027030100.json"
-  else => "2027022818.json"
+// Runs a scene on a machine that has the tool, and this center's file as center.json.
+pub fn with_tool(center_file: Str, scene: fn()) {
+  scenarios.run(main, autostart: false, files: [("center.json", center_file)], scene)
 }
-
-fn nine() -> Moment {
-  time.parse("2027-03-01T09:00:00Z") else panic("that's a time")
-}
-
-// A run that goes due west by two degrees a day, along the latitude `north`, and is at 60 W at
-// 06:00.
-fn westward(model: Str, age: Int, north: F64 = 20.0) -> Posting {
-  run_posting(model, age, [0, 24, 48].map(hour => (hour, north, -60.0 - F64(hour - age) / 12.0)))
-}
-
-// Each place has its hour from the run's own start, its latitude and its longitude.
-fn points_json(places: [(Int, F64, F64)]) -> List<Text> {
-  places.map(((hour, north, east)) => {
-    json.object().put("hour", hour).put("lat", north).put("lon", east).finish()
-  })
-}
-
-fn run_posting(model: Str, age: Int, places: [(Int, F64, F64)]) -> Posting {
-  start = nine() - 3h - 1h * age
-  body = json.object()
-    .put("model", model)
-    .put("storm", "AL09")
-    .put("start", "{start}")
-    .raw_list("points", points_json(places))
-    .finish()
-  Posting { model, age, body }
-}
-
-// ## Running the tool
-
-const arguments = "center.json --storm AL09 --time 2027-03-01T06:00:00Z --lat 20 --lon -60 --cutoff 2027-03-01T09:10:00Z"
-
-fn arguments_due_in(time_left: Duration) -> Text {
-  arguments.replace("2027-03-01T09:10:00Z", "{nine() + time_left}")
-}
-
-// A family, as a center's file or a record lists it.
-data Kin { name: Text, weight: Int = 1, models: List<Text> }
-
-// Each model is its own family, of weight 1.
-fn lone_families(models: [Text]) -> List<Kin> {
-  models.map(model => Kin { name: model.lower_ascii(), models: [model] })
-}
-
-// `model_json` writes one model. Some tests replace pieces of this text, so its spacing matters.
-fn Kin.text(self, model_json: fn(Str) -> Text) -> Text {
-  listed = @models.map(model => model_json(model)).join(", ")
-  "\{\"name\": \"{@name}\", \"weight\": {@weight}, \"models\": [{listed}]}"
-}
-
-// `rules` is what goes between the braces of the file's rules.
-data Center { families: List<Kin>, rules: Text = "", has_one_server: Bool = false }
-
-fn Center.file(self) -> Text {
-  listed = @families.map(family => family.text(model => {
-    feed = if @has_one_server { "{peer_address("shared")}/{model}" } else { peer_address(model) }
-    json.object().put("name", model).put("feed", feed).finish()
-  }))
-
-  "\{\"rules\": \{{@rules}}, \"families\": [\n{listed.join(",\n")}\n]}"
-}
-
-const usual_center = Center {
-  families: [
-    Kin { name: "atlas", models: ["atl", "ate"] },
-    Kin { name: "boreas", models: ["bor"] },
-  ],
-  rules: `"hours": [12, 24]`,
-}
-
-// Each model is its own family, and they all share a server.
-fn on_one_server(models: [Text], rules: Str = "") -> Center {
-  Center { families: lone_families(models), rules, has_one_server: true }
-}
-
-// A helper whose name begins with `with_` runs a scene, on a machine that has the tool.
-fn with_feeds(postings: [Posting], center: Center = usual_center, scene: fn()) {
-  for posting in postings { Peers.post(posting) }
-  scenarios.run(main, autostart: false, files: [("center.json", center.file())], scene)
-}
-
-fn with_no_feeds(scene: fn()) { with_feeds([], scene) }
 
 // ## Gathering
 
@@ -232,33 +78,6 @@ test "--json writes the same draft for a program" {
 }
 
 // ## Runs that are published a piece at a time
-
-// A run that goes due north from the observed position by so many degrees a day, and ends at this
-// hour of the advisory.
-fn northward(model: Str, age: Int, pace: Int, last_hour: Int) -> Posting {
-  places = List.filled_by((age + last_hour) / 6 + 1, i => {
-    (6 * i, 20.0 + F64(pace * (6 * i - age)) / 24.0, -60.0)
-  })
-
-  run_posting(model, age, places)
-}
-
-fn short_copy(age: Int) -> Posting { northward("b", age, 2, 24) }
-
-fn whole_copy(age: Int) -> Posting { northward("b", age, 3, 72) }
-
-// Guidance is for hours 24 and 72. The new run of a is whole from the start, and b has these.
-fn with_feed_of_b(postings: [Posting], more_rules: Str = "", scene: fn()) {
-  center = Center { families: lone_families(["a", "b"]), rules: "{more_rules}\"hours\": [24, 72]" }
-  with_feeds([northward("a", 0, 4, 72)] + postings, center, scene)
-}
-
-// The rows of the draft's table, with one space between words.
-fn rows_of(draft: Str) -> List<Text> {
-  draft.lines().filter(line => line.contains("%")).map(line => line.words().list().join(" "))
-}
-
-fn expect_at_cutoff() { expect 10m <= Clock.now() - nine() < 10m + 1s }
 
 test "a short new run is asked for again, and the draft comes once it's whole" {
   with_feed_of_b([short_copy(0), Posting { ..whole_copy(0), from: 2m }], () => {
@@ -351,26 +170,6 @@ test "a run that's final isn't asked for again" {
     _ = run_command(arguments)
     expect Peers.times_asked("a", 0).size == 1 and Peers.times_asked("b", age).size == 1
   })
-}
-
-// What b's feed has for one of its runs, from this minute on. Its age is in sixes of hours.
-data Piece { age: Sixes, minute: Minute, content: Content }
-type Content = sound(days: Days) | half_written | down | withdrawn
-type Sixes = Int where 0 <= it <= 2
-type Days = Int where 1 <= it <= 4
-type Minute = Int where 0 <= it <= 4
-type Pieces = List<Piece> where it.size <= 10
-
-// Each minute's copy has its own pace, so the draft shows which one it's from.
-fn Piece.posting(self) -> Posting {
-  days = if @content is :sound(reach) { reach } else { 3 }
-  posting = Posting { ..northward("b", 6 * @age, 2 + @minute, 24 * days), from: 1m * @minute }
-  match @content {
-    :sound(_) => posting
-    :half_written => Posting { ..posting, body: posting.body.first_bytes(100) }
-    :down => Posting { ..posting, status: 503 }
-    :withdrawn => Posting { ..posting, status: 404 }
-  }
 }
 
 data SoundCopy { age: Sixes, minute: Minute, days: Days }
@@ -699,9 +498,6 @@ test "NO POSITION gives the center's own minimum" {
 
 // ## The cutoff, and feeds that misbehave
 
-// With these, only bor's new run is awaited.
-fn all_but_one() -> List<Posting> { [westward("atl", 0), westward("ate", 0), westward("bor", 6)] }
-
 fn expect_on_time() { expect Clock.now() - nine() < 10m + 1s }
 
 test "a run that's published a second before the cutoff is used" {
@@ -909,22 +705,6 @@ test "however slow its answers, the first that's in time counts, and two request
 }
 
 // ## Servers with a rate limit
-
-// Returns the names of so many models. The new runs of the first `late` are never published.
-fn post_models(count: Int, late: Int = 0) -> List<Text> {
-  models = List.filled_by(count, i => "M{i}")
-  for i, model in models {
-    for age in [0, 6, 12] {
-      if age > 0 or i >= late { Peers.post(run_posting(model, age, daily_places(age))) }
-    }
-  }
-
-  models
-}
-
-fn daily_places(age: Int) -> List<(Int, F64, F64)> {
-  List.filled_by(6, day => (age + 24 * day, 20.0 + F64(day), -60.0))
-}
 
 test "late models don't shut out published ones on a server with a rate limit" {
   rules = each("", `"poll_seconds": 2`)
@@ -1148,86 +928,6 @@ test "of two commands at once, one saves its record and both print their drafts"
 }
 
 // ## Replaying
-
-// A reply on 2027-09-14, for the run that started at this hour.
-fn reply_at(model: Str, start: Str, arrived: Str) -> json.Writer {
-  json.object()
-    .put("model", model)
-    .put("start", "2027-09-14T{start}:00:00Z")
-    .put("arrived", "2027-09-14T{arrived}Z")
-}
-
-fn reason_reply(model: Str, arrived: Str, reason: Str) -> Text {
-  reply_at(model, "12", arrived).put("reason", reason).finish()
-}
-
-fn track_reply(model: Str, age: Int, arrived: Str, places: [(Int, F64, F64)]) -> Text {
-  reply_at(model, (12 - age).zero_pad(2), arrived).raw_list("points", points_json(places)).finish()
-}
-
-// It has a place for each day, from the advisory's hour 0.
-fn daily_reply(model: Str, age: Int, arrived: Str, places: [(F64, F64)]) -> Text {
-  timed = List.filled_by(places.size, day => (age + 24 * day, places[day].0, places[day].1))
-  track_reply(model, age, arrived, timed)
-}
-
-// Its points are all at 60 W.
-fn meridian_reply(model: Str, age: Int, arrived: Str, places: [(Int, F64)]) -> Text {
-  track_reply(model, age, arrived, places.map(((hour, north)) => (hour, north, -60.0)))
-}
-
-fn along(east: F64, norths: [F64]) -> List<(F64, F64)> { norths.map(north => (north, east)) }
-
-fn record_of(families: [Kin], rules: Str, replies: [Text]) -> Text {
-  listed = families.map(family => family.text(model => "\"{model}\"")).join(", ")
-  """
-    \{"storm": "AL09", "time": "2027-09-14T12:00:00Z", "observed": \{"lat": 20, "lon": -60},
-    "cutoff": "2027-09-14T15:00:00Z", "families": [{listed}], "rules": {rules},
-    "replies": [{replies.join(",\n")}]}
-    """
-}
-
-// B's new run is unpublished, down, refused and then late. C's is short until the cutoff's instant.
-fn eventful_record(more: [Text] = []) -> Text {
-  families = [
-    Kin { name: "a", weight: 2, models: ["A1", "A2"] },
-    Kin { name: "b", models: ["B"] },
-    Kin { name: "c", models: ["C"] },
-  ]
-  replies: List<Text> = [
-    daily_reply("A1", 0, "14:00:01", along(-60.0, [20.0, 24.0, 28.0, 32.0])),
-    reason_reply("B", "14:00:01", "wasn't published when last asked for"),
-    daily_reply("B", 6, "14:00:02", along(-60.5, [20.5, 23.5, 26.5, 29.5])),
-    daily_reply("C", 0, "14:00:03", along(-60.0, [20.0, 22.0])),
-    reason_reply("B", "14:20:00", "couldn't be fetched: status 503"),
-    daily_reply("A2", 0, "14:20:01", [(20.0, -60.0), (24.0, -59.2), (28.0, -58.4), (32.0, -57.6)]),
-    daily_reply("B", 0, "14:40:00", along(-60.0, [24.0, 27.0, 30.0, 33.0])),
-    daily_reply("C", 0, "15:00:00", along(-60.0, [20.0, 23.0, 27.0, 31.0])),
-    daily_reply("B", 0, "15:00:01", [(20.0, -60.0), (24.0, -61.0), (28.0, -62.0), (32.0, -63.0)]),
-  ]
-  record_of(families, `{"hours": [24, 72], "stand_in_ages": [6]}`, replies + more)
-}
-
-fn replayed(saved: Str, options: Str = "") -> CommandResult {
-  write_file("record.json", saved)
-  run_command("--replay record.json {options}")
-}
-
-fn replay_refusal(saved: Str, options: Str = "") -> Text {
-  run = replayed(saved, options)
-  expect run.exit_code == 2 and run.stdout == ""
-  run.stderr
-}
-
-const expected_drafts = embed "scenes/drafts/"
-
-// The draft has to be that file's, byte for byte, but for the file's line breaks and indents.
-fn expect_whole_json(run: CommandResult, file: Str) {
-  (_, laid_out) =
-    expected_drafts.first_where(((name, _)) => name == file) else panic("drafts/ has that file")
-  expected = laid_out.utf8_lossy().lines().map(line => line.trim_start()).join("")
-  expect run.exit_code == 0 and run.stdout == expected + "\n"
-}
 
 // Each model's share at one of the hours of a JSON draft, where the models are one group.
 fn shares_at(run: CommandResult, hour_index: Int) -> Text {
@@ -1541,27 +1241,6 @@ test "only a replay can set aside, and only by a name that's exactly in the reco
 }
 
 // ## Favoring
-
-// A1 comes last. A4 ends at hour 24, and so does B1's stand-in.
-fn ensemble_record() -> Text {
-  families = [
-    Kin { name: "a", weight: 2, models: ["A1", "A2", "A3", "A4"] },
-    Kin { name: "b", models: ["B1", "B2", "B3"] },
-    Kin { name: "c", models: ["C"] },
-  ]
-  replies: List<Text> = [
-    reason_reply("B1", "14:00:00", "wasn't published when last asked for"),
-    daily_reply("B1", 6, "14:01:00", [(20.5, -60.5), (24.5, -59.7)]),
-    daily_reply("A2", 0, "14:02:00", along(-60.0, [20.0, 23.0, 26.0, 29.0])),
-    daily_reply("A3", 0, "14:03:00", [(20.0, -60.0), (23.0, -59.6), (26.0, -59.2), (29.0, -58.8)]),
-    daily_reply("A4", 0, "14:04:00", [(20.0, -60.0), (23.0, -60.4)]),
-    daily_reply("B2", 0, "14:05:00", along(-60.0, [20.0, 23.4, 26.8, 30.2])),
-    daily_reply("B3", 0, "14:06:00", along(-60.0, [20.0, 23.8, 27.6, 31.4])),
-    daily_reply("C", 0, "14:07:00", along(-60.0, [20.0, 23.4, 26.8, 30.2])),
-    daily_reply("A1", 0, "14:40:00", [(20.0, -60.0), (24.2, -60.6), (28.4, -61.2), (32.6, -61.8)]),
-  ]
-  record_of(families, `{"hours": [24, 72], "stand_in_ages": [6]}`, replies)
-}
 
 test "a favored model pulls the position toward it" {
   with_no_feeds(() => {
@@ -2051,14 +1730,6 @@ test "a replay is the same for the earliest and latest times that can be written
 }
 
 // ## Mistakes
-
-// Returns what the tool says when one piece of its arguments or its center's file is replaced.
-fn complaint(piece: Str, replacement: Str) -> Text {
-  write_file("center.json", usual_center.file().replace(piece, replacement))
-  run = run_command(arguments.replace(piece, replacement))
-  expect run.exit_code == 2 and run.stdout == ""
-  run.stderr
-}
 
 test "a center's file can't make a model or a family count twice" {
   with_no_feeds(() => {
