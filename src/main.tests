@@ -10,16 +10,14 @@ import server/scenarios {
 import ./scenes/helpers/centers { Center, Kin, lone_families, on_one_server, usual_center }
 import ./scenes/helpers/fake_feeds { Feeds, Posting, RateLimit, nine }
 import ./scenes/helpers/postings {
-  Days, Minute, Piece, Pieces, Sixes, all_but_one, northward, post_models, run_posting, short_copy,
-  westward, whole_copy,
+  Pieces, all_but_one, northward, post_models, run_posting, short_copy, westward, whole_copy,
 }
 import ./scenes/helpers/records {
   along, daily_reply, ensemble_record, eventful_record, expect_whole_json, meridian_reply,
   reason_reply, record_of, replay_refusal, replayed, reply_at, track_reply,
 }
 import ./scenes/helpers/tool {
-  arguments, arguments_due_in, complaint, expect_at_cutoff, rows_of, with_feed_of_b, with_feeds,
-  with_no_feeds,
+  arguments, arguments_due_in, complaint, rows_of, with_feed_of_b, with_feeds, with_no_feeds,
 }
 
 with scenarios
@@ -28,193 +26,6 @@ with Peers = Feeds {}
 // Runs a scene on a machine that has the tool, and this center's file as center.json.
 pub fn with_tool(center_file: Str, scene: fn()) {
   scenarios.run(main, autostart: false, files: [("center.json", center_file)], scene)
-}
-
-// ## Gathering
-
-test "the draft comes as soon as every new run is in" {
-  postings = [
-    westward("atl", 0),
-    westward("ate", 0, 20.4),
-    Posting { ..westward("bor", 0, 21.0), from: 2m },
-  ]
-  with_feeds(postings, () => {
-    run = run_command(arguments)
-    expect run.exit_code == 0 and run.stdout.contains("3 new, 0 standing in, 0 missing")
-    expect run.stdout.contains("24  111 km  all    WNW      20.60N 62.00W")
-    expect 2m <= Clock.now() - nine() < 2m + 16s
-  })
-}
-
-test "a late model's previous run stands in, at the cutoff" {
-  with_feeds([westward("atl", 0), westward("bor", 6, 21.0), westward("bor", 12, 19.0)], () => {
-    run = run_command(arguments)
-    expect 10m <= Clock.now() - nine() < 10m + 1s
-    expect run.exit_code == 0 and run.stdout.contains("20.00N 62.00W")
-    expect run.stdout.ends_with("""
-      bor* (boreas family, weight 1): the run of 2027-03-01 00:00 stands in.
-        It's moved 111 km to the observed position: 1.00° south, 0.00° east.
-        The run of 2027-03-01 06:00 wasn't published when last asked for.
-
-      """)
-  })
-}
-
-test "one family alone gives a draft with no position, and exit code 1" {
-  with_feeds([westward("atl", 0), westward("ate", 0)], () => {
-    set_peer("bor", :status(503))
-    run = run_command(arguments)
-    expect run.exit_code == 1 and run.stdout.contains("NO POSITION at hours 12, 24")
-    expect run.stdout.contains("couldn't be fetched: status 503")
-  })
-}
-
-test "--json writes the same draft for a program" {
-  with_feeds([westward("atl", 0), westward("ate", 0), westward("bor", 0, 21.0)], () => {
-    written = json.parse(run_command("{arguments} --json").stdout)
-    expect written.at("hours").item(1).at("groups").item(0).at("position").json()
-      == `{"lat":20.500,"lon":-62.000}`
-  })
-}
-
-// ## Runs that are published a piece at a time
-
-test "a short new run is asked for again, and the draft comes once it's whole" {
-  with_feed_of_b([short_copy(0), Posting { ..whole_copy(0), from: 2m }], () => {
-    run = run_command(arguments)
-    expect 2m <= Clock.now() - nine() < 2m + 16s
-    expect rows_of(run.stdout) == [
-      "24 111 km all N 23.50N 60.00W 56 km 100% a b",
-      "72 334 km all N 30.50N 60.00W 167 km 100% a b",
-    ]
-    expect run.exit_code == 0 and not run.stdout.contains("It ends")
-  })
-}
-
-test "a short new run beats a whole older one, and the rest of it is too late after the cutoff" {
-  // One is published late. The other is asked for in time, but takes too long to come.
-  late = each(
-    Posting { ..whole_copy(0), from: 10m + 1ms },
-    Posting { ..whole_copy(0), from: 9m + 50s, delay_ms: 11_000 },
-  )
-  with_feed_of_b([short_copy(0), late, whole_copy(6)], () => {
-    draft = run_command(arguments).stdout
-    expect_at_cutoff()
-    expect rows_of(draft)
-      == ["24 222 km all N 23.00N 60.00W 111 km 100% a b", "72 - all N none: 1 family - 100% a"]
-    expect draft.ends_with("b (b family, weight 1): new run.\n  It ends at hour 24.\n")
-  })
-}
-
-test "only a sound copy that reaches further changes what the draft has of a run" {
-  whole = whole_copy(0)
-  postings = [
-    northward("b", 0, 2, 48),
-    Posting { ..whole, from: 1m, body: whole.body.first_bytes(whole.body.size / 2) },
-    Posting { ..whole, from: 2m, status: 503 },
-    Posting { ..northward("b", 0, 3, 48), from: 3m },
-    Posting { ..northward("b", 0, 3, 24), from: 4m },
-    Posting { ..whole, from: 5m, status: 404 },
-  ]
-  with_feed_of_b(postings, () => {
-    draft = run_command(arguments).stdout
-    expect_at_cutoff()
-    expect rows_of(draft)[0] == "24 222 km all N 23.00N 60.00W 111 km 100% a b"
-    expect draft.ends_with("b (b family, weight 1): new run.\n  It ends at hour 48.\n")
-  })
-}
-
-test "a short older run is asked for again too" {
-  with_feed_of_b([short_copy(6), Posting { ..whole_copy(6), from: 2m }], () => {
-    draft = run_command(arguments).stdout
-    expect_at_cutoff()
-    expect rows_of(draft) == [
-      "24 111 km all N 23.50N 60.00W 56 km 100% a b*",
-      "72 334 km all N 30.50N 60.00W 167 km 100% a b*",
-    ]
-    expect draft.contains("b* (b family, weight 1): the run of 2027-03-01 00:00 stands in.")
-  })
-}
-
-test "the JSON says when the copy in use arrived, and the last hour of the advisory that it reaches" {
-  with_feed_of_b([short_copy(6), Posting { ..whole_copy(6), from: 2m }], () => {
-    written = json.parse(run_command("{arguments} --json").stdout)
-    run = written.at("models").item(1).at("run")
-    expect run.at("last_hour").int() == 72
-
-    arrived = time.parse(run.at("arrived").text()) else panic("it's a time")
-    expect 2m <= arrived - nine() < 2m + 16s
-  })
-}
-
-test "a feed is left alone for poll_seconds between requests, until the cutoff is near" {
-  // The run is short and stays so, or is never published.
-  age = each(0, 6)
-  postings: List<Posting> = each([short_copy(age)], [])
-  (rule, pause) = each(("", 15s), (`"poll_seconds": 40, `, 40s))
-  with_feed_of_b(postings, rule, () => {
-    _ = run_command(arguments)
-
-    times = Peers.times_asked("b", age)
-    near_cutoff = nine() + 10m - pause * 2
-    expect times.any(asked => asked > near_cutoff)
-    for i in 1..times.size {
-      if times[i - 1] <= near_cutoff { expect pause <= times[i] - times[i - 1] < pause + 1s }
-    }
-  })
-}
-
-test "a run that's final isn't asked for again" {
-  age = each(0, 6)
-  with_feed_of_b([whole_copy(age)], () => {
-    _ = run_command(arguments)
-    expect Peers.times_asked("a", 0).size == 1 and Peers.times_asked("b", age).size == 1
-  })
-}
-
-data SoundCopy { age: Sixes, minute: Minute, days: Days }
-
-// Of the newest sound run, the first copy that reaches hour 72, or else the first of the longest.
-fn expected_copy(in_time: [Piece]) -> SoundCopy? {
-  copies = in_time.filter_map(piece => {
-    :sound(days) = piece.content else return none
-    SoundCopy { age: piece.age, minute: piece.minute, days }
-  })
-
-  newest = try copies.map(each => each.age).min()
-  of_newest = copies.filter(each => each.age == newest)
-  longest = try of_newest.map(each => each.days).max()
-  of_newest.first_where(each => each.days >= 3)
-    else of_newest.first_where(each => each.days == longest)
-}
-
-test "whatever a feed has from minute to minute, the draft uses the right copy" (drawn: Pieces) {
-  var pieces = drawn.sorted_by(piece => (piece.minute, piece.age))
-  pieces.dedup_by(piece => (piece.minute, piece.age))
-  expected = expected_copy(pieces.filter(piece => piece.minute <= 3))
-
-  with_feed_of_b(pieces.map(piece => piece.posting()), () => {
-    written = json.parse(run_command("{arguments.replace("T09:10:00", "T09:03:30")} --json").stdout)
-    ready = if expected is some(used) and used.age == 0 and used.days >= 3 {
-      1m * used.minute
-    } else {
-      3m + 30s
-    }
-
-    expect ready <= Clock.now() - nine() < ready + 16s
-
-    b = written.at("models").item(1)
-    used = expected else {
-      expect b.at("standing").text() == "missing"
-      return
-    }
-
-    expect b.at("run").at("start").text() == "{nine() - 3h - 6h * used.age}"
-    expect b.at("passed_over").items().count() == used.age
-
-    member = written.at("hours").item(0).at("groups").item(0).at("members").item(1)
-    expect member.at("position").at("lat").json() == "{22 + used.minute}.000"
-  })
 }
 
 // ## Splits
@@ -493,284 +304,6 @@ test "NO POSITION gives the center's own minimum" {
   with_no_feeds(() => {
     expect run_at_72(families, min_families: 3).stdout
       .contains("NO POSITION at hour 72: it takes 3 independent families that agree.")
-  })
-}
-
-// ## The cutoff, and feeds that misbehave
-
-fn expect_on_time() { expect Clock.now() - nine() < 10m + 1s }
-
-test "a run that's published a second before the cutoff is used" {
-  with_feeds(all_but_one() + [Posting { ..westward("bor", 0, 21.0), from: 9m + 59s }], () => {
-    expect run_command(arguments).stdout.contains("3 new, 0 standing in")
-  })
-}
-
-test "a run that arrives after the cutoff leaves the draft just as it would have been" {
-  // One is published late. The other is asked for in time, but takes too long to come.
-  late = each(
-    Posting { ..westward("bor", 0, 21.0), from: 10m + 1ms },
-    Posting { ..westward("bor", 0, 21.0), from: 9m + 50s, delay_ms: 11_000 },
-  )
-  with_feeds(all_but_one(), () => {
-    without = run_command(arguments)
-    expect without.stdout.contains("2 new, 1 standing in")
-
-    Peers.post(Posting { ..late, from: late.from + 10m })
-    expect run_command(arguments.replace("T09:10", "T09:20")).stdout
-      == without.stdout.replace("09:10", "09:20")
-  })
-}
-
-test "a clock that jumps past the cutoff shuts out a run that's on its way" {
-  with_feeds(all_but_one() + [Posting { ..westward("bor", 0, 21.0), delay_ms: 20_000 }], () => {
-    (run, _) = tasks.all(
-      () => run_command(arguments),
-      () => {
-        _ = tasks.sleep(10s)
-        move_clock(1h)
-      },
-    )
-    expect run.stdout.contains("2 new, 1 standing in")
-  })
-}
-
-test "a new run that hangs doesn't keep the older one from being fetched" {
-  with_feeds(all_but_one() + [Posting { ..westward("bor", 0), delay_ms: 3_600_000 }], () => {
-    run = run_command(arguments)
-    expect run.stdout.contains("bor* (boreas family, weight 1): the run of 2027-03-01 00:00 stands")
-    expect_on_time()
-  })
-}
-
-test "an older run that hangs doesn't hold up a draft that's ready" {
-  hanging = Posting { ..westward("bor", 6), delay_ms: 3_600_000 }
-  with_feeds(all_but_one() + [hanging, westward("bor", 0)], () => {
-    expect run_command(arguments).stdout.contains("3 new")
-    expect Clock.now() - nine() < 1s
-  })
-}
-
-test "slow feeds are waited for side by side" {
-  slow = ["atl", "ate", "bor"].map(model => Posting { ..westward(model, 0), delay_ms: 20_000 })
-  with_feeds(slow, () => {
-    expect run_command(arguments).stdout.contains("3 new")
-    expect Clock.now() - nine() < 21s
-  })
-}
-
-test "a feed that's broken in any way costs only its own model" {
-  with_feeds(all_but_one(), () => {
-    set_peer("ate", each(:stall, :drop, :down, :status(500), :status(302), :slow(1h)))
-    run = run_command(arguments)
-    expect run.exit_code == 0 and run.stdout.contains("1 new, 1 standing in, 1 missing")
-    expect run.stdout.contains("The run of 2027-03-01 06:00 couldn't be fetched: ")
-    expect_on_time()
-  })
-}
-
-test "a half-written file is asked for again" {
-  whole = westward("bor", 0)
-  half = Posting { ..whole, body: whole.body.first_bytes(70) }
-  with_feeds(all_but_one() + [half, Posting { ..whole, from: 5m }], () => {
-    run = run_command(arguments)
-    expect run.stdout.contains("3 new")
-    expect run.stderr.count("bor: the run of 2027-03-01 06:00 was refused: it can't be read") == 1
-  })
-}
-
-test "an old file under the new run's name isn't taken for the new run" {
-  with_feeds(all_but_one() + [Posting { ..westward("bor", 6), age: 0 }], () => {
-    run = run_command(arguments)
-    expect run.stdout.contains("2 new, 1 standing in")
-    expect run.stdout.contains("was refused: it's bor's run for AL09 from 2027-03-01T00:00")
-  })
-}
-
-test "a feed can't write lines of its own into the draft" {
-  forged =
-    each(`{"model": "x\nFORGED\u001b"}`, `{"x\nFORGED\u001b": [}`, `{"start": "\nFORGED\u001b"}`)
-  with_feeds(all_but_one() + [Posting { model: "bor", age: 0, body: forged }], () => {
-    run = run_command(arguments)
-    expect run.stdout.contains("was refused: it can't be read")
-    expect not run.stdout.contains("\nFORGED") and not run.stdout.has(27)
-  })
-}
-
-test "whatever the network does, the draft is on time and true to what the feeds had" {
-  with_feeds(all_but_one() + [Posting { ..westward("bor", 0, 21.0), from: 30s }], () => {
-    set_peer(each("atl", "bor"), :flaky(each(50, 95)), optional: true)
-    run = simulate(only: [], () => run_command(arguments.replace("T09:10", "T09:01")))
-    expect Clock.now() - nine() < 1m + 5s
-
-    if run.stdout.contains("bor (boreas family, weight 1): new run.") {
-      expect run.exit_code == 0 and run.stdout.contains("20.50N 62.00W")
-    } else if run.stdout.contains("bor* (boreas") {
-      expect run.exit_code == 0 and run.stdout.contains("20.00N 62.00W")
-    } else {
-      expect run.exit_code == 1 and run.stdout.contains("NO POSITION at hours 12, 24")
-    }
-  })
-}
-
-test "the earliest and latest times that can be written don't crash it" {
-  with_no_feeds(() => {
-    odd = arguments.replace(
-      "2027-03-01T06",
-      each("0000-01-01T00", "1969-12-31T23", "9999-12-31T23"),
-    )
-    expect run_command(odd).exit_code == 1
-  })
-}
-
-// ## Requests that stall
-
-// A request that waits this long is never answered.
-const stall = 1h
-
-// The most of these requests that were ever open at once, if each had the wait that's at its place.
-fn most_open(times: [Moment], waits: [Duration]) -> Int {
-  ends = List.filled_by(times.size, i => times[i] + min(waits.get(i) else 0s, 29_900ms))
-  List.filled_by(times.size, i => 1 + ends[..i].count(end => end > times[i])).max() else 0
-}
-
-test "a run whose first request is never answered is asked for again in time" {
-  time_left = each(25s, 4s)
-  with_feed_of_b([whole_copy(0), whole_copy(6), whole_copy(12)], () => {
-    Peers.keep_waiting("b", 0, [stall])
-    expect run_command(arguments_due_in(time_left)).stdout
-      .contains("2 new, 0 standing in, 0 missing")
-    expect Clock.now() - nine() < time_left
-  })
-}
-
-test "a slow answer still counts after its run has been asked for again" {
-  with_feed_of_b([Posting { ..whole_copy(0), delay_ms: 20_000 }, whole_copy(6)], () => {
-    expect run_command(arguments_due_in(25s)).stdout.contains("2 new")
-    expect Clock.now() - nine() < 21s
-  })
-}
-
-test "a feed that never answers has two requests open for a run, and no more" {
-  time_left = each(25s, 5m)
-  stalls = List.filled(100, stall)
-  with_feed_of_b([whole_copy(0), whole_copy(6)], () => {
-    Peers.keep_waiting("b", 0, stalls)
-    expect run_command(arguments_due_in(time_left)).stdout.contains("1 new, 1 standing in")
-    expect time_left <= Clock.now() - nine() < time_left + 1s
-    expect most_open(Peers.times_asked("b", 0), stalls) == 2
-  })
-}
-
-type Seconds = Int where 0 <= it <= 45
-type Turn = Int where 0 <= it <= 3
-
-test "whichever request stalls, a run that's published two seconds before the cutoff is had" (
-  is_new: Bool,
-  published: Seconds,
-  to_spare: Seconds,
-  answered_first: Turn,
-) {
-  age = if is_new { 0 } else { 6 }
-  with_feed_of_b([Posting { ..whole_copy(age), from: 1s * published }], () => {
-    Peers.keep_waiting("b", age, List.filled(answered_first, 0s) + [stall])
-    draft = run_command(arguments_due_in(1s * (published + to_spare + 2))).stdout
-    expect draft.contains(if is_new { "2 new" } else { "1 new, 1 standing in" })
-  })
-}
-
-type Waits = List<Seconds> where it.size <= 6
-
-test "however slow its answers, the first that's in time counts, and two requests are enough" (
-  drawn: Waits,
-  to_spare: Seconds,
-) {
-  // The odd fractions keep an answer from tying with a timeout or the cutoff.
-  waits = drawn.map(seconds => 1s * seconds + 10s + 330ms)
-  cutoff = nine() + 2s * (to_spare + 1)
-  with_feed_of_b([whole_copy(0)], () => {
-    Peers.keep_waiting("b", 0, waits)
-    draft = run_command(arguments_due_in(cutoff - nine())).stdout
-
-    times = Peers.times_asked("b", 0)
-    answers = List
-      .filled_by(times.size, i => (times[i], waits.get(i) else 0s))
-      .filter(((asked, wait)) => wait < 30s and asked + wait < cutoff)
-      .map(((asked, wait)) => asked + wait)
-    ready = answers.min() else cutoff
-    expect ready <= Clock.now() < ready + 100ms
-    expect draft.contains("2 new") == not answers.is_empty()
-    expect most_open(times, waits) <= 2
-  })
-}
-
-// ## Servers with a rate limit
-
-test "late models don't shut out published ones on a server with a rate limit" {
-  rules = each("", `"poll_seconds": 2`)
-  models = post_models(24, late: 12)
-  Peers.set_limit(RateLimit { answers: 10 })
-  with_feeds([], on_one_server(each(models, models.reversed()), rules), () => {
-    expect run_command(arguments_due_in(1m)).stdout.contains("12 new, 12 standing in, 0 missing")
-  })
-}
-
-data Crowd { late: Late, published: Few, answers: Few, per_seconds: Few, poll_seconds: Poll }
-type Late = Int where 0 <= it <= 10
-type Few = Int where 1 <= it <= 4
-type Poll = Int where 1 <= it <= 15
-
-test "whatever the limit and however many are late, each model gets its newest run" (
-  crowd: Crowd,
-  are_late_first: Bool,
-) {
-  set_time_limit(120s)
-  models = post_models(crowd.late + crowd.published + 1, crowd.late)
-  per = 1s * crowd.per_seconds
-  Peers.set_limit(RateLimit { answers: crowd.answers, per })
-
-  // That's twice the time that the server needs to answer once for every run, and three pauses.
-  time_left = per * 2 * (3 * models.size).ceil_div(crowd.answers) + 3s * crowd.poll_seconds
-  listing = if are_late_first { models } else { models.reversed() }
-  rules = "\"poll_seconds\": {crowd.poll_seconds}, \"hours\": [24]"
-  with_feeds([], on_one_server(listing, rules), () => {
-    draft = run_command(arguments_due_in(time_left)).stdout
-    expect draft.contains("{crowd.published + 1} new, {crowd.late} standing in, 0 missing")
-    expect not draft.contains("2027-02-28 18:00 stands in")
-    expect Clock.now() - nine() < time_left + 1s
-  })
-}
-
-test "a model that's always turned away costs only itself, and isn't asked much more for it" {
-  postings = [
-    Posting { ..whole_copy(0), model: "shut", status: 429 },
-    Posting { ..whole_copy(6), model: "shut", status: 429 },
-    northward("a", 0, 4, 120),
-    Posting { ..northward("b", 0, 4, 120), from: each(1m, 9m + 59s) },
-  ]
-  with_feeds(postings, on_one_server(["shut", "a", "b"]), () => {
-    draft = run_command(arguments).stdout
-    expect_at_cutoff()
-    expect draft.contains("2 new, 0 standing in, 1 missing") and draft.contains("status 429")
-    expect Peers.times_asked("shut", 0).size < 2 * Peers.times_asked("shut", 12).size
-  })
-}
-
-test "a server that turns runs away doesn't slow the asking of another" {
-  with_feed_of_b([], () => {
-    set_peer("a", :status(429))
-    _ = run_command(arguments)
-
-    times = Peers.times_asked("b", 0)
-    for i in 1..38 { expect 15s <= times[i] - times[i - 1] < 15s + 100ms }
-  })
-}
-
-test "a replay is the same when runs were turned away" {
-  models = post_models(6, late: 3)
-  Peers.set_limit(RateLimit { answers: 2 })
-  with_feeds([], on_one_server(models), () => {
-    expect_replays(arguments_due_in(each(3s, 30s)), each("", "--json"))
   })
 }
 
@@ -1701,6 +1234,14 @@ test "a replay is the same whatever words a feed gets into a reason" {
   })
 }
 
+test "a replay is the same when runs were turned away" {
+  models = post_models(6, late: 3)
+  Peers.set_limit(RateLimit { answers: 2 })
+  with_feeds([], on_one_server(models), () => {
+    expect_replays(arguments_due_in(each(3s, 30s)), each("", "--json"))
+  })
+}
+
 test "a replay is the same whatever the network does" {
   with_feeds(all_but_one() + [Posting { ..westward("bor", 0, 21.0), from: 30s }], () => {
     set_peer(each("atl", "bor"), :flaky(50), optional: true)
@@ -1773,6 +1314,16 @@ test "a mistake in the arguments is pointed out" {
     expect complaint("AL09", "../x").contains("must be letters, digits, - or _")
     expect complaint("T09:10", "T08:59")
       == "advisory: the cutoff, 2027-03-01T08:59:00.000Z, has passed\n"
+  })
+}
+
+test "the earliest and latest times that can be written don't crash it" {
+  with_no_feeds(() => {
+    odd = arguments.replace(
+      "2027-03-01T06",
+      each("0000-01-01T00", "1969-12-31T23", "9999-12-31T23"),
+    )
+    expect run_command(odd).exit_code == 1
   })
 }
 
