@@ -11,13 +11,13 @@ import settings
 import ./center { Name }
 import ./config
 import ./draft { Draft }
-import ./export
+import ./failure { Failure, report_failure }
 import ./gather { gather }
 import ./geo { Position }
+import ./output { check_draft_file, check_record_file, issue, save_record, wording }
 import ./progress { UnblockedLog }
 import ./record { Record }
 import ./replay { WhatIf, replay }
-import ./report
 import ./runs { Storm, WholeHour }
 
 // The only way that it writes a file is one that refuses a name that's taken.
@@ -55,9 +55,6 @@ Options is cli.Cli {
   without_family as "--without-family FAMILY",
   favor as "--favor MODEL"
 }
-
-// The ways that a run can fail. Each one holds the message for the user.
-type Failure = no_position(LogLine) | cannot_start(LogLine) | not_delivered(LogLine)
 
 fn read_center() -> config.File {
   settings.load(() => {
@@ -98,10 +95,8 @@ fn gather_and_issue(options: Options) -> Draft {
   }
 
   // Only that draft is issued, and only once.
-  claim before issue(wording, _) {
-    any Draft.new(_, _, _, _, _) returned made {
-      wording == if options.json { export.text(made) } else { report.text(made) }
-    }
+  claim before issue(words, _) {
+    any Draft.new(_, _, _, _, _) returned made { words == wording(made, options.json) }
   }
 
   claim issue.calls.size <= 1
@@ -135,7 +130,7 @@ fn gather_and_issue(options: Options) -> Draft {
 
   out = options.out?.path()
   record_file = options.record?.path()
-  if record_file is some(file) { check_record_is_free(file, out) }
+  check_record_file(record_file, out)
 
   listing = read_center() catch e { fail Failure.cannot_start("{e}") }
   feeds = listing.feeds() catch e { fail Failure.cannot_start("{e}") }
@@ -145,7 +140,7 @@ fn gather_and_issue(options: Options) -> Draft {
     fail Failure.cannot_start("the cutoff, {cutoff}, has passed")
   }
 
-  if out is some(file) { check_is_free(file) }
+  check_draft_file(out)
 
   Log.line("asking {feeds.size} models, until {cutoff} at the latest")
   received = with Http = client.new_pool(quiet: true) {
@@ -153,7 +148,7 @@ fn gather_and_issue(options: Options) -> Draft {
   }
 
   issued = Draft(storm, listing.rules, received)
-  issue(if options.json { export.text(issued) } else { report.text(issued) }, out) catch failure {
+  issue(wording(issued, options.json), out) catch failure {
     save_record(issued, record_file) catch another { _ = report_failure(another) }
     fail failure
   }
@@ -166,13 +161,13 @@ fn missing(argument: Literal) -> Failure { :cannot_start("{argument} is needed (
 
 fn issue_again(file: Path, options: Options) -> Draft {
   // Only the replay that was asked for is issued, and only once.
-  claim before issue(wording, _) {
+  claim before issue(words, _) {
     any replay(_, asked) returned made {
       asked.cutoff == options.cutoff
         and asked.without_models == options.without
         and asked.without_families == options.without_family
         and asked.favored == options.favor
-        and wording == if options.json { export.text(made) } else { report.text(made) }
+        and words == wording(made, options.json)
     }
   }
 
@@ -187,7 +182,7 @@ fn issue_again(file: Path, options: Options) -> Draft {
   }
 
   out = options.out?.path()
-  if out is some(target) { check_is_free(target) }
+  check_draft_file(out)
 
   saved = settings.json_file<Record>(file) catch e { fail Failure.cannot_start("{e}") }
   what_if = WhatIf {
@@ -198,7 +193,7 @@ fn issue_again(file: Path, options: Options) -> Draft {
   }
 
   issued = replay(saved, what_if) catch e { fail Failure.cannot_start("{file}: {e}") }
-  issue(if options.json { export.text(issued) } else { report.text(issued) }, out)
+  issue(wording(issued, options.json), out)
   issued
 }
 
@@ -211,64 +206,6 @@ fn Options.only_for_gathering(self) -> Literal? {
   if @lon is not none { return "--lon" }
   if @record is not none { return "--record" }
   none
-}
-
-// Finding this out at the cutoff would be too late.
-fn check_is_free(file: Path) {
-  is_taken = io.exists(file) catch e { fail Failure.cannot_start("{e}") }
-  if is_taken {
-    fail Failure.cannot_start("{file} already exists, and a draft is never replaced")
-  }
-}
-
-// A name that can't be looked up is left to fail when it's saved, since that loses no draft.
-fn check_record_is_free(file: Path, out: Path?) {
-  is_taken = io.exists(file) catch _ { false }
-  if is_taken {
-    fail Failure.cannot_start("{file} already exists, and a record is never replaced")
-  }
-
-  if out is some(other) and is_same_place(file, other) {
-    fail Failure.cannot_start("--record and --out are the same file, {file}")
-  }
-}
-
-// Neither exists yet, so it goes by their full names, or else by how they're written.
-fn is_same_place(one: Path, other: Path) -> Bool {
-  (io.is_within(one, other) and io.is_within(other, one)) catch _ {
-    one.display() == other.display()
-  }
-}
-
-// After the cutoff a draft can't be made again, so one that can't be saved is printed.
-fn issue(wording: Str, out: Path?) {
-  file = out else return print(wording)
-  io.save_new(file, wording, wait: 5s) catch e {
-    print(wording)
-    fail Failure.not_delivered("the draft couldn't be saved, so it was printed: {e}")
-  }
-}
-
-fn print(wording: Str) {
-  io.write_stdout(wording) catch e {
-    fail Failure.not_delivered("the draft couldn't be printed: {e}")
-  }
-}
-
-fn save_record(issued: Draft, record_file: Path?) {
-  file = record_file else return
-  io.save_new(file, record.text(issued), wait: 5s) catch e {
-    fail Failure.not_delivered("the record couldn't be saved: {e}")
-  }
-}
-
-// Returns the exit code.
-fn report_failure(failure: Failure) -> u8 {
-  match failure {
-    :no_position(message) => io.report(1, "advisory: {message}")
-    :cannot_start(message) => io.report(2, "advisory: {message}")
-    :not_delivered(message) => io.report(3, "advisory: {message}")
-  }
 }
 
 fn main() -> u8 {
