@@ -75,8 +75,9 @@ pub fn Draft.passed_over(self, entry: Entry) -> List<PassedOver> {
 
   claim every run in result { run.setback == entry.setbacks.get(run.age) }
 
+  // A newer run is one that would be preferred even if it ended at once.
   @rules.run_ages()
-    .filter(age => entry.prefers(age))
+    .filter(age => entry.prefers(age, reach: 0))
     .map(age => PassedOver { age, setback: entry.setbacks.get(age) })
 }
 

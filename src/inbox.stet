@@ -32,11 +32,12 @@ pub data Entry {
   setbacks: Map<Hour, Setback> = Map(),
 }
 
-// Whether a run of this age would be newer than the one that's held. None is wanted of a model
-// that's set aside.
-pub fn Entry.prefers(self, age: Hour) -> Bool {
+// Whether a run of this age, which covers the advisory up to the hour `reach`, would be better than
+// the one that's held. A newer run is, however short. None is wanted of a model that's set aside.
+pub fn Entry.prefers(self, age: Hour, reach: Int) -> Bool {
   if @is_set_aside { return false }
-  if @arrival is some(held) { age < held.run.age } else { true }
+  held = @arrival else return true
+  age < held.run.age or (age == held.run.age and reach > held.run.last_hour())
 }
 
 // Something that changed the entry at `index`. The tracks are shared, so that however many there
@@ -89,11 +90,15 @@ pub fn Inbox.new(
   Inbox { cutoff, last_hour, entries }
 }
 
-// Whether it's still worth asking the model at this index for its run of this age.
+// Whether it's still worth asking the model at this index for its run of this age, which it is if a
+// whole copy would be kept.
 pub fn Inbox.wants(self, index: Size, age: Hour, now: Moment) -> Bool {
-  if now > @cutoff or @entries[index].is_set_aside { return false }
-  held = @entries[index].arrival else return true
-  age < held.run.age or (age == held.run.age and held.run.last_hour() < @last_hour)
+  @would_keep(index, age, @last_hour, now)
+}
+
+// Hours after `last_hour` don't make a copy any better.
+fn Inbox.would_keep(self, index: Size, age: Hour, reach: Int, now: Moment) -> Bool {
+  now <= @cutoff and @entries[index].prefers(age, min(reach, @last_hour))
 }
 
 // A newer run is better however short it is. Of two copies of one run, the better covers more of
@@ -143,12 +148,7 @@ pub fn Inbox.receive(edit self, index: Size, take run: Run, now: Moment) -> Bool
     if i != index { identical(entry, (old @entries)[i]) }
   }
 
-  if not @wants(index, run.age, now) { return false }
-  if @entries[index].arrival?.run is some(held)
-      and held.age == run.age
-      and held.last_hour() >= run.last_hour() {
-    return false
-  }
+  if not @would_keep(index, run.age, run.last_hour(), now) { return false }
 
   @replies.push(Reply { index, age: run.age, time: now, news: :held(Frozen.of(run.track)) })
   @entries[index].arrival = Arrival { run, time: now }

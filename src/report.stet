@@ -103,18 +103,7 @@ fn accounts(draft: Draft) -> Text {
 }
 
 fn account(entry: Entry, draft: Draft) -> Text {
-  name = entry.model.name
-  family = "({entry.model.family.name} family, weight {entry.model.family.weight})"
-  var lines: List<Text> = match entry.arrival?.run {
-    none if entry.is_set_aside => ["{name} {family}: set aside."]
-    none => ["{name} {family}: left out."]
-    some(run) if run.age == 0 => ["{name} {family}: new run."]
-    some(run) => [
-      "{name}* {family}: the run of {run_start(run.age, draft)} stands in.",
-      "It's moved {run.miss_km} km to the observed position: {direction(run.shift)}.",
-    ]
-  }
-
+  var lines = opening(entry, draft)
   if entry.arrival?.run is some(run) and run.starts_far_off() {
     lines.push("It starts {run.miss_km} km from the observed position, and isn't moved.")
   }
@@ -127,9 +116,27 @@ fn account(entry: Entry, draft: Draft) -> Text {
     lines.push("The run of {run_start(run.age, draft)} {run.reason()}.")
   }
 
-  if draft.favored.has(name) { lines.push("It's favored.") }
+  if draft.favored.has(entry.model.name) { lines.push("It's favored.") }
 
   lines.join("\n  ") + "\n"
+}
+
+// The first lines of a model's account, which say what's used of it.
+fn opening(entry: Entry, draft: Draft) -> List<Text> {
+  name = entry.model.name
+  family = "({entry.model.family.name} family, weight {entry.model.family.weight})"
+  match standing(entry) {
+    :set_aside => ["{name} {family}: set aside."]
+    :missing => ["{name} {family}: left out."]
+    :new_run => ["{name} {family}: new run."]
+    :stand_in => {
+      run = entry.arrival?.run else panic("a stand-in is a run that has arrived")
+      [
+        "{name}* {family}: the run of {run_start(run.age, draft)} stands in.",
+        "It's moved {run.miss_km} km to the observed position: {direction(run.shift)}.",
+      ]
+    }
+  }
 }
 
 fn run_start(age: Hour, draft: Draft) -> Text { date_and_time(draft.storm.run_start(age)) }

@@ -20,7 +20,8 @@ pub type Run {
   pub readonly miss_km: Int,  // how far from the observed position the track had the storm
   pub readonly shift: Offset,
 }
-  claim @track.points.size > 0  // So every run has a last hour.
+  // Every run has a last hour, which is no earlier than the advisory's hour 0.
+  claim @track.points.last() is some(last) and last.hour >= @age
 
 // Fails if the run isn't following this storm, or has nothing to say about the advisory's hours.
 pub fn Run.new(take path: Track, age: Hour, storm: Storm, rules: Rules) -> Run {
