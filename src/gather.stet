@@ -4,28 +4,26 @@ import system
 import tasks
 import time
 import web
-import ./center { Hour, Rules }
+import ./center { Rules }
 import ./config { Feed }
 import ./forecast { Label }
-import ./inbox { Inbox, Setback }
+import ./inbox { Inbox, RunId, Setback }
 import ./report { date_and_time }
 import ./runs { Run, Storm }
-import ./schedule { Now, RunId, Schedule }
+import ./schedule { Now, Schedule }
 
-// Each run has this many tasks, which take turns to ask for it. So one can ask while another's
-// request is unanswered.
-const max_open_requests = 2
+const max_open_requests = 2  // for each run
 
 shared port Arrivals = Inbox { wants, receive, note, snapshot }
 shared port Turns = Schedule { take_turn, end_request }
 
-// One run of one model. `index` is the model's place in the inbox.
-data Errand { index: Size, feed: read Feed, storm: read Storm, age: Hour }
+// What all of the tasks share, and none changes.
+data Gathering { feeds: [Feed], storm: read Storm, rules: read Rules, cutoff: Moment }
 
 // Older runs are fetched alongside the new one, since there's no time for that after the cutoff.
 pub fn gather(feeds: [Feed], storm: Storm, rules: Rules, cutoff: Moment) -> Inbox {
   // The runs go in one inbox, which has this cutoff, and only by way of `deliver`.
-  claim never uses Inbox.receive except [deliver]
+  claim never uses Inbox.receive except [Gathering.deliver]
   claim before Inbox.new(models, deadline, last_hour, set_aside) {
     deadline == cutoff
       and last_hour == rules.last_hour()
@@ -35,47 +33,94 @@ pub fn gather(feeds: [Feed], storm: Storm, rules: Rules, cutoff: Moment) -> Inbo
 
   claim any Inbox.snapshot(_) returned held { identical(held, result) }
 
-  ages = rules.run_ages()
+  gathering = Gathering { feeds, storm, rules, cutoff }
   with Arrivals = Inbox(feeds.map(feed => feed.model), cutoff, rules.last_hour()),
-      Turns = Schedule(rules) {
-    _ = tasks.within(cutoff - Clock.now(), () => tasks.each_index(feeds.size, index => {
-      tasks.each_index(ages.size * max_open_requests, i => {
-        age = ages[i % ages.size]
-        poll(Errand { index, feed: feeds[index], storm, age }, rules, cutoff)
-
-        // The model's other tasks have nothing left to get, and one that hangs mustn't hold up the
-        // draft.
-        if age == 0 { tasks.cancel_siblings() }
-      })
-    }))
+      Turns = Schedule(rules, feeds.map(feed => server_of(feed))) {
+    _ = tasks.within(cutoff - Clock.now(), () => {
+      tasks.each_index(feeds.size, index => gathering.poll_model(index))
+    })
 
     Arrivals.snapshot()
   }
 }
 
+// Each run has several tasks, which take turns to ask for it. So one can ask while another's
+// request is unanswered.
+fn Gathering.poll_model(self, index: Size) {
+  run_of_task = @rules.run_ages().map(age => RunId { index, age }).repeat(max_open_requests)
+  tasks.each_index(run_of_task.size, task => {
+    id = run_of_task[task]
+    @poll(id)
+
+    // The model's other tasks have nothing left to get, and one that hangs mustn't hold up the
+    // draft.
+    if id.age == 0 { tasks.cancel_siblings() }
+  })
+}
+
 // A refused file is asked for again too, since it may be half written, or be corrected. So is a run
 // that ends early, since its model may publish as it goes.
-fn poll(errand: Errand, rules: Rules, cutoff: Moment) {
+fn Gathering.poll(self, id: RunId) {
   client = web.Client {
-    site: errand.feed.site,
-    timeout: Duration.from_seconds(rules.timeout_seconds),
+    site: @feeds[id.index].site,
+    timeout: Duration.from_seconds(@rules.timeout_seconds),
   }
 
-  run = RunId { index: errand.index, age: errand.age, server: server_of(errand.feed) }
-  while errand.is_wanted() {
-    if Turns.take_turn(run, now_before(cutoff)) is :wait(pause) {
+  while Arrivals.wants(id, Clock.now()) {
+    if Turns.take_turn(id, @now()) is :wait(pause) {
       if tasks.sleep(pause) is not :woke { return }
       continue
     }
 
-    reply = client.send("/{errand.storm.id}/{stamp(errand.start())}.json", web.Request {})
+    reply = client.send("/{@storm.id}/{stamp(@storm.run_start(id.age))}.json", web.Request {})
 
     // Being cut off is no fault of the feed's.
     if reply is not :response(_) and tasks.is_canceled() { return }
 
-    deliver(errand, reply, rules)
-    Turns.end_request(run, reply.status(), now_before(cutoff))
+    @deliver(id, reply)
+    Turns.end_request(id, reply.status(), @now())
   }
+}
+
+fn Gathering.now(self) -> Now {
+  Now { clock: Clock.monotonic(), time_left: @cutoff - Clock.now() }
+}
+
+fn Gathering.deliver(self, id: RunId, reply: web.SendResult) {
+  // The clock is read once the reply is here, so a slow run can't pass for one that came in time.
+  claim before Arrivals.receive(index, _, now) { index == id.index and Clock.now returned now }
+  claim before Arrivals.note(index, _, _, now) { index == id.index and Clock.now returned now }
+
+  arrived = Clock.now()
+  run = @run_in(id, reply) catch setback {
+    if Arrivals.note(id.index, id.age, setback, arrived) { @log(id, "{setback}") }
+    return
+  }
+
+  if Arrivals.receive(id.index, run, arrived) { @log(id, "has arrived") }
+}
+
+fn Gathering.run_in(self, id: RunId, reply: web.SendResult) -> Run {
+  :response(response) = reply else fail Setback.feed_failed(reply.describe())
+  if response.status == 404 { fail Setback.not_published }
+  if response.status != 200 { fail Setback.feed_failed("status {response.status}") }
+
+  label = Label {
+    model: @feeds[id.index].model.name,
+    storm: @storm.id,
+    start: @storm.run_start(id.age),
+  }
+
+  age = id.age
+  Run(forecast.read(response.body, label, age, @rules), age, @storm, @rules) catch fault {
+    fail Setback.refused(fault)
+  }
+}
+
+fn Gathering.log(self, id: RunId, news: Str) {
+  line =
+    "{@feeds[id.index].model.name}: the run of {date_and_time(@storm.run_start(id.age))} {news}"
+  Log.line("{system.unquoted_line(line)}")
 }
 
 fn server_of(feed: Feed) -> Text {
@@ -83,46 +128,7 @@ fn server_of(feed: Feed) -> Text {
   "{address.host}:{address.port}".lower_ascii()
 }
 
-fn now_before(cutoff: Moment) -> Now {
-  Now { clock: Clock.monotonic(), time_left: cutoff - Clock.now() }
-}
-
-fn deliver(errand: Errand, reply: web.SendResult, rules: Rules) {
-  // The clock is read once the reply is here, so a slow run can't pass for one that came in time.
-  claim before Arrivals.receive(index, _, now) { index == errand.index and Clock.now returned now }
-  claim before Arrivals.note(index, _, _, now) { index == errand.index and Clock.now returned now }
-
-  arrived = Clock.now()
-  run = run_in(reply, errand, rules) catch setback {
-    if Arrivals.note(errand.index, errand.age, setback, arrived) { log(errand, "{setback}") }
-    return
-  }
-
-  if Arrivals.receive(errand.index, run, arrived) { log(errand, "has arrived") }
-}
-
-fn run_in(reply: web.SendResult, errand: Errand, rules: Rules) -> Run {
-  :response(response) = reply else fail Setback.feed_failed(reply.describe())
-  if response.status == 404 { fail Setback.not_published }
-  if response.status != 200 { fail Setback.feed_failed("status {response.status}") }
-
-  label = Label { model: errand.feed.model.name, storm: errand.storm.id, start: errand.start() }
-  age = errand.age
-  Run(forecast.read(response.body, label, age, rules), age, errand.storm, rules) catch fault {
-    fail Setback.refused(fault)
-  }
-}
-
-fn Errand.is_wanted(self) -> Bool { Arrivals.wants(@index, @age, Clock.now()) }
-
-fn Errand.start(self) -> Moment { @storm.run_start(@age) }
-
 // Runs are named as YYYYMMDDHH.
 fn stamp(start: Moment) -> Text {
   "{time.date(start)}{time.time_of_day(start).hour.zero_pad(2)}".replace("-", "")
-}
-
-fn log(errand: Errand, news: Str) {
-  line = "{errand.feed.model.name}: the run of {date_and_time(errand.start())} {news}"
-  Log.line("{system.unquoted_line(line)}")
 }

@@ -22,6 +22,9 @@ pub Setback is Shown {
   }
 }
 
+// One model's run. `index` is the model's place in the inbox.
+pub data RunId { index: Size, age: Hour }
+
 pub data Arrival { run: Run, time: Moment }
 
 // `setbacks` has the latest one for each age of run, to explain why a newer run isn't used.
@@ -90,10 +93,9 @@ pub fn Inbox.new(
   Inbox { cutoff, last_hour, entries }
 }
 
-// Whether it's still worth asking the model at this index for its run of this age, which it is if a
-// whole copy would be kept.
-pub fn Inbox.wants(self, index: Size, age: Hour, now: Moment) -> Bool {
-  @would_keep(index, age, @last_hour, now)
+// A run is still worth asking for if a whole copy of it would be kept.
+pub fn Inbox.wants(self, id: RunId, now: Moment) -> Bool {
+  @would_keep(id.index, id.age, @last_hour, now)
 }
 
 // Hours after `last_hour` don't make a copy any better.
@@ -176,7 +178,7 @@ pub fn Inbox.note(edit self, index: Size, age: Hour, take setback: Setback, now:
       == old @replies + [Reply { index, age, time: now, news: :reason((old setback).text()) }]
   }
 
-  if not @wants(index, age, now) { return false }
+  if not @wants(RunId { index, age }, now) { return false }
   reason = setback.text()
   if @entries[index].setbacks.get(age)?.text() == reason { return false }
 

@@ -33,12 +33,12 @@ test "longer copies of a run replace it until one reaches the advisory's last ho
   age: Hour = each(0, 6)
   var inbox = empty_inbox()
   for last_hour in [24, 71, 72] {
-    expect inbox.wants(0, age, cutoff())
+    expect inbox.wants(RunId { index: 0, age }, cutoff())
     expect not inbox.receive(0, run_until(age, last_hour), cutoff() + 1us)
     expect inbox.receive(0, run_until(age, last_hour), cutoff())
   }
 
-  expect not inbox.wants(0, age, cutoff())
+  expect not inbox.wants(RunId { index: 0, age }, cutoff())
   expect not inbox.receive(0, run_until(age, 120), cutoff())
   expect inbox.entries[0].arrival?.run == run_until(age, 72)
 }

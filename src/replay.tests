@@ -1,5 +1,5 @@
 import ./export
-import ./inbox { Setback }
+import ./inbox { RunId, Setback }
 import ./report
 import ./samples { at, model, storm_at, track_of }
 
@@ -280,7 +280,7 @@ test "a fault only costs a run if it's by the last hour, and nothing after a fau
       )
   } else if reach >= 24 {
     expect entry.arrival?.run.last_hour() == reach
-    expect issued.received.wants(0, age, at_minute(1)) == (reach < 72)
+    expect issued.received.wants(RunId { index: 0, age }, at_minute(1)) == (reach < 72)
     expect export.text(issued) == export.text(draft_with(points[..=sound_steps], age))
   } else {
     expect entry.setbacks.get(age) == Setback.refused(:lacks_hour(age + 24))

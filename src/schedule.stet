@@ -1,6 +1,7 @@
 // Decides when each run is next asked for. It reads no clock, and is told the time.
 import random
-import ./center { Hour, Rules }
+import ./center { Rules }
+import ./inbox { RunId }
 
 const shortest_pause = 250ms
 
@@ -10,15 +11,14 @@ const usual_limit_window = 1s
 // A run that keeps being turned away backs off this far, even if `poll_seconds` is less.
 const shortest_full_backoff = 15s
 
-// `index` is its model's place in the inbox, and `server` is its feed's host and port.
-pub data RunId { index: Size, age: Hour, server: Text }
-
 // `time_left` is until the cutoff.
 pub data Now { clock: MonotonicTime, time_left: Duration }
 
-// `runs` has those that have been asked for, and `backlogs` the servers that have turned any away.
+// `servers` has the host and port of each model's feed. `runs` has those that have been asked for,
+// and `backlogs` the servers that have turned any away.
 pub type Schedule {
   poll: Duration,
+  servers: List<Text>,
   runs: Map<RunId, Progress> = Map(),
   backlogs: Map<Text, Backlog> = Map(),
   jitter: random.Rng = random.new(0),
@@ -32,8 +32,8 @@ type State = unanswered | answered | turned_away(since: MonotonicTime)
 // `lapses`, which is put off whenever a run joins the backlog or leaves it.
 data Backlog { retried: MonotonicTime, lapses: MonotonicTime }
 
-pub fn Schedule.new(rules: Rules) -> Schedule {
-  Schedule { poll: Duration.from_seconds(rules.poll_seconds) }
+pub fn Schedule.new(rules: Rules, take servers: List<Text>) -> Schedule {
+  Schedule { poll: Duration.from_seconds(rules.poll_seconds), servers }
 }
 
 // `wait` says when to try again, and the turn may have been put off or taken by then.
@@ -42,7 +42,7 @@ pub type Turn = ask | wait(Duration)
 // The run is due again a pause after it's asked for, in case that request is never answered.
 pub fn Schedule.take_turn(edit self, run: RunId, now: Now) -> Turn {
   edit progress = @runs.get_or_insert(run, Progress { due: now.clock, state: :unanswered })
-  if progress.state is :answered and @backlogs.get(run.server) is some(backlog) {
+  if progress.state is :answered and @backlogs.get(@servers[run.index]) is some(backlog) {
     progress.due = max(progress.due, min(backlog.retried, backlog.lapses))
   }
 
@@ -84,7 +84,7 @@ fn Schedule.back_off(edit self, run: RunId, since: MonotonicTime, now: Now) {
 fn Schedule.full_backoff(self) -> Duration { max(@poll, shortest_full_backoff) }
 
 fn Schedule.backlog_of(edit self, run: RunId, now: Now) -> edit Backlog {
-  @backlogs.get_or_insert(run.server, Backlog { retried: now.clock, lapses: now.clock })
+  @backlogs.get_or_insert(@servers[run.index], Backlog { retried: now.clock, lapses: now.clock })
 }
 
 // Pauses shorten toward the cutoff, so that a run that's published just before it is seen.

@@ -3,11 +3,11 @@ fn after(elapsed: Duration) -> Now {
   Now { clock: MonotonicTime.distant_past() + elapsed, time_left: 1h - elapsed }
 }
 
-fn new_run(index: Size) -> RunId { RunId { index, age: 0, server: "shared:80" } }
+fn new_run(index: Size) -> RunId { RunId { index, age: 0 } }
 
 // With a pause of a second, it has asked for the runs 0 and 1. Only run 0 was answered.
 fn one_turned_away() -> Schedule {
-  var schedule = Schedule(Rules { poll_seconds: 1 })
+  var schedule = Schedule(Rules { poll_seconds: 1 }, List.filled(3, "shared:80"))
   for index, status in [404, 429] {
     expect schedule.take_turn(new_run(index), after(0s)) is :ask
     schedule.end_request(new_run(index), u16(status), after(0s))
