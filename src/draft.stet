@@ -1,6 +1,7 @@
 // The draft guidance: an outlook for each hour, and an account of each model.
+import ./answer { Setback }
 import ./center { Hour, Name, Rules }
-import ./inbox { Entry, Inbox, Setback }
+import ./inbox { Entry, Inbox }
 import ./outlook { Outlook }
 import ./runs { Storm }
 

@@ -4,17 +4,17 @@ import system
 import tasks
 import time
 import web
+import ./answer { Answer }
 import ./center { Rules }
 import ./config { Feed }
-import ./forecast { Label }
-import ./inbox { Inbox, RunId, Setback }
+import ./inbox { Inbox, RunId }
 import ./report { date_and_time }
-import ./runs { Run, Storm }
+import ./runs { Storm }
 import ./schedule { Now, Schedule }
 
 const max_open_requests = 2  // for each run
 
-shared port Arrivals = Inbox { wants, receive, note, snapshot }
+shared port Arrivals = Inbox { wants, deliver, snapshot }
 shared port Turns = Schedule { take_turn, end_request }
 
 // What all of the tasks share, and none changes.
@@ -22,8 +22,8 @@ data Gathering { feeds: [Feed], storm: read Storm, rules: read Rules, cutoff: Mo
 
 // Older runs are fetched alongside the new one, since there's no time for that after the cutoff.
 pub fn gather(feeds: [Feed], storm: Storm, rules: Rules, cutoff: Moment) -> Inbox {
-  // The runs go in one inbox, which has this cutoff, and only by way of `deliver`.
-  claim never uses Inbox.receive except [Gathering.deliver]
+  // The runs go in one inbox, which has this cutoff, and only by way of `hand_in`.
+  claim never uses Inbox.receive except [Gathering.hand_in]
   claim before Inbox.new(models, deadline, last_hour, set_aside) {
     deadline == cutoff
       and last_hour == rules.last_hour()
@@ -77,8 +77,9 @@ fn Gathering.poll(self, id: RunId) {
     // Being cut off is no fault of the feed's.
     if reply is not :response(_) and tasks.is_canceled() { return }
 
-    @deliver(id, reply)
-    Turns.end_request(id, reply.status(), @now())
+    status = reply.status()
+    @hand_in(id, answer_in(reply))
+    Turns.end_request(id, status, @now())
   }
 }
 
@@ -86,41 +87,28 @@ fn Gathering.now(self) -> Now {
   Now { clock: Clock.monotonic(), time_left: @cutoff - Clock.now() }
 }
 
-fn Gathering.deliver(self, id: RunId, reply: web.SendResult) {
-  // The clock is read once the reply is here, so a slow run can't pass for one that came in time.
-  claim before Arrivals.receive(index, _, now) { index == id.index and Clock.now returned now }
-  claim before Arrivals.note(index, _, _, now) { index == id.index and Clock.now returned now }
+fn Gathering.hand_in(self, id: RunId, answer: Answer) {
+  // The clock is read once the answer is here, so a slow run can't pass for one that came in time.
+  claim before Arrivals.deliver(given, _, now, _, _) { given == id and Clock.now returned now }
 
-  arrived = Clock.now()
-  run = @run_in(id, reply) catch setback {
-    if Arrivals.note(id.index, id.age, setback, arrived) { @log(id, "{setback}") }
-    return
+  news = Arrivals.deliver(id, answer, Clock.now(), @storm, @rules) else return
+  words: Text = match news {
+    :held(_) => "has arrived"
+    :reason(reason) => reason
   }
 
-  if Arrivals.receive(id.index, run, arrived) { @log(id, "has arrived") }
-}
-
-fn Gathering.run_in(self, id: RunId, reply: web.SendResult) -> Run {
-  :response(response) = reply else fail Setback.feed_failed(reply.describe())
-  if response.status == 404 { fail Setback.not_published }
-  if response.status != 200 { fail Setback.feed_failed("status {response.status}") }
-
-  label = Label {
-    model: @feeds[id.index].model.name,
-    storm: @storm.id,
-    start: @storm.run_start(id.age),
-  }
-
-  age = id.age
-  Run(forecast.read(response.body, label, age, @rules), age, @storm, @rules) catch fault {
-    fail Setback.refused(fault)
-  }
-}
-
-fn Gathering.log(self, id: RunId, news: Str) {
-  line =
-    "{@feeds[id.index].model.name}: the run of {date_and_time(@storm.run_start(id.age))} {news}"
+  start = date_and_time(@storm.run_start(id.age))
+  line = "{@feeds[id.index].model.name}: the run of {start} {words}"
   Log.line("{system.unquoted_line(line)}")
+}
+
+fn answer_in(take reply: web.SendResult) -> Answer {
+  match take reply {
+    :response(response) if response.status == 200 => :file(take response.body)
+    :response(response) if response.status == 404 => :setback(:not_published)
+    :response(response) => :setback(:feed_failed("status {response.status}"))
+    other => :setback(:feed_failed(other.describe()))
+  }
 }
 
 fn server_of(feed: Feed) -> Text {

@@ -1,26 +1,8 @@
 // What has come from each model by the cutoff. The draft is made from this alone.
-import printf
-import ./center { Hour, Model, Name }
-import ./forecast { Fault }
-import ./runs { Run }
+import ./answer { Answer, Setback }
+import ./center { Hour, Model, Name, Rules }
+import ./runs { Run, Storm }
 import ./track { Track }
-
-// Why asking for a run didn't bring one. A record has only the words.
-pub type Setback = not_published | feed_failed(Text) | refused(Fault) | recorded(Text)
-
-// Finishes a sentence that begins with the run. Whoever chose the words can't add lines to a draft.
-pub Setback is Shown {
-  fn text(self) -> Text {
-    words: Text = match self {
-      :not_published => "wasn't published when last asked for"
-      :feed_failed(why) => "couldn't be fetched: {why}"
-      :refused(fault) => "was refused: {fault}"
-      :recorded(reason) => reason
-    }
-
-    printf.replace_control_chars(words)
-  }
-}
 
 // One model's run. `index` is the model's place in the inbox.
 pub data RunId { index: Size, age: Hour }
@@ -109,6 +91,38 @@ pub spec fn is_better(run: Run, other: Run, last_hour: Hour) -> Bool {
   if run.age != other.age { return run.age < other.age }
   min(run.last_hour(), last_hour) > min(other.last_hour(), last_hour)
 }
+
+// Checks an answer, and files its run or its setback. Returns the news, if that changed anything.
+pub fn Inbox.deliver(
+  edit self,
+  id: RunId,
+  answer: Answer,
+  now: Moment,
+  storm: Storm,
+  rules: Rules,
+) -> News? {
+  require id.index < @entries.size
+
+  // It's filed under its own model, at the time that it came.
+  claim before Inbox.receive(_, index, _, time) { index == id.index and time == now }
+  claim before Inbox.note(_, index, _, _, time) { index == id.index and time == now }
+
+  // Whatever it holds, an answer that's late or from a model that's set aside changes nothing.
+  claim if now > old @cutoff or (old @entries)[id.index].is_set_aside { identical(self, old self) }
+
+  claim @cutoff == old @cutoff and @entries.size == old @entries.size
+  claim every i, entry in @entries {
+    entry.model == (old @entries)[i].model and entry.is_set_aside == (old @entries)[i].is_set_aside
+  }
+
+  run = answer.run(@entries[id.index].model.name, id.age, storm, rules) catch setback {
+    return if @note(id.index, id.age, setback, now) { @latest_news() } else { none }
+  }
+
+  if @receive(id.index, run, now) { @latest_news() } else { none }
+}
+
+fn Inbox.latest_news(self) -> News? { @replies.last()?.news }
 
 // Returns whether the run was kept.
 pub fn Inbox.receive(edit self, index: Size, take run: Run, now: Moment) -> Bool {

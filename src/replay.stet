@@ -1,14 +1,13 @@
 // Makes a draft again from its record, by putting the replies through an inbox as they first came.
 import error
-import json { RawJson }
-import ./center { Family, Hour, Model, Name }
+import ./answer { Answer }
+import ./center { Family, Model, Name }
 import ./config
 import ./draft { Draft }
-import ./forecast { Label }
 import ./geo { Position }
-import ./inbox { Inbox }
+import ./inbox { Inbox, RunId }
 import ./record { Record, RecordedReply }
-import ./runs { Run, Storm }
+import ./runs { Storm }
 
 // How a replay differs from what happened.
 pub data WhatIf {
@@ -18,9 +17,8 @@ pub data WhatIf {
   favored: List<Text> = [],
 }
 
-// A reply that the center could have asked for. `index` is its model's place in the inbox.
-data Answer { index: Size, age: Hour, arrived: Moment, content: Content }
-type Content = points(RawJson) | reason(Text)
+// A reply that the center could have asked for.
+data Delivery { id: RunId, arrived: Moment, answer: Answer }
 
 // Fails if no draft could have had this record, or it can't answer the what-if.
 pub fn replay(saved: Record, what_if: WhatIf) -> Draft uses nothing {
@@ -168,14 +166,14 @@ fn inbox_of(
   }
 
   var received = Inbox(models, cutoff, saved.rules.last_hour(), set_aside)
-  for answer in answers_of(saved, models, storm) {
-    deliver(edit received, answer, storm, saved.rules)
+  for delivery in deliveries_of(saved, models, storm) {
+    _ = received.deliver(delivery.id, delivery.answer, delivery.arrived, storm, saved.rules)
   }
 
   received
 }
 
-fn answers_of(saved: Record, models: [Model], storm: Storm) -> List<Answer> {
+fn deliveries_of(saved: Record, models: [Model], storm: Storm) -> List<Delivery> {
   var indexes = Map<Name, Size>()
   for index, model in models { indexes[model.name] = index }
   ages = Map.of(saved.rules.run_ages(), age => (storm.run_start(age).micros(), age))
@@ -184,15 +182,15 @@ fn answers_of(saved: Record, models: [Model], storm: Storm) -> List<Answer> {
     index = indexes.get(reply.model) else fail refusal(reply, "is for a model that isn't listed")
     age = ages.get(reply.start.micros())
       else fail refusal(reply, "is for a start that wouldn't be asked for")
-    Answer { index, age, arrived: reply.arrived, content: content_of(reply) }
+    Delivery { id: RunId { index, age }, arrived: reply.arrived, answer: answer_in(reply) }
   })
 }
 
-fn content_of(reply: RecordedReply) -> Content {
+fn answer_in(reply: RecordedReply) -> Answer {
   points = if reply.points?.text() == "null" { none } else { reply.points }
   match (points, reply.reason) {
     (some(given), none) => :points(given)
-    (none, some(given)) => :reason(given)
+    (none, some(given)) => :setback(:recorded(given))
     (some(_), some(_)) => fail refusal(reply, "has both points and a reason")
     (none, none) => fail refusal(reply, "has neither points nor a reason")
   }
@@ -200,36 +198,4 @@ fn content_of(reply: RecordedReply) -> Content {
 
 fn refusal(reply: RecordedReply, cause: Literal) -> error.Error {
   error.other("the reply of {reply.model} for the run of {reply.start} {cause}")
-}
-
-fn deliver(edit received: Inbox, answer: Answer, storm: Storm, rules: center.Rules) {
-  require answer.index < received.entries.size
-
-  // Whatever it holds, a reply that's late or from a model that's set aside changes nothing.
-  claim if answer.arrived > old received.cutoff
-      or (old received.entries)[answer.index].is_set_aside {
-    identical(received, old received)
-  }
-
-  claim received.cutoff == old received.cutoff
-    and received.entries.size == old received.entries.size
-  claim every i, entry in received.entries {
-    entry.model == (old received.entries)[i].model
-      and entry.is_set_aside == (old received.entries)[i].is_set_aside
-  }
-
-  Answer { index, age, arrived, content } = answer
-  match content {
-    :reason(words) => _ = received.note(index, age, :recorded(words), arrived)
-    :points(points) => {
-      model = received.entries[index].model.name
-      label = Label { model, storm: storm.id, start: storm.run_start(age) }
-      run = Run(forecast.read_points(points, label, age, rules), age, storm, rules) catch fault {
-        _ = received.note(index, age, :refused(fault), arrived)
-        return
-      }
-
-      _ = received.receive(index, run, arrived)
-    }
-  }
 }

@@ -1,6 +1,10 @@
+import json
+import ./answer { Setback }
+import ./center { Hour }
 import ./export
-import ./inbox { RunId, Setback }
+import ./forecast
 import ./report
+import ./runs { Run }
 import ./samples { at, model, storm_at, track_of }
 
 // What a model's feed gave, at any minute around the cutoff, in any order. Its age is in sixes of
