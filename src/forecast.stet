@@ -90,23 +90,69 @@ fn sound_track(published: [PublishedPoint], last_wanted: Int, rules: Rules) -> T
         is_sound_at(published, i, rules) or (i > 0 and published[i - 1].hour >= last_wanted)
       })
 
+  rising = count_rising(published)
+  Stretch { points, fault } = sound_start(published[..rising], rules)
+  is_long_enough = points.last() is some(last) and last.hour >= last_wanted
+
+  // Of several faults, the first in this order is reported.
+  if not is_long_enough and first_off_the_map(published[points.size..]) is some(hour) {
+    fail Fault.off_the_map(hour)
+  }
+
+  if rising < published.size { fail Fault.out_of_order }
+  if not is_long_enough and fault is some(first) { fail first }
+
+  prove Track.of(points) is not none  // So this never panics.
+  Track.of(points) else panic("their hours rise")
+}
+
+// How many points come before the first whose hour doesn't rise.
+fn count_rising(published: [PublishedPoint]) -> Size {
+  for i in 1..published.size {
+    if published[i - 1].hour >= published[i].hour { return i }
+  }
+
+  published.size
+}
+
+// Sound points, and the fault that ends them, if one does.
+data Stretch { points: List<Point>, fault: Fault? }
+
+fn sound_start(published: [PublishedPoint], rules: Rules) -> Stretch {
+  proved require every i in 1..published.size { published[i - 1].hour < published[i].hour }
+
   var points = List<Point>()
   for next in published {
-    point = next.after(points.last(), rules) catch fault {
-      if points.last() is some(last) and last.hour >= last_wanted { break }
-
-      // Of several faults, a place off the map is reported first, and then the order of the hours.
-      for each in published { _ = each.on_map() }
-      check_order(published)
-      fail fault
-    }
-
+    point = next.after(points.last(), rules) catch fault { return Stretch { points, fault } }
     points.push(point)
   }
 
-  check_order(published)
-  Track.of(points) else fail Fault.out_of_order
+  Stretch { points, fault: none }
 }
+
+fn first_off_the_map(published: [PublishedPoint]) -> Hour? {
+  published.first_where(point => point.position() is none)?.hour
+}
+
+fn PublishedPoint.position(self) -> Position? { Position.from_degrees(@lat, @lon) }
+
+// Fails if it's off the map, or the step to it is a gap or too fast.
+fn PublishedPoint.after(self, previous: Point?, rules: Rules) -> Point {
+  position = @position() else fail Fault.off_the_map(@hour)
+  point = Point { hour: @hour, position }
+  if previous is some(from) { check_step(from, point, rules) }
+  point
+}
+
+fn check_step(from: Point, to: Point, rules: Rules) {
+  hours = to.hour - from.hour
+  if hours > rules.max_gap_hours { fail Fault.gap(from.hour, to.hour) }
+
+  kmh = whole_km(from.position.km_to(to.position) / F64(hours))
+  if kmh > rules.max_speed_kmh { fail Fault.too_fast(to.hour, kmh) }
+}
+
+// ## What the claims mean
 
 // The point is on the map, and the step to it is neither a gap nor too fast.
 spec fn is_sound_at(published: [PublishedPoint], i: Int, rules: Rules) -> Bool {
@@ -116,30 +162,4 @@ spec fn is_sound_at(published: [PublishedPoint], i: Int, rules: Rules) -> Bool {
   from = Position.from_degrees(before.lat, before.lon) else return false
   hours = point.hour - before.hour
   0 < hours <= rules.max_gap_hours and whole_km(from.km_to(to) / F64(hours)) <= rules.max_speed_kmh
-}
-
-fn check_order(published: [PublishedPoint]) {
-  for i in 1..published.size {
-    if published[i - 1].hour >= published[i].hour { fail Fault.out_of_order }
-  }
-}
-
-fn PublishedPoint.after(self, previous: Point?, rules: Rules) -> Point {
-  point = @on_map()
-  if previous is some(from) { check_step(from, point, rules) }
-  point
-}
-
-fn PublishedPoint.on_map(self) -> Point {
-  position = Position.from_degrees(@lat, @lon) else fail Fault.off_the_map(@hour)
-  Point { hour: @hour, position }
-}
-
-fn check_step(from: Point, to: Point, rules: Rules) {
-  hours = to.hour - from.hour
-  if hours <= 0 { fail Fault.out_of_order }
-  if hours > rules.max_gap_hours { fail Fault.gap(from.hour, to.hour) }
-
-  kmh = whole_km(from.position.km_to(to.position) / F64(hours))
-  if kmh > rules.max_speed_kmh { fail Fault.too_fast(to.hour, kmh) }
 }
