@@ -1,4 +1,6 @@
 // Balances related models, and combines their positions for one hour.
+part proofs/blend
+
 import ./center { Family, Model, Name }
 import ./geo { Longitude, Position, eastward, half_turn }
 
@@ -59,160 +61,6 @@ fn share_of(weight: center.Weight, is_favored: Bool, size: Size, favored_size: S
   whole / (2 * if is_favored { favored_size } else { size - favored_size })
 }
 
-pub spec fn family_total(members: [Member], family: Family) -> Int {
-  members.sum(member => if member.model.family == family { member.share } else { 0 })
-}
-
-// Each member has its part of its family's weight, rounded down.
-pub spec fn are_shares_due(members: [Member], favored: [Name]) -> Bool {
-  every member in members {
-    parts = divisor(member, members, favored)
-    parts > 0 and member.share == member.model.family.weight * share_unit / parts
-  }
-}
-
-// What its family's weight is divided by, for a member's share. `everyone` is all of the hour's
-// members.
-pub spec fn divisor(member: Member, everyone: [Member], favored: [Name]) -> Int {
-  favorites = favored_count(everyone, member.model.family, favored)
-  others = unfavored_count(everyone, member.model.family, favored)
-  if not (0 < favorites < others) { return favorites + others }
-  if favored.has(member.model.name) { 2 * favorites } else { 2 * others }
-}
-
-pub spec fn favored_count(members: [Member], family: Family, favored: [Name]) -> Int {
-  members.count(member => member.model.family == family and favored.has(member.model.name))
-}
-
-pub spec fn unfavored_count(members: [Member], family: Family, favored: [Name]) -> Int {
-  members.count(member => member.model.family == family and not favored.has(member.model.name))
-}
-
-// A member's share before it's rounded, times `scale`.
-pub spec fn exact_share(member: Member, everyone: [Member], favored: [Name], scale: Int) -> Int {
-  member.model.family.weight * share_unit * scale / max(divisor(member, everyone, favored), 1)
-}
-
-// Each share is rounded down by less than one unit.
-pub spec fn is_weight_divided(members: [Member], family: Family) -> Bool {
-  size = members.count(member => member.model.family == family)
-  shortfall = family.weight * share_unit - family_total(members, family)
-  shortfall >= 0 and (size == 0 or shortfall < size)
-}
-
-// With one favored model, a family's weight is in two halves, unless that model is alone. With
-// none, its models have equal shares.
-pub proof fn one_favored_model_gets_half(member: Member, everyone: [Member], favored: [Name]) {
-  require are_shares_due(everyone, favored), everyone.has(member)
-
-  spec whole = member.model.family.weight * share_unit
-  spec favorites = favored_count(everyone, member.model.family, favored)
-  spec others = unfavored_count(everyone, member.model.family, favored)
-  claim if favorites == 0 { others > 0 and member.share == whole / others }
-  claim if favorites == 1 {
-    if favored.has(member.model.name) {
-      member.share == if others == 0 { whole } else { whole / 2 }
-    } else {
-      others > 0 and member.share == whole / 2 / others
-    }
-  }
-}
-
-// However many of its relatives are favored too, a model never loses by being favored.
-pub proof fn favoring_costs_a_model_nothing(guesses: [Guess], favored: [Name], i: Size) {
-  require i < guesses.size, favored.has(guesses[i].model.name)
-  claim balance(guesses, favored)[i].share >= balance(guesses, [])[i].share
-}
-
-// A model's share is the same, whichever models of other families are favored.
-pub proof fn favoring_leaves_other_families(
-  guesses: [Guess],
-  some_names: [Name],
-  other_names: [Name],
-  i: Size,
-) {
-  require i < guesses.size
-  require every guess in guesses {
-    if guess.model.family == guesses[i].model.family {
-      some_names.has(guess.model.name) == other_names.has(guess.model.name)
-    }
-  }
-
-  claim balance(guesses, some_names)[i].share == balance(guesses, other_names)[i].share
-}
-
-// The exact share is no less than the rounded one, and at most one unit more.
-pub proof fn share_is_rounded_down(
-  member: Member,
-  everyone: [Member],
-  favored: [Name],
-  scale: Int,
-) {
-  require are_shares_due(everyone, favored), everyone.has(member), scale > 0
-  claim scale * member.share
-    <= exact_share(member, everyone, favored, scale)
-    <= scale * (member.share + 1)
-
-  parts = divisor(member, everyone, favored)
-  weight = member.model.family.weight * share_unit
-  prove scale * member.share * parts <= weight * scale < scale * (member.share + 1) * parts
-}
-
-proof fn same_counts(guesses: [Guess], members: [Member], favored: [Name], family: Family) {
-  require members.size == guesses.size
-  require every i, member in members { member.model == guesses[i].model }
-
-  spec favorites = guesses.filter(guess => favored.has(guess.model.name))
-  claim favorites.count(guess => guess.model.family == family)
-    == favored_count(members, family, favored)
-  claim guesses.count(guess => guess.model.family == family)
-    == favored_count(members, family, favored) + unfavored_count(members, family, favored)
-
-  last = members.size - 1
-  if last >= 0 {
-    same_counts(guesses[..last], members[..last], favored, family)
-  }
-}
-
-proof fn due_shares_add_up(members: [Member], favored: [Name], family: Family) {
-  require are_shares_due(members, favored)
-  claim is_weight_divided(members, family)
-
-  whole = family.weight * share_unit
-  favorites = favored_count(members, family, favored)
-  others = unfavored_count(members, family, favored)
-  if 0 < favorites < others {
-    total_of_two_shares(members, favored, family, whole / (2 * favorites), whole / (2 * others))
-  } else {
-    share = whole / max(favorites + others, 1)
-    total_of_two_shares(members, favored, family, share, share)
-  }
-}
-
-proof fn total_of_two_shares(
-  members: [Member],
-  favored: [Name],
-  family: Family,
-  favored_share: Int,
-  other_share: Int,
-) {
-  require every member in members {
-    if member.model.family == family {
-      member.share == if favored.has(member.model.name) { favored_share } else { other_share }
-    }
-  }
-
-  spec favorites = favored_count(members, family, favored)
-  spec others = unfavored_count(members, family, favored)
-  claim members.count(member => member.model.family == family) == favorites + others
-  claim family_total(members, family) == favored_share * favorites + other_share * others
-
-  last = members.size - 1
-  if last >= 0 {
-    total_of_two_shares(members[..last], favored, family, favored_share, other_share)
-  }
-}
-
 pub fn family_count(members: [Member]) -> Size {
   Set.of(members.map(member => member.model.family.name)).size
 }
@@ -254,6 +102,78 @@ pub fn weighted_mean(members: [Member]) -> Position {
   Position { latitude: north, longitude }
 }
 
+data Term { share: Share, value: Int }
+
+// Rounds to the nearest whole number.
+fn mean(terms: [Term]) -> Int {
+  require terms.size > 0
+
+  spec whole = terms.sum(term => term.share)
+  claim is_nearest(result, terms.sum(term => term.share * term.value), whole)
+  claim any term in terms { term.value <= result }
+  claim any term in terms { term.value >= result }
+
+  var total = i128(0), moment = i128(0)
+  spec var low = terms[0].value
+  spec var high = terms[0].value
+  for i, term in terms {
+    invariant moment == terms[..i].sum(seen => seen.share * seen.value)
+    invariant total >= 0 and low * total <= moment <= high * total
+    invariant any seen in terms { seen.value == low }
+    invariant any seen in terms { seen.value == high }
+
+    total += term.share
+    moment += i128(term.share) * term.value
+    spec low = min(low, term.value)
+    spec high = max(high, term.value)
+  }
+
+  Int((2 * moment + total).floor_div(2 * total))
+}
+
+// ## What the claims mean
+
+pub spec fn family_total(members: [Member], family: Family) -> Int {
+  members.sum(member => if member.model.family == family { member.share } else { 0 })
+}
+
+// Each member has its part of its family's weight, rounded down.
+pub spec fn are_shares_due(members: [Member], favored: [Name]) -> Bool {
+  every member in members {
+    parts = divisor(member, members, favored)
+    parts > 0 and member.share == member.model.family.weight * share_unit / parts
+  }
+}
+
+// What its family's weight is divided by, for a member's share. `everyone` is all of the hour's
+// members.
+pub spec fn divisor(member: Member, everyone: [Member], favored: [Name]) -> Int {
+  favorites = favored_count(everyone, member.model.family, favored)
+  others = unfavored_count(everyone, member.model.family, favored)
+  if not (0 < favorites < others) { return favorites + others }
+  if favored.has(member.model.name) { 2 * favorites } else { 2 * others }
+}
+
+pub spec fn favored_count(members: [Member], family: Family, favored: [Name]) -> Int {
+  members.count(member => member.model.family == family and favored.has(member.model.name))
+}
+
+pub spec fn unfavored_count(members: [Member], family: Family, favored: [Name]) -> Int {
+  members.count(member => member.model.family == family and not favored.has(member.model.name))
+}
+
+// A member's share before it's rounded, times `scale`.
+pub spec fn exact_share(member: Member, everyone: [Member], favored: [Name], scale: Int) -> Int {
+  member.model.family.weight * share_unit * scale / max(divisor(member, everyone, favored), 1)
+}
+
+// Each share is rounded down by less than one unit.
+pub spec fn is_weight_divided(members: [Member], family: Family) -> Bool {
+  size = members.count(member => member.model.family == family)
+  shortfall = family.weight * share_unit - family_total(members, family)
+  shortfall >= 0 and (size == 0 or shortfall < size)
+}
+
 // It's the members' mean by their shares, to the nearest thousandth of a degree. Longitudes are
 // measured from any meridian that has all of them in the 180° to its east, so the date line is like
 // any other. If there's no such meridian, they have no one mean.
@@ -291,49 +211,4 @@ pub spec fn moment_from(west: Longitude, members: [Member]) -> Int {
 // Whether `value` is `moment / whole`, rounded. A half is rounded up.
 pub spec fn is_nearest(value: Int, moment: Int, whole: Int) -> Bool {
   -whole < 2 * (value * whole - moment) <= whole
-}
-
-// Measuring every value from another place moves their mean by just as much.
-proof fn moved_moment(terms: [Term], members: [Member], west: Longitude, lead: Int) {
-  require terms.size == members.size
-  require every i, term in terms {
-    term.share == members[i].share
-      and term.value + lead == eastward(west, members[i].position.longitude)
-  }
-
-  claim terms.sum(term => term.share) == members.sum(member => member.share)
-  claim moment_from(west, members)
-    == terms.sum(term => term.share * term.value) + lead * terms.sum(term => term.share)
-
-  last = terms.size - 1
-  if last >= 0 { moved_moment(terms[..last], members[..last], west, lead) }
-}
-
-data Term { share: Share, value: Int }
-
-// Rounds to the nearest whole number.
-fn mean(terms: [Term]) -> Int {
-  require terms.size > 0
-
-  spec whole = terms.sum(term => term.share)
-  claim is_nearest(result, terms.sum(term => term.share * term.value), whole)
-  claim any term in terms { term.value <= result }
-  claim any term in terms { term.value >= result }
-
-  var total = i128(0), moment = i128(0)
-  spec var low = terms[0].value
-  spec var high = terms[0].value
-  for i, term in terms {
-    invariant moment == terms[..i].sum(seen => seen.share * seen.value)
-    invariant total >= 0 and low * total <= moment <= high * total
-    invariant any seen in terms { seen.value == low }
-    invariant any seen in terms { seen.value == high }
-
-    total += term.share
-    moment += i128(term.share) * term.value
-    spec low = min(low, term.value)
-    spec high = max(high, term.value)
-  }
-
-  Int((2 * moment + total).floor_div(2 * total))
 }

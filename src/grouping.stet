@@ -20,131 +20,6 @@ pub fn heading(position: Position, start: Position, rules: Rules) -> F64? {
   if start.km_to(position) <= F64(rules.split_km) { none } else { start.bearing_to(position) }
 }
 
-// Each member after the first agrees with an earlier one, so none is joined only through outsiders.
-pub spec fn is_chain(group: [Member], start: Position, rules: Rules) -> Bool {
-  group.size > 0 and every i in 1..group.size {
-    any j in 0..i { agree(group[j].position, group[i].position, start, rules) }
-  }
-}
-
-// Members with at least four fifths of the group's weight agree with `middle`, which is four times
-// the weight of the rest. Each of them is allowed the millionth that its share may have lost.
-pub spec fn backs(group: [Member], middle: Position, start: Position, rules: Rules) -> Bool {
-  surplus(group, middle, start, rules) >= 0
-}
-
-spec fn surplus(group: [Member], middle: Position, start: Position, rules: Rules) -> Int {
-  group.sum(member => {
-    if agree(member.position, middle, start, rules) { member.share + 1 } else { -4 * member.share }
-  })
-}
-
-// Models are only parted where `backs` is false, and rounding their shares never makes it so. Exact
-// shares are fractions, so they're compared at a `scale` that makes them all whole.
-pub proof fn rounding_loses_no_backing(
-  group: [Member],
-  everyone: [Member],
-  favored: [Name],
-  scale: Int,
-  middle: Position,
-  start: Position,
-  rules: Rules,
-) {
-  require blend.are_shares_due(everyone, favored), every member in group { everyone.has(member) }
-  require scale > 0,
-    every member in everyone { scale % blend.divisor(member, everyone, favored) == 0 }
-
-  spec whole = group.sum(member => blend.exact_share(member, everyone, favored, scale))
-  spec backing = group.sum(member => {
-    if agree(member.position, middle, start, rules) {
-      blend.exact_share(member, everyone, favored, scale)
-    } else {
-      0
-    }
-  })
-
-  claim if 5 * backing >= 4 * whole { backs(group, middle, start, rules) }
-
-  prove every member in group {
-    scale * member.share
-      <= blend.exact_share(member, everyone, favored, scale)
-      <= scale * (member.share + 1)
-  } by {
-    blend.share_is_rounded_down(member, everyone, favored, scale)
-  }
-
-  surplus_covers_rounding(group, everyone, favored, scale, middle, start, rules)
-}
-
-// Either there's one group, or they're two lots that had to be parted, and the same goes for each
-// lot. Two lots have to be parted if nobody in one agrees with anybody in the other, or if over a
-// fifth of their weight doesn't agree with their joint mean.
-pub spec fn is_parted_for_cause(groups: [List<Member>], start: Position, rules: Rules) -> Bool {
-  groups.size <= 1 or any cut in 1..groups.size {
-    (are_apart(flattened(groups[..cut]), flattened(groups[cut..]), start, rules)
-        or lacks_backing(flattened(groups), start, rules))
-      and is_parted_for_cause(groups[..cut], start, rules)
-      and is_parted_for_cause(groups[cut..], start, rules)
-  }
-}
-
-// Take any two groups, wherever the cuts went. Either somebody in one doesn't agree with somebody
-// in the other, or over a fifth of their weight doesn't agree with their joint mean.
-pub spec fn are_all_distinct(groups: [List<Member>], start: Position, rules: Rules) -> Bool {
-  every j in 0..groups.size {
-    every i in 0..j { are_distinct(groups[i], groups[j], start, rules) }
-  }
-}
-
-spec fn are_distinct(first: [Member], second: [Member], start: Position, rules: Rules) -> Bool {
-  lacks_backing(first + second, start, rules) or any a in first {
-    any b in second { not agree(a.position, b.position, start, rules) }
-  }
-}
-
-pub spec fn are_apart(first: [Member], second: [Member], start: Position, rules: Rules) -> Bool {
-  every a in first {
-    every b in second { not agree(a.position, b.position, start, rules) }
-  }
-}
-
-pub spec fn all_agree(group: [Member], start: Position, rules: Rules) -> Bool {
-  every a in group {
-    every b in group { agree(a.position, b.position, start, rules) }
-  }
-}
-
-pub spec fn lacks_backing(group: [Member], start: Position, rules: Rules) -> Bool {
-  any middle: Position {
-    blend.is_mean(middle, group) and not backs(group, middle, start, rules)
-  }
-}
-
-pub spec fn flattened(groups: [List<Member>]) -> [Member] { groups.flat_map(group => group) }
-
-// Each of `parts` is within one of `groups`.
-spec fn keeps_whole(groups: [List<Member>], parts: [List<Member>]) -> Bool {
-  every part in parts {
-    any group in groups { part.all(member => group.has(member)) }
-  }
-}
-
-// Any two members of `group` agree, unless one of `parts` has both.
-spec fn adds_no_dissent(
-  group: [Member],
-  parts: [List<Member>],
-  start: Position,
-  rules: Rules,
-) -> Bool {
-  every a in group {
-    every b in group {
-      agree(a.position, b.position, start, rules)
-        or agree(b.position, a.position, start, rules)
-        or any part in parts { part.has(a) and part.has(b) }
-    }
-  }
-}
-
 // Finds the chains of members that agree, and divides each until its parts hold together. Parts
 // that turn out to belong together are then joined again.
 pub fn separate(members: [Member], start: Position, rules: Rules) -> List<List<Member>> {
@@ -488,4 +363,94 @@ fn belong_together(first: [Member], second: [Member], start: Position, rules: Ru
 
   first.all(a => second.all(b => agree(a.position, b.position, start, rules)))
     and holds_together(first + second, start, rules)
+}
+
+// ## What the claims mean
+
+// Each member after the first agrees with an earlier one, so none is joined only through outsiders.
+pub spec fn is_chain(group: [Member], start: Position, rules: Rules) -> Bool {
+  group.size > 0 and every i in 1..group.size {
+    any j in 0..i { agree(group[j].position, group[i].position, start, rules) }
+  }
+}
+
+// Members with at least four fifths of the group's weight agree with `middle`, which is four times
+// the weight of the rest. Each of them is allowed the millionth that its share may have lost.
+pub spec fn backs(group: [Member], middle: Position, start: Position, rules: Rules) -> Bool {
+  surplus(group, middle, start, rules) >= 0
+}
+
+spec fn surplus(group: [Member], middle: Position, start: Position, rules: Rules) -> Int {
+  group.sum(member => {
+    if agree(member.position, middle, start, rules) { member.share + 1 } else { -4 * member.share }
+  })
+}
+
+// Either there's one group, or they're two lots that had to be parted, and the same goes for each
+// lot. Two lots have to be parted if nobody in one agrees with anybody in the other, or if over a
+// fifth of their weight doesn't agree with their joint mean.
+pub spec fn is_parted_for_cause(groups: [List<Member>], start: Position, rules: Rules) -> Bool {
+  groups.size <= 1 or any cut in 1..groups.size {
+    (are_apart(flattened(groups[..cut]), flattened(groups[cut..]), start, rules)
+        or lacks_backing(flattened(groups), start, rules))
+      and is_parted_for_cause(groups[..cut], start, rules)
+      and is_parted_for_cause(groups[cut..], start, rules)
+  }
+}
+
+// Take any two groups, wherever the cuts went. Either somebody in one doesn't agree with somebody
+// in the other, or over a fifth of their weight doesn't agree with their joint mean.
+pub spec fn are_all_distinct(groups: [List<Member>], start: Position, rules: Rules) -> Bool {
+  every j in 0..groups.size {
+    every i in 0..j { are_distinct(groups[i], groups[j], start, rules) }
+  }
+}
+
+spec fn are_distinct(first: [Member], second: [Member], start: Position, rules: Rules) -> Bool {
+  lacks_backing(first + second, start, rules) or any a in first {
+    any b in second { not agree(a.position, b.position, start, rules) }
+  }
+}
+
+pub spec fn are_apart(first: [Member], second: [Member], start: Position, rules: Rules) -> Bool {
+  every a in first {
+    every b in second { not agree(a.position, b.position, start, rules) }
+  }
+}
+
+pub spec fn all_agree(group: [Member], start: Position, rules: Rules) -> Bool {
+  every a in group {
+    every b in group { agree(a.position, b.position, start, rules) }
+  }
+}
+
+pub spec fn lacks_backing(group: [Member], start: Position, rules: Rules) -> Bool {
+  any middle: Position {
+    blend.is_mean(middle, group) and not backs(group, middle, start, rules)
+  }
+}
+
+pub spec fn flattened(groups: [List<Member>]) -> [Member] { groups.flat_map(group => group) }
+
+// Each of `parts` is within one of `groups`.
+spec fn keeps_whole(groups: [List<Member>], parts: [List<Member>]) -> Bool {
+  every part in parts {
+    any group in groups { part.all(member => group.has(member)) }
+  }
+}
+
+// Any two members of `group` agree, unless one of `parts` has both.
+spec fn adds_no_dissent(
+  group: [Member],
+  parts: [List<Member>],
+  start: Position,
+  rules: Rules,
+) -> Bool {
+  every a in group {
+    every b in group {
+      agree(a.position, b.position, start, rules)
+        or agree(b.position, a.position, start, rules)
+        or any part in parts { part.has(a) and part.has(b) }
+    }
+  }
 }

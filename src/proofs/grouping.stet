@@ -1,4 +1,5 @@
-// Lemmas for the claims that models are only parted for a reason, and that rejoining loses none.
+// Lemmas for the claims that models are only parted for a reason, and that rejoining loses none,
+// and the proof that rounding their shares is no such reason.
 part of grouping
 
 proof fn joined_for_cause(
@@ -130,6 +131,43 @@ proof fn still_whole(
 
   spec after = groups[..index] + groups[index + 1..] + (left + [groups[index] + next])
   claim keeps_whole(after, parts)
+}
+
+// Models are only parted where `backs` is false, and rounding their shares never makes it so. Exact
+// shares are fractions, so they're compared at a `scale` that makes them all whole.
+pub proof fn rounding_loses_no_backing(
+  group: [Member],
+  everyone: [Member],
+  favored: [Name],
+  scale: Int,
+  middle: Position,
+  start: Position,
+  rules: Rules,
+) {
+  require blend.are_shares_due(everyone, favored), every member in group { everyone.has(member) }
+  require scale > 0,
+    every member in everyone { scale % blend.divisor(member, everyone, favored) == 0 }
+
+  spec whole = group.sum(member => blend.exact_share(member, everyone, favored, scale))
+  spec backing = group.sum(member => {
+    if agree(member.position, middle, start, rules) {
+      blend.exact_share(member, everyone, favored, scale)
+    } else {
+      0
+    }
+  })
+
+  claim if 5 * backing >= 4 * whole { backs(group, middle, start, rules) }
+
+  prove every member in group {
+    scale * member.share
+      <= blend.exact_share(member, everyone, favored, scale)
+      <= scale * (member.share + 1)
+  } by {
+    blend.share_is_rounded_down(member, everyone, favored, scale)
+  }
+
+  surplus_covers_rounding(group, everyone, favored, scale, middle, start, rules)
 }
 
 // Member by member, the surplus is at least what the exact shares would give.
