@@ -9,7 +9,7 @@ import ./inbox { Entry }
 import ./outlook { Group, Outlook }
 
 type Degrees = Decimal(3)
-type Weight = Decimal(6)
+type ShareJson = Decimal(6)
 
 data DraftJson {
   storm: Name,
@@ -24,7 +24,7 @@ data DraftJson {
 data PlaceJson { lat: Degrees, lon: Degrees }
 data HourJson { hour: Hour, spread_km: Int?, is_split: Bool, groups: List<GroupJson> }
 data GroupJson { position: PlaceJson?, scatter_km: Int?, families: Int, members: List<MemberJson> }
-data MemberJson { model: Name, family: Name, weight: Weight, position: PlaceJson }
+data MemberJson { model: Name, family: Name, weight: ShareJson, position: PlaceJson }
 
 data ModelJson {
   name: Name,
@@ -80,7 +80,7 @@ fn member_json(member: Member) -> MemberJson {
   MemberJson {
     model: member.model.name,
     family: member.model.family.name,
-    weight: Weight.units(member.share),
+    weight: ShareJson.units(member.share),
     position: place(member.position),
   }
 }

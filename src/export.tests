@@ -70,7 +70,7 @@ fn expected_members(plans: Plans, hour: Int) -> List<MemberJson> {
     MemberJson {
       model: "{i}",
       family: "f{plan.family}",
-      weight: Weight.units(plan.family * 1_000_000 / relatives),
+      weight: ShareJson.units(plan.family * 1_000_000 / relatives),
       position: place(plan.after(hour, if plan.age == 0 { plan.miss } else { 0 })),
     }
   })

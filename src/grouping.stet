@@ -29,7 +29,7 @@ pub fn separate(members: [Member], start: Position, rules: Rules) -> List<List<M
     is_chain(group, start, rules) and holds_together(group, start, rules)
   }
 
-  claim are_all_distinct(result, start, rules)
+  claim no_two_can_join(result, start, rules)
   claim if all_agree(flattened(result), start, rules) {
     result.size <= 1 or lacks_backing(flattened(result), start, rules)
   }
@@ -50,7 +50,7 @@ pub fn separate(members: [Member], start: Position, rules: Rules) -> List<List<M
   for i, chain in joined {
     // The groups so far have just the members of the chains so far.
     invariant is_permutation(groups.flat_map(group => group), joined[..i].flat_map(group => group))
-    invariant are_all_distinct(groups, start, rules)  // Two chains' parts never agree.
+    invariant no_two_can_join(groups, start, rules)  // Two chains' parts never agree.
     invariant groups.size <= 1 or i > 1 or (i == 1 and lacks_backing(joined[0], start, rules))
 
     parts: List<List<Member>> = if holds_together(chain, start, rules) {
@@ -59,7 +59,7 @@ pub fn separate(members: [Member], start: Position, rules: Rules) -> List<List<M
       rejoin(parts_of(chain, start, rules), start, rules)
     }
 
-    proof apart_in_any_order(
+    proof none_agree_in_any_order(
       flattened(joined[..i]),
       chain,
       flattened(groups),
@@ -67,7 +67,7 @@ pub fn separate(members: [Member], start: Position, rules: Rules) -> List<List<M
       start,
       rules,
     )
-    proof distinct_if_apart(groups, parts, start, rules)
+    proof cannot_join_if_none_agree(groups, parts, start, rules)
     groups.append(parts)
   }
 
@@ -81,7 +81,7 @@ pub fn separate(members: [Member], start: Position, rules: Rules) -> List<List<M
 pub fn chains(members: [Member], start: Position, rules: Rules) -> List<List<Member>> {
   claim is_permutation(result.flat_map(group => group), members)
   claim every group in result { is_chain(group, start, rules) }
-  claim every i, group in result { are_apart(flattened(result[..i]), group, start, rules) }
+  claim every i, group in result { none_agree(flattened(result[..i]), group, start, rules) }
 
   // Order settles ties, and the mean of a group that spans over 180° of longitude. So it mustn't be
   // the order of the center's file.
@@ -89,8 +89,8 @@ pub fn chains(members: [Member], start: Position, rules: Rules) -> List<List<Mem
   var groups = List<List<Member>>()
   while left.pop() is some(first) {
     invariant is_permutation(groups.flat_map(group => group) + left, members)
-    invariant every i, group in groups { are_apart(flattened(groups[..i]), group, start, rules) }
-    invariant are_apart(flattened(groups), left, start, rules)
+    invariant every i, group in groups { none_agree(flattened(groups[..i]), group, start, rules) }
+    invariant none_agree(flattened(groups), left, start, rules)
 
     groups.push(take_group(first, edit left, start, rules))
   }
@@ -107,12 +107,12 @@ fn take_group(
 ) -> List<Member> {
   claim is_chain(result, start, rules)
   claim is_permutation(result + left, [old first] + old left)
-  claim are_apart(result, left, start, rules)
+  claim none_agree(result, left, start, rules)
 
   var group: List<Member> = [first], searched = 0
   while searched < group.size {
     invariant is_chain(group, start, rules)
-    invariant are_apart(group[..searched], left, start, rules)
+    invariant none_agree(group[..searched], left, start, rules)
 
     position = group[searched].position
     joining = left.filter(other => agree(position, other.position, start, rules))
@@ -208,7 +208,7 @@ fn regroup(members: [Member], start: Position, rules: Rules) -> List<List<Member
       parts_of(chain, start, rules)
     }
 
-    proof apart_in_any_order(
+    proof none_agree_in_any_order(
       flattened(joined[..i]),
       chain,
       flattened(groups),
@@ -296,7 +296,7 @@ fn rejoin(parts: [List<Member>], start: Position, rules: Rules) -> List<List<Mem
 
   claim keeps_whole(result, parts)
   claim every group in result { adds_no_dissent(group, parts, start, rules) }
-  claim are_all_distinct(result, start, rules)
+  claim no_two_can_join(result, start, rules)
   claim terminates
 
   // Heaviest first, each part joins the closest earlier group that it belongs with. What they make
@@ -308,7 +308,7 @@ fn rejoin(parts: [List<Member>], start: Position, rules: Rules) -> List<List<Mem
     invariant is_permutation(flattened(groups) + flattened(left), flattened(parts))
     invariant keeps_whole(groups + left, parts)
     invariant every group in groups + left { adds_no_dissent(group, parts, start, rules) }
-    invariant are_all_distinct(groups, start, rules)
+    invariant no_two_can_join(groups, start, rules)
     invariant every group in groups {
       is_chain(group, start, rules) and holds_together(group, start, rules)
     }
@@ -343,7 +343,7 @@ fn closest_partner(groups: [List<Member>], part: [Member], start: Position, rule
   claim if result is some(index) {
     index < groups.size and belong_together(groups[index], part, start, rules)
   } else {
-    every group in groups { are_distinct(group, part, start, rules) }
+    every group in groups { cannot_join(group, part, start, rules) }
   }
 
   middle = blend.weighted_mean(part)
@@ -354,7 +354,7 @@ fn closest_partner(groups: [List<Member>], part: [Member], start: Position, rule
 }
 
 fn belong_together(first: [Member], second: [Member], start: Position, rules: Rules) -> Bool {
-  claim result or are_distinct(first, second, start, rules)
+  claim result or cannot_join(first, second, start, rules)
   claim if result {
     holds_together(first + second, start, rules) and every a in first {
       every b in second { agree(a.position, b.position, start, rules) }
@@ -391,7 +391,7 @@ spec fn surplus(group: [Member], middle: Position, start: Position, rules: Rules
 // fifth of their weight doesn't agree with their joint mean.
 pub spec fn is_parted_for_cause(groups: [List<Member>], start: Position, rules: Rules) -> Bool {
   groups.size <= 1 or any cut in 1..groups.size {
-    (are_apart(flattened(groups[..cut]), flattened(groups[cut..]), start, rules)
+    (none_agree(flattened(groups[..cut]), flattened(groups[cut..]), start, rules)
         or lacks_backing(flattened(groups), start, rules))
       and is_parted_for_cause(groups[..cut], start, rules)
       and is_parted_for_cause(groups[cut..], start, rules)
@@ -400,19 +400,19 @@ pub spec fn is_parted_for_cause(groups: [List<Member>], start: Position, rules: 
 
 // Take any two groups, wherever the cuts went. Either somebody in one doesn't agree with somebody
 // in the other, or over a fifth of their weight doesn't agree with their joint mean.
-pub spec fn are_all_distinct(groups: [List<Member>], start: Position, rules: Rules) -> Bool {
+pub spec fn no_two_can_join(groups: [List<Member>], start: Position, rules: Rules) -> Bool {
   every j in 0..groups.size {
-    every i in 0..j { are_distinct(groups[i], groups[j], start, rules) }
+    every i in 0..j { cannot_join(groups[i], groups[j], start, rules) }
   }
 }
 
-spec fn are_distinct(first: [Member], second: [Member], start: Position, rules: Rules) -> Bool {
+spec fn cannot_join(first: [Member], second: [Member], start: Position, rules: Rules) -> Bool {
   lacks_backing(first + second, start, rules) or any a in first {
     any b in second { not agree(a.position, b.position, start, rules) }
   }
 }
 
-pub spec fn are_apart(first: [Member], second: [Member], start: Position, rules: Rules) -> Bool {
+pub spec fn none_agree(first: [Member], second: [Member], start: Position, rules: Rules) -> Bool {
   every a in first {
     every b in second { not agree(a.position, b.position, start, rules) }
   }

@@ -15,7 +15,7 @@ import ./failure { Failure, report_failure }
 import ./gather { gather }
 import ./options { Options }
 import ./output { check_draft_file, check_record_file, issue, save_record, wording }
-import ./progress { UnblockedLog }
+import ./unblocked_log { UnblockedLog }
 import ./record { Record }
 import ./replay { replay }
 import ./runs { Storm }

@@ -85,7 +85,7 @@ pub fn Outlook.new(
   }
 
   // No two groups are shown as heading different ways when all of their models agree.
-  claim grouping.are_all_distinct(result.groups.map(group => group.members), start, rules)
+  claim grouping.no_two_can_join(result.groups.map(group => group.members), start, rules)
 
   // A chain that holds together is one group, whatever the other models do.
   claim every chain in grouping.chains(

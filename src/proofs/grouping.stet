@@ -9,7 +9,7 @@ proof fn joined_for_cause(
   rules: Rules,
 ) {
   require is_parted_for_cause(first, start, rules), is_parted_for_cause(second, start, rules)
-  require are_apart(flattened(first), flattened(second), start, rules)
+  require none_agree(flattened(first), flattened(second), start, rules)
     or lacks_backing(flattened(first + second), start, rules)
   claim is_parted_for_cause(first + second, start, rules)
 
@@ -19,7 +19,7 @@ proof fn joined_for_cause(
   }
 }
 
-proof fn apart_in_any_order(
+proof fn none_agree_in_any_order(
   first: [Member],
   second: [Member],
   first_again: [Member],
@@ -28,8 +28,8 @@ proof fn apart_in_any_order(
   rules: Rules,
 ) {
   require is_permutation(first_again, first), is_permutation(second_again, second)
-  require are_apart(first, second, start, rules)
-  claim are_apart(first_again, second_again, start, rules)
+  require none_agree(first, second, start, rules)
+  claim none_agree(first_again, second_again, start, rules)
 }
 
 proof fn unbacked_in_any_order(
@@ -46,19 +46,19 @@ proof fn unbacked_in_any_order(
   }
 }
 
-proof fn distinct_if_apart(
+proof fn cannot_join_if_none_agree(
   first: [List<Member>],
   second: [List<Member>],
   start: Position,
   rules: Rules,
 ) {
-  require are_all_distinct(first, start, rules), are_all_distinct(second, start, rules)
+  require no_two_can_join(first, start, rules), no_two_can_join(second, start, rules)
   require every group in first { group.size > 0 }, every group in second { group.size > 0 }
-  require are_apart(flattened(first), flattened(second), start, rules)
-  claim are_all_distinct(first + second, start, rules)
+  require none_agree(flattened(first), flattened(second), start, rules)
+  claim no_two_can_join(first + second, start, rules)
 
   prove every a in first {
-    every b in second { are_distinct(a, b, start, rules) }
+    every b in second { cannot_join(a, b, start, rules) }
   } by {
     prove not agree(a[0].position, b[0].position, start, rules)
   }
@@ -72,7 +72,7 @@ proof fn unanimous_are_one_chain(
   rules: Rules,
 ) {
   require is_permutation(members, flattened(joined)), every chain in joined { chain.size > 0 }
-  require every i, chain in joined { are_apart(flattened(joined[..i]), chain, start, rules) }
+  require every i, chain in joined { none_agree(flattened(joined[..i]), chain, start, rules) }
   claim if all_agree(members, start, rules) { joined.size <= 1 }
   claim if joined.size == 1 and lacks_backing(joined[0], start, rules) {
     lacks_backing(members, start, rules)
@@ -88,11 +88,11 @@ proof fn unanimous_are_one_chain(
 }
 
 proof fn without_one(groups: [List<Member>], index: Size, start: Position, rules: Rules) {
-  require index < groups.size, are_all_distinct(groups, start, rules)
+  require index < groups.size, no_two_can_join(groups, start, rules)
 
   spec rest = groups[..index] + groups[index + 1..]
   claim is_permutation(flattened(rest) + groups[index], flattened(groups))
-  claim are_all_distinct(rest, start, rules)
+  claim no_two_can_join(rest, start, rules)
 }
 
 proof fn joined_chains(first: [Member], second: [Member], start: Position, rules: Rules) {
