@@ -46,31 +46,24 @@ pub fn separate(members: [Member], start: Position, rules: Rules) -> List<List<M
   claim terminates
 
   joined = chains(members, start, rules)
-  var groups = List<List<Member>>()
-  for i, chain in joined {
-    // The groups so far have just the members of the chains so far.
-    invariant is_permutation(groups.flat_map(group => group), joined[..i].flat_map(group => group))
-    invariant no_two_can_join(groups, start, rules)  // Two chains' parts never agree.
-    invariant groups.size <= 1 or i > 1 or (i == 1 and lacks_backing(joined[0], start, rules))
+  divided = joined.map(chain => rejoin(groups_in_chain(chain, start, rules), start, rules))
+  groups = divided.flat_map(parts => parts)
 
-    parts: List<List<Member>> = if holds_together(chain, start, rules) {
-      [copy chain]
+  prove every parts in divided { no_two_can_join(parts, start, rules) }
+  prove every i, chain in joined {
+    if holds_together(chain, start, rules) {
+      divided[i].size == 1 and divided[i][0] == chain
     } else {
-      rejoin(parts_of(chain, start, rules), start, rules)
+      keeps_whole(divided[i], parts_of(chain, start, rules))
     }
-
-    proof none_agree_in_any_order(
-      flattened(joined[..i]),
-      chain,
-      flattened(groups),
-      flattened(parts),
-      start,
-      rules,
-    )
-    proof cannot_join_if_none_agree(groups, parts, start, rules)
-    groups.append(parts)
   }
 
+  prove every parts in divided {
+    every part in parts { groups.has(part) }
+  }
+
+  prove if joined.size == 1 { groups == divided[0] }
+  proof chain_by_chain(joined, divided, start, rules)
   proof unanimous_are_one_chain(joined, flattened(groups), start, rules)
   groups
 }
@@ -149,6 +142,27 @@ pub fn holds_together(group: [Member], start: Position, rules: Rules) -> Bool {
   backing >= 4 * dissent
 }
 
+// A chain that holds together is one group, and any other is divided.
+fn groups_in_chain(chain: [Member], start: Position, rules: Rules) -> List<List<Member>> {
+  proved require is_chain(chain, start, rules)
+  claim is_permutation(result.flat_map(part => part), chain)
+  claim every part in result {
+    is_chain(part, start, rules) and holds_together(part, start, rules)
+  }
+
+  claim is_parted_for_cause(result, start, rules)
+  claim if holds_together(chain, start, rules) {
+    result.size == 1 and result[0] == chain
+  } else {
+    result == parts_of(chain, start, rules)
+  }
+
+  claim terminates
+  decreases (chain.size, 1)
+
+  if holds_together(chain, start, rules) { [copy chain] } else { parts_of(chain, start, rules) }
+}
+
 fn parts_of(group: [Member], start: Position, rules: Rules) -> List<List<Member>> {
   proved require lacks_backing(group, start, rules)
   claim is_permutation(result.flat_map(part => part), group)
@@ -179,7 +193,7 @@ fn groups_on_side(side: [Member], start: Position, rules: Rules) -> List<List<Me
 
   claim is_parted_for_cause(result, start, rules)
   claim terminates
-  decreases (side.size, 2)
+  decreases (side.size, 3)
 
   if holds_together(side, start, rules) { return regroup(side, start, rules) }
   parts_of(side, start, rules)
@@ -194,33 +208,12 @@ fn regroup(members: [Member], start: Position, rules: Rules) -> List<List<Member
 
   claim is_parted_for_cause(result, start, rules)
   claim terminates
-  decreases (members.size, 1)
+  decreases (members.size, 2)
 
   joined = chains(members, start, rules)
-  var groups = List<List<Member>>()
-  for i, chain in joined {
-    // The groups so far have just the members of the chains so far.
-    invariant is_permutation(groups.flat_map(group => group), joined[..i].flat_map(group => group))
-
-    parts: List<List<Member>> = if holds_together(chain, start, rules) {
-      [copy chain]
-    } else {
-      parts_of(chain, start, rules)
-    }
-
-    proof none_agree_in_any_order(
-      flattened(joined[..i]),
-      chain,
-      flattened(groups),
-      flattened(parts),
-      start,
-      rules,
-    )
-    proof joined_for_cause(groups, parts, start, rules)
-    groups.append(parts)
-  }
-
-  groups
+  divided = joined.map(chain => groups_in_chain(chain, start, rules))
+  proof chain_by_chain(joined, divided, start, rules)
+  divided.flat_map(parts => parts)
 }
 
 // Lines the members up from one end of the group to the other, and cuts where the two sides are
@@ -295,9 +288,12 @@ fn rejoin(parts: [List<Member>], start: Position, rules: Rules) -> List<List<Mem
   }
 
   claim keeps_whole(result, parts)
+  claim if parts.size == 1 { result == parts }
   claim every group in result { adds_no_dissent(group, parts, start, rules) }
   claim no_two_can_join(result, start, rules)
   claim terminates
+
+  if parts.size == 1 { return parts }
 
   // Heaviest first, each part joins the closest earlier group that it belongs with. What they make
   // then gets a turn too.

@@ -2,6 +2,55 @@
 // and the proof that rounding their shares is no such reason.
 part of grouping
 
+// `divided` has the groups of each chain of `joined`. Two chains' groups never agree, so what's
+// true of each chain's groups is true of them all.
+proof fn chain_by_chain(
+  joined: [List<Member>],
+  divided: [List<List<Member>>],
+  start: Position,
+  rules: Rules,
+) {
+  require divided.size == joined.size
+  require every i, chain in joined { none_agree(flattened(joined[..i]), chain, start, rules) }
+  require every i, parts in divided { is_permutation(flattened(parts), joined[i]) }
+  require every parts in divided {
+    every part in parts { part.size > 0 }
+  }
+
+  spec groups = divided.flat_map(parts => parts)
+  claim is_permutation(flattened(groups), flattened(joined))
+  claim if divided.all(parts => no_two_can_join(parts, start, rules)) {
+    no_two_can_join(groups, start, rules)
+  }
+
+  claim if divided.all(parts => is_parted_for_cause(parts, start, rules)) {
+    is_parted_for_cause(groups, start, rules)
+  }
+
+  last = joined.size - 1
+  if last >= 0 {
+    chain_by_chain(joined[..last], divided[..last], start, rules)
+
+    earlier = divided[..last].flat_map(parts => parts)
+    prove groups == earlier + divided[last]
+    none_agree_in_any_order(
+      flattened(joined[..last]),
+      joined[last],
+      flattened(earlier),
+      flattened(divided[last]),
+      start,
+      rules,
+    )
+    if divided.all(parts => no_two_can_join(parts, start, rules)) {
+      cannot_join_if_none_agree(earlier, divided[last], start, rules)
+    }
+
+    if divided.all(parts => is_parted_for_cause(parts, start, rules)) {
+      joined_for_cause(earlier, divided[last], start, rules)
+    }
+  }
+}
+
 proof fn joined_for_cause(
   first: [List<Member>],
   second: [List<Member>],
