@@ -1,37 +1,20 @@
-#!/usr/bin/env python3
+#!/usr/bin/env -S python3 -B
 """Tries the built program's records, $PROGRAM, with real pipes and links, and at a large size."""
 import json
 import os
-import subprocess
-import time
-from datetime import datetime, timezone
 from pathlib import Path
 
-PROGRAM = os.environ["PROGRAM"]
+from harness import PORT, advisory, lone_families, replay
 
-
-def advisory(stdout, *more):
-    """Runs it for a second, with feeds that nothing is serving."""
-    feed = f"http://127.0.0.1:{os.environ['PORT']}"
-    families = [{"name": n, "weight": 1, "models": [{"name": n, "feed": feed}]} for n in "ab"]
-    Path("center.json").write_text(json.dumps({"families": families}))
-    cutoff = datetime.fromtimestamp(time.time() + 1, timezone.utc)
-    return subprocess.run(
-        [PROGRAM, "center.json", "--storm", "AL09", "--time", "2027-09-14T12:00:00Z",
-         "--lat", "24.5", "--lon", "-71.2", "--cutoff", cutoff.isoformat(), *more],
-        stdout=stdout, stderr=subprocess.PIPE, text=True, timeout=30,
-    )
-
-
-def replay(file, *more):
-    return subprocess.run([PROGRAM, "--replay", file, *more], capture_output=True, text=True, timeout=50)
+# Nothing is serving its feeds.
+CENTER = {"families": lone_families("ab", PORT)}
 
 
 def test_a_draft_that_cannot_be_printed_is_still_recorded():
     reader, closed_pipe = os.pipe()
     os.close(reader)
     for file, stdout in [("closed.json", closed_pipe), ("full.json", os.open("/dev/full", os.O_WRONLY))]:
-        run = advisory(stdout, "--record", file)
+        run = advisory(CENTER, 1, "--record", file, stdout=stdout)
         assert run.returncode == 3 and "couldn't be printed" in run.stderr, run
         assert "0 new, 0 standing in, 2 missing" in replay(file).stdout
 
@@ -40,13 +23,13 @@ def test_other_names_for_the_draft():
     os.mkdir("folder")
     os.symlink("folder", "link")
     for name in ["link/draft.txt", "folder/../folder/draft.txt", os.path.abspath("folder/draft.txt")]:
-        run = advisory(subprocess.PIPE, "--out", "folder/draft.txt", "--record", name)
+        run = advisory(CENTER, 1, "--out", "folder/draft.txt", "--record", name)
         assert run.returncode == 2 and "same file" in run.stderr, run
 
 
 def test_a_name_that_cannot_be_saved_costs_no_draft():
     for name in ["x" * 300, "center.json/record.json", "missing/record.json"]:
-        run = advisory(subprocess.PIPE, "--record", name)
+        run = advisory(CENTER, 1, "--record", name)
         assert run.returncode == 3 and run.stdout.startswith("DRAFT"), run
 
 
@@ -65,13 +48,13 @@ def test_a_large_record():
         "cutoff": "2027-09-14T15:00:00Z", "families": families, "replies": replies,
     }))
 
-    run = replay("large.json", "--cutoff", "2027-09-14T14:16:00Z", "--without-family", "f3")
+    run = replay("large.json", "--cutoff", "2027-09-14T14:16:00Z", "--without-family", "f3", timeout=50)
     assert run.returncode == 0 and "1800 new, 0 standing in, 0 missing, 200 set aside." in run.stdout, run.stderr
     assert run.stdout.count("It ends at hour 96.") == 1800
 
     # Of each family's 200 models, f0 has one favored, f1 has 99 and f2 has them all.
     favored = [0] + list(range(1, 990, 10)) + list(range(2, 2000, 10))
-    run = replay("large.json", "--json", *[word for n in favored for word in ["--favor", f"m{n}"]])
+    run = replay("large.json", "--json", *[word for n in favored for word in ["--favor", f"m{n}"]], timeout=50)
     assert run.returncode == 0 and run.stdout.count('"favored":true') == 300, run.stderr
     for hour in json.loads(run.stdout)["hours"]:
         shares = {member["model"]: member["weight"] for group in hour["groups"] for member in group["members"]}

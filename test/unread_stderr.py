@@ -1,44 +1,27 @@
-#!/usr/bin/env python3
+#!/usr/bin/env -S python3 -B
 """Runs the built program, $PROGRAM, while nobody reads its standard error."""
 import contextlib
-import json
 import os
 import pty
 import socket
 import subprocess
-import sys
 import termios
-import time
-from datetime import datetime, timezone
 from pathlib import Path
 
-sys.dont_write_bytecode = True
-sys.path.insert(0, str(Path(__file__).resolve().parent.parent / "demo"))
-import feeds
-
-PORT = int(os.environ["PORT"])
+from harness import PORT, advisory, lone_families, run_file, serve
 
 
 def answer(model, age):
     """A model's name says what its feed does."""
     is_missing = model == "absent" or (model == "late" and age == 0)
-    return None if is_missing else feeds.run_file(model, age, 0, 17, 132)
+    return None if is_missing else run_file(model, age, 0, 17, 132)
 
 
-def advisory(other_model, stderr, *more):
+def run_with(other_model, stderr, *more):
     """Runs it with a prompt model and one other. It has to end within 5 s of its cutoff."""
-    families = [
-        {"name": name, "weight": 1, "models": [{"name": name, "feed": f"http://127.0.0.1:{PORT}/{name}"}]}
-        for name in ["prompt", other_model]
-    ]
-    Path("center.json").write_text(json.dumps({"families": families}))
     Path("draft.txt").unlink(missing_ok=True)
-    cutoff = datetime.fromtimestamp(time.time() + 2, timezone.utc)
-    return subprocess.run(
-        [os.environ["PROGRAM"], "center.json", "--storm", "AL09", "--time", "2027-09-14T12:00:00Z",
-         "--lat", "24.5", "--lon", "-71.2", "--cutoff", cutoff.isoformat(), *more],
-        stdout=subprocess.PIPE, stderr=stderr, text=True, timeout=2 + 5,
-    )
+    center = {"families": lone_families(["prompt", other_model], PORT)}
+    return advisory(center, 2, *more, stderr=stderr, grace=5)
 
 
 def paused_terminal():
@@ -87,7 +70,7 @@ def outcome(run):
 
 
 def test_paused_terminal():
-    run = advisory("late", paused_terminal(), "--out", "draft.txt")
+    run = run_with("late", paused_terminal(), "--out", "draft.txt")
     assert run.returncode == 0
     assert "1 new, 1 standing in, 0 missing" in Path("draft.txt").read_text()
 
@@ -101,13 +84,13 @@ def test_standard_error_never_changes_the_outcome():
         (2, 'advisory: "taken.txt" already exists', "ready", "--out", "taken.txt"),
         (3, "advisory: the draft couldn't be saved", "ready", "--out", "nowhere/draft.txt"),
     ]:
-        heard = advisory(other_model, subprocess.PIPE, *more)
+        heard = run_with(other_model, subprocess.PIPE, *more)
         assert heard.returncode == code and said in heard.stderr, heard
         expected = outcome(heard)
         for stalled in [paused_terminal, full_pipe, full_socket, closed_pipe, full_disk]:
-            assert outcome(advisory(other_model, stalled(), *more)) == expected, (code, stalled)
+            assert outcome(run_with(other_model, stalled(), *more)) == expected, (code, stalled)
 
 
-feeds.serve(PORT, answer)
+serve(PORT, answer)
 test_standard_error_never_changes_the_outcome()
 test_paused_terminal()
