@@ -49,6 +49,7 @@ pub fn separate(members: [Member], start: Position, rules: Rules) -> List<List<M
   divided = joined.map(chain => rejoin(groups_in_chain(chain, start, rules), start, rules))
   groups = divided.flat_map(parts => parts)
 
+  // The claims hold of each chain's groups, and so of them all.
   prove every parts in divided { no_two_can_join(parts, start, rules) }
   prove every i, chain in joined {
     if holds_together(chain, start, rules) {

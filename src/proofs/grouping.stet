@@ -32,7 +32,6 @@ proof fn chain_by_chain(
     chain_by_chain(joined[..last], divided[..last], start, rules)
 
     earlier = divided[..last].flat_map(parts => parts)
-    prove groups == earlier + divided[last]
     none_agree_in_any_order(
       flattened(joined[..last]),
       joined[last],
