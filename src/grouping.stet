@@ -46,10 +46,11 @@ pub fn separate(members: [Member], start: Position, rules: Rules) -> List<List<M
   claim terminates
 
   joined = chains(members, start, rules)
-  divided = joined.map(chain => rejoin(groups_in_chain(chain, start, rules), start, rules))
-  groups = divided.flat_map(parts => parts)
+  groups = joined.flat_map(chain => rejoined_groups_in(chain, start, rules))
 
   // The claims hold of each chain's groups, and so of them all.
+  spec divided = joined.map(chain => rejoined_groups_in(chain, start, rules))
+  prove groups == divided.flat_map(parts => parts)
   prove every parts in divided { no_two_can_join(parts, start, rules) }
   prove every i, chain in joined {
     if holds_together(chain, start, rules) {
@@ -67,6 +68,13 @@ pub fn separate(members: [Member], start: Position, rules: Rules) -> List<List<M
   proof chain_by_chain(joined, divided, start, rules)
   proof unanimous_are_one_chain(joined, flattened(groups), start, rules)
   groups
+}
+
+fn rejoined_groups_in(chain: [Member], start: Position, rules: Rules) -> List<List<Member>> {
+  proved require is_chain(chain, start, rules)
+
+  parts = groups_in_chain(chain, start, rules)
+  if parts.size == 1 { parts } else { rejoin(parts, start, rules) }
 }
 
 // ## Chains
@@ -289,12 +297,9 @@ fn rejoin(parts: [List<Member>], start: Position, rules: Rules) -> List<List<Mem
   }
 
   claim keeps_whole(result, parts)
-  claim if parts.size == 1 { result == parts }
   claim every group in result { adds_no_dissent(group, parts, start, rules) }
   claim no_two_can_join(result, start, rules)
   claim terminates
-
-  if parts.size == 1 { return parts }
 
   // Heaviest first, each part joins the closest earlier group that it belongs with. What they make
   // then gets a turn too.
