@@ -51,7 +51,6 @@ pub fn separate(members: [Member], start: Position, rules: Rules) -> List<List<M
   // The claims hold of each chain's groups, and so of them all.
   spec divided = joined.map(chain => rejoined_groups_in(chain, start, rules))
   prove groups == divided.flat_map(parts => parts)
-  prove every parts in divided { no_two_can_join(parts, start, rules) }
   prove every i, chain in joined {
     if holds_together(chain, start, rules) {
       divided[i].size == 1 and divided[i][0] == chain
@@ -60,13 +59,7 @@ pub fn separate(members: [Member], start: Position, rules: Rules) -> List<List<M
     }
   }
 
-  prove every parts in divided {
-    every part in parts { groups.has(part) }
-  }
-
-  prove if joined.size == 1 { groups == divided[0] }
-  proof chain_by_chain(joined, divided, start, rules)
-  proof unanimous_are_one_chain(joined, flattened(groups), start, rules)
+  proof separated_chain_by_chain(joined, divided, start, rules)
   groups
 }
 

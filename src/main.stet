@@ -15,10 +15,10 @@ import ./failure { Failure, report_failure }
 import ./gather { gather }
 import ./options { Options }
 import ./output { check_draft_file, check_record_file, issue, save_record, wording }
-import ./unblocked_log { UnblockedLog }
 import ./record { Record }
 import ./replay { replay }
 import ./runs { Storm }
+import ./unblocked_log { UnblockedLog }
 
 // The only way that it writes a file is one that refuses a name that's taken.
 claim never uses files except [files.read, io.save_new]

@@ -2,6 +2,39 @@
 // and the proof that rounding their shares is no such reason.
 part of grouping
 
+// The claims of `separate`, from what's true of each chain's own groups.
+proof fn separated_chain_by_chain(
+  joined: [List<Member>],
+  divided: [List<List<Member>>],
+  start: Position,
+  rules: Rules,
+) {
+  require divided.size == joined.size, every chain in joined { chain.size > 0 }
+  require every i, chain in joined { none_agree(flattened(joined[..i]), chain, start, rules) }
+  require every i, parts in divided { is_permutation(flattened(parts), joined[i]) }
+  require every parts in divided {
+    every part in parts { part.size > 0 }
+  }
+
+  require every parts in divided { no_two_can_join(parts, start, rules) }
+  require every i, parts in divided { parts.size <= 1 or lacks_backing(joined[i], start, rules) }
+
+  spec groups = divided.flat_map(parts => parts)
+  claim is_permutation(flattened(groups), flattened(joined))
+  claim no_two_can_join(groups, start, rules)
+  claim if all_agree(flattened(groups), start, rules) {
+    groups.size <= 1 or lacks_backing(flattened(groups), start, rules)
+  }
+
+  claim every parts in divided {
+    every part in parts { groups.has(part) }
+  }
+
+  prove if joined.size == 1 { groups == divided[0] }
+  chain_by_chain(joined, divided, start, rules)
+  unanimous_are_one_chain(joined, flattened(groups), start, rules)
+}
+
 // `divided` has the groups of each chain of `joined`. Two chains' groups never agree, so what's
 // true of each chain's groups is true of them all.
 proof fn chain_by_chain(
