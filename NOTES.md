@@ -40,12 +40,12 @@ None.
 - A run that's refused is asked for again.
 - The pause before asking again counts from when a request for that run last began or ended, and is at
   least 250 ms.
-- Only status 429 counts as being turned away. Feeds share a server if they have the same host and port.
+- Feeds share a server if they have the same host and port.
 - The full backoff for a run that's turned away is `poll_seconds`, or 15 s if that's more. Its pauses grow
   until they're between half of that and all of it.
 - Answered runs stop giving way once twice the full backoff has gone by in which no run on their server began
-  or stopped being turned away. So a feed that always gives 429 can delay others on its server, but can't shut
-  them out. Like any pause, this wait and the backoff shorten to half of the time that's left.
+  or stopped being turned away, so a feed that always gives 429 can't shut them out. Like any pause, this wait
+  and the backoff shorten to half of the time that's left.
 - Redirects aren't followed, and a feed's file may be up to 16 MB.
 
 ### Checking and using a run
@@ -68,7 +68,6 @@ None.
 - A model within `split_km` of the observed position has no heading, so it agrees only with models
   near it. One that's only faster or slower along the same heading agrees with the others. But a
   cut goes by distance, so they may end up in two groups whose other models don't all agree.
-- A split hour has no overall position. Each group gets its own.
 - No warning names the models that disagree with their group's position.
 - The models' names settle a tie between two cuts, and which way around the Earth to average a group
   that spans over 180° of longitude.
