@@ -51,6 +51,8 @@ pub fn separate(members: [Member], start: Position, rules: Rules) -> List<List<M
   // The claims hold of each chain's groups, and so of them all.
   spec divided = joined.map(chain => rejoined_groups_in(chain, start, rules))
   prove groups == divided.flat_map(parts => parts)
+
+  // Without this step, the claim about `keeps_whole` takes a long search.
   prove every i, chain in joined {
     if holds_together(chain, start, rules) {
       divided[i].size == 1 and divided[i][0] == chain

@@ -30,7 +30,6 @@ proof fn separated_chain_by_chain(
     every part in parts { groups.has(part) }
   }
 
-  prove if joined.size == 1 { groups == divided[0] }
   chain_by_chain(joined, divided, start, rules)
   unanimous_are_one_chain(joined, flattened(groups), start, rules)
 }
