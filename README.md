@@ -208,7 +208,7 @@ start that wouldn't be asked for, or with both or neither of `points` and `reaso
   close that both agree with the mean between them. Models on one heading are averaged however far apart
   they are. So read the spread too.
 - One stray member of a large family counts as that family's agreement, and can give a group its position.
-- Two models that agree are now and then shown as a split, when their mean agrees with neither.
+- Two models that agree are now and then shown as a split, when their mean is outside both headings.
 - A short new run pushes out a whole older one, so later hours can lose their position.
 - A corrected run is ignored unless it's longer, and the draft doesn't mention it.
 
@@ -238,9 +238,10 @@ replay. They take distances and headings as the program computes them, and they 
 These things are proved.
 - **Runs.** At each hour, each model whose run has a position counts exactly once, by one copy of one run.
   A copy that's in time replaces the held one exactly when it's newer, or covers more of the wanted hours.
-- **The cutoff.** A reply is timed after it has come, and one that's timed after the cutoff changes nothing.
+- **The cutoff.** A feed's reply is timed after it has come, and a reply that's timed after the cutoff
+  changes nothing.
 - **Faults.** A track is exactly the points before its first fault. The points are refused exactly when their
-  hours don't rise, or a fault comes before the last hour that's wanted.
+  hours don't rise, or a fault comes before they reach the last hour that's wanted.
 - **Stand-ins.** An older run starts from the observed position and is moved alike at every hour, and a new
   run isn't moved. Nothing is made up beyond a run's ends, and every newer run that's passed over is listed.
 - **Weights.** A family's models never get more than its weight, and their shares are as this page says.
